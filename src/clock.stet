@@ -4,6 +4,9 @@ import time
 pub const minutes_per_day = 24 * 60
 pub const minutes_per_week = 7 * minutes_per_day
 
+// The years 0 to 9999, which are those that can be read and written.
+pub const minutes_in_calendar = 3_652_425 * minutes_per_day
+
 // Times count from 00:00 on 2001-01-01. That's a Monday, so weeks start at multiples of a week.
 const epoch = time.Date { year: 2001, month: 1, day: 1 }
 

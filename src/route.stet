@@ -1,0 +1,106 @@
+// What the navigation service says about a waterway, and the legs that it makes for one barge.
+import ./clock { Span }
+import ./hours { Opening }
+
+pub type Metres = Decimal(2)
+pub type Length = Metres where it > 0
+pub type TravelMinutes = Int where 1 <= it <= clock.minutes_in_calendar
+
+pub data Mooring { name: Text, max_length: Length }
+
+pub type Kind = reach | lock | bridge
+
+// A part of the route where a barge can't stop. It takes `minutes` to pass, and has to be open and
+// free of closures for all of them.
+pub data Section {
+  kind: Kind,
+  name: Text,
+  minutes: TravelMinutes,
+  hours: List<Opening>,
+  closures: List<Span> = [],
+}
+
+pub type Place = mooring(Mooring) | section(Section)
+
+// A route runs one way, since the current makes the times differ on the way back.
+pub data Route { from: Mooring, via: List<Place>, to: Mooring }
+
+// The run from one mooring that fits the barge to the next, which is made without stopping.
+pub data Leg { from: Mooring, sections: List<Section>, to: Mooring }
+
+// The barge is too long for the mooring where the route starts or ends.
+pub data MooringTooShort { mooring: Mooring }
+
+pub spec fn duration(sections: [Section]) -> Int { sections.sum(section => section.minutes) }
+
+pub fn Leg.minutes(self) -> Int {
+  claim result == duration(@sections) and result >= 0
+
+  @sections.sum(section => Int(section.minutes))
+}
+
+spec fn is_of_use(place: Place, barge: Length) -> Bool {
+  match place {
+    :mooring(mooring) => barge <= mooring.max_length
+    :section(_) => true
+  }
+}
+
+spec fn as_places(sections: [Section]) -> [Place] {
+  sections.map(section => Place.section(section))
+}
+
+spec fn places_along(legs: [Leg]) -> [Place] {
+  legs.flat_map(leg => as_places(leg.sections) + [Place.mooring(leg.to)])
+}
+
+pub spec fn is_joined(legs: [Leg]) -> Bool {
+  every index in 1..legs.size { legs[index].from == legs[index - 1].to }
+}
+
+// Cuts the route at each mooring that fits the barge.
+pub fn Route.legs(self, barge: Length) -> List<Leg> {
+  claim fails == (barge > @from.max_length or barge > @to.max_length)
+  claim if succeeds {
+    every leg in result { barge <= leg.from.max_length and barge <= leg.to.max_length }
+  }
+
+  // The legs are the whole route in order, and only leave out the moorings that are too short.
+  claim if succeeds {
+    result.size > 0
+      and result[0].from == @from
+      and is_joined(result)
+      and places_along(result)
+        == @via.filter(place => is_of_use(place, barge)) + [Place.mooring(@to)]
+  }
+
+  if barge > @from.max_length { fail MooringTooShort { mooring: @from } }
+  if barge > @to.max_length { fail MooringTooShort { mooring: @to } }
+
+  var legs = List<Leg>(), from = @from, sections = List<Section>()
+  for index, place in @via {
+    invariant barge <= from.max_length
+    invariant every leg in legs { barge <= leg.from.max_length and barge <= leg.to.max_length }
+    invariant is_joined(legs)
+    invariant if legs.size == 0 {
+      from == @from
+    } else {
+      legs[0].from == @from and from == legs[legs.size - 1].to
+    }
+
+    invariant places_along(legs) + as_places(sections)
+      == @via[..index].filter(each => is_of_use(each, barge))
+
+    match place {
+      :section(section) => sections.push(section)
+      :mooring(mooring) => if barge <= mooring.max_length {
+        legs.push(Leg { from, sections, to: mooring })
+        from = mooring
+        sections = []
+      }
+    }
+  }
+
+  legs.push(Leg { from, sections, to: @to })
+  legs
+}

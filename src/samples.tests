@@ -1,0 +1,34 @@
+// Short ways for tests to write times and routes.
+import ./clock { Minute }
+import ./hours { Opening }
+import ./route { Length, Place, Route, Section, TravelMinutes }
+
+// Reads "03 08:30" as a time in May 2027. The 3rd is a Monday.
+pub fn may(day_and_time: Str) -> Minute {
+  clock.parse("2027-05-{day_and_time}") else panic("that's a time")
+}
+
+pub fn weekly(lines: [Str]) -> List<Opening> {
+  lines.flat_map(line => hours.parse(line) else panic("those are hours"))
+}
+
+pub fn mooring(name: Str, max_length: Length = 100) -> Place {
+  :mooring(route.Mooring { name, max_length })
+}
+
+pub fn reach(minutes: TravelMinutes) -> Place {
+  :section(Section { kind: :reach, name: "Reach", minutes, hours: [hours.always_open] })
+}
+
+pub fn lock(minutes: TravelMinutes, open: [Str]) -> Place {
+  :section(Section { kind: :lock, name: "Lock", minutes, hours: weekly(open) })
+}
+
+// Runs from "Start" to "End", which both take 100 m.
+pub fn through(via: List<Place>) -> Route {
+  Route {
+    from: route.Mooring { name: "Start", max_length: 100 },
+    via,
+    to: route.Mooring { name: "End", max_length: 100 },
+  }
+}
