@@ -14,7 +14,7 @@ const epoch = time.Date { year: 2001, month: 1, day: 1 }
 pub type Minute = Int
 
 // The minutes from `from` up to `until`, which is the first one that's left out.
-pub data Span { from: Minute, until: Minute }
+pub data Span { from: Minute, until: Minute } where from < until, "must end after it starts"
 
 // Reads a time of day from 00:00 to 23:59, as the minutes since midnight.
 pub fn parse_time_of_day(text: Str) -> Int? {

@@ -1,7 +1,7 @@
 // Short ways for tests to write times and routes.
-import ./clock { Minute }
+import ./clock { Minute, Span }
 import ./hours { Opening }
-import ./route { Length, Place, Route, Section, TravelMinutes }
+import ./route { Leg, Length, Place, Route, Section, TravelMinutes }
 
 // Reads "03 08:30" as a time in May 2027. The 3rd is a Monday.
 pub fn may(day_and_time: Str) -> Minute {
@@ -32,3 +32,14 @@ pub fn through(via: List<Place>) -> Route {
     to: route.Mooring { name: "End", max_length: 100 },
   }
 }
+
+pub fn bridge(minutes: TravelMinutes, open: [Str]) -> Place {
+  :section(Section { kind: :bridge, name: "Bridge", minutes, hours: weekly(open) })
+}
+
+pub fn closed(place: Place, from: Minute, until: Minute) -> Place {
+  :section(section) = place else panic("only a section can be closed")
+  :section(Section { ..section, closures: section.closures + [Span { from, until }] })
+}
+
+pub fn only_leg(via: List<Place>) -> Leg { through(via).legs(40)[0] }

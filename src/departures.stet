@@ -1,0 +1,163 @@
+// Finds when a barge can leave a mooring and be sure of reaching the next.
+import ./clock { Minute, minutes_per_week }
+import ./crew { Crew }
+import ./hours { is_open }
+import ./route { Leg, Section, duration }
+import ./safety {
+  ends_before_night, entry_time, is_open_throughout, is_safe_departure, keeps_hours,
+  meets_no_closure, misses_closures,
+}
+
+// Returns the first safe departure from `from` on, however far off it is, or none if the leg can
+// never be sailed.
+pub fn next_departure(leg: Leg, crew: Crew, from: Minute) -> Minute? {
+  claim if result is some(departure) {
+    from <= departure
+      and is_safe_departure(leg, crew, departure)
+      and every earlier in from..departure { not is_safe_departure(leg, crew, earlier) }
+  }
+
+  claim if result is none {
+    every departure: Minute { not is_safe_departure(leg, crew, departure) }
+  }
+
+  if leg.minutes() > crew.daily_limit { return none }
+
+  var candidate = from
+  loop {
+    invariant from <= candidate
+    invariant every earlier in from..candidate { not is_safe_departure(leg, crew, earlier) }
+
+    within_hours = try next_within_hours(leg, crew, candidate)
+    candidate = skip_closures(leg, within_hours)
+    if candidate == within_hours { return candidate }
+  }
+}
+
+// Hours repeat every week, so a leg that doesn't fit them in one week never will.
+fn next_within_hours(leg: Leg, crew: Crew, from: Minute) -> Minute? {
+  claim if result is some(departure) {
+    from <= departure
+      and keeps_hours(leg, crew, departure)
+      and every earlier in from..departure { not keeps_hours(leg, crew, earlier) }
+  }
+
+  claim if result is none {
+    every departure: Minute { not keeps_hours(leg, crew, departure) }
+  }
+
+  var candidate = from
+  while candidate < from + minutes_per_week {
+    invariant from <= candidate
+    invariant every earlier in from..candidate { not keeps_hours(leg, crew, earlier) }
+
+    later = skip_shut_hours(leg, crew, candidate)
+    if later == candidate { return candidate }
+    candidate = later
+  }
+
+  prove every departure: Minute { not keeps_hours(leg, crew, departure) } by {
+    hours_repeat(leg, crew, departure, -(departure - from).floor_div(minutes_per_week))
+  }
+
+  none
+}
+
+// Returns `departure` if it keeps all the hours, and otherwise the next time that's worth trying.
+fn skip_shut_hours(leg: Leg, crew: Crew, departure: Minute) -> Minute {
+  claim departure <= result
+  claim if result == departure { keeps_hours(leg, crew, departure) }
+  claim every skipped in departure..result { not keeps_hours(leg, crew, skipped) }
+
+  if leg.minutes() > crew.minutes_until_night(departure) { return crew.next_morning(departure) }
+
+  var offset = 0
+  for index, section in leg.sections {
+    invariant offset == duration(leg.sections[..index])
+    invariant every passed in 0..index {
+      is_open_throughout(leg.sections[passed], entry_time(leg, passed, departure))
+    }
+
+    later = skip_shut_section(section, departure + offset) - offset
+    if later > departure { return later }
+    offset += section.minutes
+  }
+
+  departure
+}
+
+fn skip_shut_section(section: Section, entry: Minute) -> Minute {
+  claim entry <= result
+  claim if result == entry { is_open_throughout(section, entry) }
+  claim every skipped in entry..result { not is_open_throughout(section, skipped) }
+
+  exit = entry + section.minutes
+  shuts = hours.open_until(section.hours, entry, exit)
+  if shuts == exit { return entry }
+
+  reopens = hours.shut_until(section.hours, shuts)
+  prove every skipped in entry..reopens { not is_open_throughout(section, skipped) } by {
+    prove not is_open(section.hours, max(skipped, shuts))
+  }
+
+  reopens
+}
+
+// Returns `departure` if it meets no closure, and otherwise the next time that's worth trying.
+fn skip_closures(leg: Leg, departure: Minute) -> Minute {
+  claim departure <= result
+  claim if result == departure { meets_no_closure(leg, departure) }
+  claim every skipped in departure..result { not meets_no_closure(leg, skipped) }
+
+  var offset = 0
+  for index, section in leg.sections {
+    invariant offset == duration(leg.sections[..index])
+    invariant every passed in 0..index {
+      misses_closures(leg.sections[passed], entry_time(leg, passed, departure))
+    }
+
+    later = skip_closed_section(section, departure + offset) - offset
+    if later > departure { return later }
+    offset += section.minutes
+  }
+
+  departure
+}
+
+fn skip_closed_section(section: Section, entry: Minute) -> Minute {
+  claim entry <= result
+  claim if result == entry { misses_closures(section, entry) }
+  claim every skipped in entry..result { not misses_closures(section, skipped) }
+
+  exit = entry + section.minutes
+  closure =
+    section.closures.first_where(each => each.from < exit and entry < each.until) else return entry
+  closure.until
+}
+
+proof fn hours_repeat(leg: Leg, crew: Crew, departure: Int, weeks: Int) {
+  claim if keeps_hours(leg, crew, departure) {
+    keeps_hours(leg, crew, departure + weeks * minutes_per_week)
+  }
+
+  if keeps_hours(leg, crew, departure) {
+    prove every index, section in leg.sections {
+      is_open_throughout(section, entry_time(leg, index, departure + weeks * minutes_per_week))
+    } by {
+      openings_repeat(section, entry_time(leg, index, departure), weeks)
+    }
+  }
+}
+
+proof fn openings_repeat(section: Section, entry: Int, weeks: Int) {
+  require is_open_throughout(section, entry)
+
+  claim is_open_throughout(section, entry + weeks * minutes_per_week)
+
+  shift = weeks * minutes_per_week
+  prove every minute in entry + shift..entry + shift + section.minutes {
+    is_open(section.hours, minute)
+  } by {
+    prove is_open(section.hours, minute - shift)
+  }
+}

@@ -1,0 +1,50 @@
+// What "safe" means. The claims of the other modules are stated in these terms, and none of this
+// runs.
+import ./clock { minutes_per_day }
+import ./crew { Crew }
+import ./hours { is_open }
+import ./route { Leg, Section, duration }
+
+pub spec fn is_open_throughout(section: Section, entry: Int) -> Bool {
+  every minute in entry..entry + section.minutes { is_open(section.hours, minute) }
+}
+
+pub spec fn misses_closures(section: Section, entry: Int) -> Bool {
+  every closure in section.closures {
+    closure.until <= entry or entry + section.minutes <= closure.from
+  }
+}
+
+// A barge can't stop or slow down on a leg, so its departure settles when it reaches each section.
+pub spec fn entry_time(leg: Leg, index: Int, departure: Int) -> Int {
+  departure + duration(leg.sections.first_items(index))
+}
+
+pub spec fn sailing_day(crew: Crew, minute: Int) -> Int {
+  (minute - crew.day.start).floor_div(minutes_per_day)
+}
+
+pub spec fn ends_before_night(leg: Leg, crew: Crew, departure: Int) -> Bool {
+  morning = sailing_day(crew, departure) * minutes_per_day + crew.day.start
+  departure + duration(leg.sections) <= morning + crew.day.minutes
+}
+
+// The part of safety that repeats every week.
+pub spec fn keeps_hours(leg: Leg, crew: Crew, departure: Int) -> Bool {
+  ends_before_night(leg, crew, departure) and every index, section in leg.sections {
+    is_open_throughout(section, entry_time(leg, index, departure))
+  }
+}
+
+pub spec fn meets_no_closure(leg: Leg, departure: Int) -> Bool {
+  every index, section in leg.sections {
+    misses_closures(section, entry_time(leg, index, departure))
+  }
+}
+
+// A crew that hasn't yet worked that day can leave then, and reach the next mooring.
+pub spec fn is_safe_departure(leg: Leg, crew: Crew, departure: Int) -> Bool {
+  duration(leg.sections) <= crew.daily_limit
+    and keeps_hours(leg, crew, departure)
+    and meets_no_closure(leg, departure)
+}
