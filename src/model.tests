@@ -1,0 +1,136 @@
+// A slow model of SPEC.md that goes a minute at a time, and random voyages to try it on. Its rules
+// call nothing of the library's.
+import random
+import ./clock { Span }
+import ./crew { Crew }
+import ./hours { Period }
+import ./route { Kind, Length, Place, Route, Section }
+import ./samples
+
+// These are minutes of the day, and `until` is the smaller if the hours run past midnight.
+pub data Shift { weekdays: List<Int>, from: Int, until: Int }
+pub data Obstacle { kind: Kind, minutes: Int, shifts: List<Shift>, closures: List<Span> }
+pub type Part = berth(metres: Int) | obstacle(Obstacle)
+
+// The first part and the last are berths that fit.
+pub data World { parts: List<Part>, barge: Int, limit: Int, crew_shift: Shift, ready: Int }
+
+const every_day: List<Int> = [0, 1, 2, 3, 4, 5, 6]
+
+fn Shift.includes(self, minute: Int) -> Bool {
+  day = minute / 1440
+  time = minute % 1440
+  if @from < @until { return @weekdays.has(day % 7) and @from <= time < @until }
+  (time >= @from and @weekdays.has(day % 7)) or (time < @until and @weekdays.has((day - 1) % 7))
+}
+
+fn Obstacle.is_usable(self, minute: Int) -> Bool {
+  (@kind is :reach or @shifts.any(shift => shift.includes(minute)))
+    and not @closures.any(closure => closure.from <= minute < closure.until)
+}
+
+// Returns the positions of the parts where the barge may lie.
+pub fn World.berths(self) -> List<Int> {
+  var berths = List<Int>()
+  for at, part in @parts {
+    if part is :berth(metres) and metres >= @barge { berths.push(at) }
+  }
+
+  berths
+}
+
+// Sails between two parts without stopping, and returns the arrival if nothing forbids it.
+pub fn World.run(self, from: Int, to: Int, departure: Int) -> Int? {
+  var now = departure
+  for part in @parts[from..to] {
+    :obstacle(obstacle) = part else continue
+    for _ in 0..obstacle.minutes {
+      if not @crew_shift.includes(now) or not obstacle.is_usable(now) { return none }
+      now += 1
+    }
+  }
+
+  if now - departure <= @limit { now } else { none }
+}
+
+// Most times are round, so that they often tie, and some are a minute off.
+fn about(edit rng: random.Rng, low: Int, high: Int) -> Int {
+  nudge = if rng.below(4) == 0 { rng.below(3) - 1 } else { 0 }
+  low + 30 * rng.below((high - low) / 30 + 1) + nudge
+}
+
+fn random_shift(edit rng: random.Rng) -> Shift {
+  var weekdays = every_day
+  for _ in 0..rng.below(5) { _ = weekdays.remove(rng.below(weekdays.size)) }
+  from = about(edit rng, 240, 1080)
+  Shift { weekdays, from, until: (from + about(edit rng, 60, 900)) % 1440 }
+}
+
+fn random_obstacle(edit rng: random.Rng, ready: Int) -> Part {
+  kind = Kind.all[rng.below(3)]
+  var shifts = List<Shift>(), closures = List<Span>()
+  for _ in 0..=rng.below(3) { shifts.push(random_shift(edit rng)) }
+  for _ in 0..rng.below(3) {
+    from = ready + about(edit rng, -600, 3000)
+    closures.push(Span { from, until: from + about(edit rng, 30, 1500) })
+  }
+
+  minutes = about(edit rng, 30, if kind is :reach { 180 } else { 60 })
+  :obstacle(Obstacle { kind, minutes, shifts, closures })
+}
+
+pub fn random_world(seed: u64) -> World {
+  var rng = random.new(seed)
+  ready = samples.may("03 00:00") + about(edit rng, 0, 10_080)
+  var parts: List<Part> = [:berth(40)]
+  for berths_left in reverse 0..=rng.below(8) {
+    for _ in 0..=rng.below(2) { parts.push(random_obstacle(edit rng, ready)) }
+    parts.push(:berth(if berths_left > 0 and rng.below(5) == 0 { 39 } else { 40 + rng.below(2) }))
+  }
+
+  from = about(edit rng, 240, 720)
+  crew_shift = Shift {
+    weekdays: every_day,
+    from,
+    until: (from + about(edit rng, 600, 1080)) % 1440,
+  }
+
+  World { parts, barge: 40, limit: about(edit rng, 240, 600), crew_shift, ready }
+}
+
+// The rest puts a world in the library's terms.
+
+fn Shift.times(self) -> Text {
+  [@from, @until].map(time => "{(time / 60).zero_pad(2)}:{(time % 60).zero_pad(2)}").join("-")
+}
+
+fn Shift.line(self) -> Text {
+  names = ["mon", "tue", "wed", "thu", "fri", "sat", "sun"]
+  "{@weekdays.map(day => names[day]).join(",")} {@times()}"
+}
+
+fn Part.place(self, name: Str) -> Place {
+  match self {
+    :berth(metres) => samples.mooring(name, Length.units(metres * 100))
+    :obstacle(Obstacle { kind, minutes, shifts, closures }) => {
+      lines = if kind is :reach { ["00:00-24:00"] } else { shifts.map(shift => shift.line()) }
+      :section(Section {
+        kind,
+        name,
+        minutes,
+        hours: samples.weekly(lines.map(line => line[..])),
+        closures,
+      })
+    }
+  }
+}
+
+// Each place between the ends is named by its position.
+pub fn World.route(self) -> Route {
+  samples.through(List.filled_by(@parts.size - 2, at => @parts[at + 1].place("{at + 1}")))
+}
+
+pub fn World.crew(self) -> Crew {
+  day: Period = hours.parse_period(@crew_shift.times()) else panic("that's a period")
+  Crew { daily_limit: @limit, day }
+}

@@ -1,0 +1,79 @@
+// Lists the windows in which a barge can leave a mooring and be sure of reaching the next.
+import ./clock { Minute, Span }
+import ./crew { Crew }
+import ./departures
+import ./hours
+import ./route { Leg, Section }
+import ./safety { entry_time, is_open_throughout, is_safe_departure, misses_closures }
+
+pub spec fn covers(windows: [Span], minute: Int) -> Bool {
+  any window in windows { window.from <= minute < window.until }
+}
+
+// Returns the leg's safe departures during `period`, in order, for a crew that hasn't yet worked
+// on the day.
+pub fn departure_windows(leg: Leg, crew: Crew, period: Span) -> List<Span> {
+  claim every window in result { period.from <= window.from and window.until <= period.until }
+  claim every minute in period.from..period.until {
+    covers(result, minute) == is_safe_departure(leg, crew, minute)
+  }
+
+  var windows = List<Span>(), searched = period.from
+  while searched < period.until {
+    invariant period.from <= searched <= period.until
+    invariant every window in windows { period.from <= window.from and window.until <= searched }
+    invariant every minute in period.from..searched {
+      covers(windows, minute) == is_safe_departure(leg, crew, minute)
+    }
+
+    from = departures.next_departure(leg, crew, searched) else break
+    if from >= period.until { break }
+    searched = min(from + slack(leg, crew, from) + 1, period.until)
+    windows.push(Span { from, until: searched })
+  }
+
+  windows
+}
+
+// Returns how many minutes a safe departure can be put off, and stay safe all the while.
+fn slack(leg: Leg, crew: Crew, departure: Minute) -> Int {
+  proved require is_safe_departure(leg, crew, departure)
+
+  claim result >= 0
+  claim every later in departure..=departure + result { is_safe_departure(leg, crew, later) }
+
+  var spare = crew.minutes_until_night(departure) - leg.minutes(), entry = departure
+  for index, section in leg.sections {
+    invariant entry == entry_time(leg, index, departure)
+    invariant 0 <= spare <= crew.minutes_until_night(departure) - leg.minutes()
+    invariant every passed in 0..index {
+      stays_passable(leg.sections[passed], entry_time(leg, passed, departure), spare)
+    }
+
+    spare = section_slack(section, entry, spare)
+    entry += section.minutes
+  }
+
+  spare
+}
+
+spec fn stays_passable(section: Section, entry: Int, spare: Int) -> Bool {
+  until = entry + section.minutes + spare
+  (every minute in entry..until { hours.is_open(section.hours, minute) })
+    and every closure in section.closures { closure.until <= entry or until <= closure.from }
+}
+
+fn section_slack(section: Section, entry: Minute, at_most: Int) -> Int {
+  proved require at_most >= 0
+  proved require is_open_throughout(section, entry) and misses_closures(section, entry)
+
+  claim 0 <= result <= at_most and stays_passable(section, entry, result)
+
+  exit = entry + section.minutes
+  var until = hours.open_until(section.hours, exit, exit + at_most)
+  for closure in section.closures {
+    if closure.from >= exit { until = min(until, closure.from) }
+  }
+
+  until - exit
+}

@@ -1,0 +1,53 @@
+import ./model
+import ./samples { bridge, closed, lock, may, only_leg, reach }
+
+const eight_hours = Crew { daily_limit: 480 }
+
+// As a skipper would say it, with the last minute at which the barge may leave.
+fn window(first: Str, last: Str) -> Span { Span { from: may(first), until: may(last) + 1 } }
+
+test "a window ends at whichever comes first of a shut lock, a closure and the night" {
+  leg = only_leg([
+    closed(reach(30), may("03 10:00"), may("03 10:15")),
+    lock(20, ["07:00-12:00", "13:00-23:00"]),
+  ])
+  expect departure_windows(leg, eight_hours, window("03 00:00", "03 23:59")) == [
+    window("03 06:30", "03 09:30"),
+    window("03 10:15", "03 11:10"),
+    window("03 12:30", "03 21:10"),
+  ]
+}
+
+test "a window may be a single minute, and is cut to the period that's asked for" {
+  leg = only_leg([bridge(5, ["09:00-09:05", "10:00-11:00"])])
+  expect departure_windows(leg, eight_hours, window("03 10:30", "04 10:10")) == [
+    window("03 10:30", "03 10:55"),
+    window("04 09:00", "04 09:00"),
+    window("04 10:00", "04 10:10"),
+  ]
+}
+
+test "a leg that's longer than the daily limit has no windows" {
+  expect departure_windows(only_leg([reach(481)]), eight_hours, window("03 00:00", "30 00:00"))
+    == []
+}
+
+test "the windows are the model's" (seed: u64) {
+  world = model.random_world(seed)
+  berths = world.berths()
+  period = Span { from: world.ready, until: world.ready + 2 * 1440 }
+
+  var expected = List<Span>()
+  for minute in period.from..period.until {
+    if world.run(berths[0], berths[1], minute) is none { continue }
+    from = if expected.last()?.until == minute {
+      expected.remove(expected.size - 1).from
+    } else {
+      minute
+    }
+
+    expected.push(Span { from, until: minute + 1 })
+  }
+
+  expect departure_windows(world.route().legs(40)[0], world.crew(), period) == expected
+}
