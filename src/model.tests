@@ -53,6 +53,36 @@ pub fn World.run(self, from: Int, to: Int, departure: Int) -> Int? {
   if now - departure <= @limit { now } else { none }
 }
 
+// Tries every way of waiting and sailing from `start` on, and returns the first arrival that's no
+// later than `horizon`.
+pub fn World.first_arrival(self, start: Int, horizon: Int) -> Int? {
+  berths = @berths()
+
+  // For each berth, the least that the crew can have worked today with the barge lying there.
+  var least_worked: List<Int?> = List.filled(berths.size, none)
+  var arrivals = Map<Int, List<(Int, Int)>>()
+  least_worked[0] = 0
+  for now in start..=horizon {
+    for (berth, worked) in arrivals.swap_remove(now) else [] {
+      least_worked[berth] = min(worked, least_worked[berth] else worked)
+    }
+
+    if least_worked[berths.size - 1] is not none { return now }
+
+    for berth in 0..berths.size - 1 {
+      if least_worked[berth] is none { break }
+      if now % 1440 == @crew_shift.from { least_worked[berth] = 0 }
+      arrival = @run(berths[berth], berths[berth + 1], now) else continue
+      worked = (least_worked[berth] else panic("the barge can be there")) + arrival - now
+      if worked <= @limit {
+        arrivals.get_or_insert(arrival, []).push((berth + 1, worked))
+      }
+    }
+  }
+
+  none
+}
+
 // Most times are round, so that they often tie, and some are a minute off.
 fn about(edit rng: random.Rng, low: Int, high: Int) -> Int {
   nudge = if rng.below(4) == 0 { rng.below(3) - 1 } else { 0 }

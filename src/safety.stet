@@ -48,3 +48,35 @@ pub spec fn is_safe_departure(leg: Leg, crew: Crew, departure: Int) -> Bool {
     and keeps_hours(leg, crew, departure)
     and meets_no_closure(leg, departure)
 }
+
+// A schedule has a departure for each leg. This is when the barge has sailed all of those given.
+pub spec fn moored_at(legs: [Leg], ready: Int, departures: [Int]) -> Int {
+  done = departures.size
+  if 0 < done <= legs.size {
+    departures[done - 1] + duration(legs[done - 1].sections)
+  } else {
+    ready
+  }
+}
+
+// The minutes that those departures have the crew sailing and locking on one sailing day.
+pub spec fn minutes_worked(legs: [Leg], crew: Crew, departures: [Int], day: Int) -> Int {
+  claim result >= 0
+
+  if not 0 < departures.size <= legs.size { return 0 }
+  last = departures.size - 1
+  is_on_day = sailing_day(crew, departures[last]) == day
+  minutes_worked(legs, crew, departures[..last], day)
+    + if is_on_day { duration(legs[last].sections) } else { 0 }
+}
+
+pub spec fn is_safe_schedule(legs: [Leg], crew: Crew, ready: Int, departures: [Int]) -> Bool {
+  departures.size == legs.size
+    and (every index, departure in departures {
+      moored_at(legs, ready, departures[..index]) <= departure
+        and is_safe_departure(legs[index], crew, departure)
+    })
+    and every day: Int {
+      minutes_worked(legs, crew, departures, day) <= crew.daily_limit
+    }
+}

@@ -1,0 +1,95 @@
+part of schedule
+
+// After the departures in `before`, the next leg could safely start at `departure`.
+spec fn may_follow(legs: [Leg], crew: Crew, before: [Int], departure: Int) -> Bool {
+  before.size < legs.size
+    and is_safe_departure(legs[before.size], crew, departure)
+    and minutes_worked(legs, crew, before, sailing_day(crew, departure))
+        + duration(legs[before.size].sections)
+      <= crew.daily_limit
+}
+
+spec fn is_first_chance(
+  legs: [Leg],
+  crew: Crew,
+  ready: Int,
+  before: [Int],
+  departure: Int,
+) -> Bool {
+  moored_at(legs, ready, before) <= departure
+    and may_follow(legs, crew, before, departure)
+    and every earlier in moored_at(legs, ready, before)..departure {
+      not may_follow(legs, crew, before, earlier)
+    }
+}
+
+spec fn is_prompt(legs: [Leg], crew: Crew, ready: Int, departures: [Int]) -> Bool {
+  every index, departure in departures {
+    is_first_chance(legs, crew, ready, departures[..index], departure)
+  }
+}
+
+proof fn prompt_stays_ahead(
+  legs: [Leg],
+  crew: Crew,
+  ready: Int,
+  prompt: [Minute],
+  other: [Minute],
+  count: Int,
+) {
+  require prompt.size == legs.size and is_prompt(legs, crew, ready, prompt)
+  require is_safe_schedule(legs, crew, ready, other), 0 <= count <= legs.size
+
+  claim every index in 0..count { prompt[index] <= other[index] }
+
+  if count > 0 {
+    last = count - 1
+    prompt_stays_ahead(legs, crew, ready, prompt, other, last)
+    day = sailing_day(crew, other[last])
+    departures_rise(legs, crew, ready, other, last)
+    ahead_has_worked_less(legs, crew, prompt[..last], other[..last], day)
+    work_adds_up(legs, crew, other, count, day)
+
+    // Naming this saves the prover a long search.
+    prove minutes_worked(legs, crew, other[..count], day)
+      == minutes_worked(legs, crew, other[..last], day) + duration(legs[last].sections)
+
+    // The other schedule keeps to the limit on that day, so the prompt one has room for this leg.
+    prove minutes_worked(legs, crew, other, day) <= crew.daily_limit
+    prove may_follow(legs, crew, prompt[..last], other[last])
+    prove is_first_chance(legs, crew, ready, prompt[..last], prompt[last])
+  }
+}
+
+proof fn departures_rise(legs: [Leg], crew: Crew, ready: Int, departures: [Int], last: Int) {
+  require is_safe_schedule(legs, crew, ready, departures), 0 <= last < legs.size
+
+  claim every index in 0..=last { departures[index] <= departures[last] }
+
+  if last > 0 { departures_rise(legs, crew, ready, departures, last - 1) }
+}
+
+// A leg that the barge ahead sails on `day`, the other can't sail before it, nor in time after it.
+proof fn ahead_has_worked_less(legs: [Leg], crew: Crew, ahead: [Int], other: [Int], day: Int) {
+  require ahead.size == other.size
+  require every index in 0..ahead.size {
+    ahead[index] <= other[index] and sailing_day(crew, other[index]) <= day
+  }
+
+  claim minutes_worked(legs, crew, ahead, day) <= minutes_worked(legs, crew, other, day)
+
+  if ahead.size > 0 {
+    ahead_has_worked_less(legs, crew, ahead[..ahead.size - 1], other[..other.size - 1], day)
+  }
+}
+
+proof fn work_adds_up(legs: [Leg], crew: Crew, departures: [Int], count: Int, day: Int) {
+  require 0 <= count <= departures.size <= legs.size
+
+  claim minutes_worked(legs, crew, departures[..count], day)
+    <= minutes_worked(legs, crew, departures, day)
+
+  if count < departures.size {
+    work_adds_up(legs, crew, departures[..departures.size - 1], count, day)
+  }
+}

@@ -1,0 +1,51 @@
+import ./hours
+import ./model
+import ./samples { lock, may, mooring, reach, through }
+
+const eight_hours = Crew { daily_limit: 480 }
+
+test "a day may use the whole limit, and not a minute more" {
+  exact = through([reach(300), mooring("A"), reach(180)]).legs(40)
+  expect earliest(exact, eight_hours, may("03 08:00")) == [may("03 08:00"), may("03 13:00")]
+
+  over = through([reach(300), mooring("A"), reach(181)]).legs(40)
+  expect earliest(over, eight_hours, may("03 08:00")) == [may("03 08:00"), may("04 06:00")]
+}
+
+test "locking counts toward the limit, and waiting doesn't" {
+  legs =
+    through([reach(440), mooring("A"), lock(40, ["18:00-20:00"]), mooring("B"), reach(1)]).legs(40)
+  expect earliest(legs, eight_hours, may("03 06:00"))
+    == [may("03 06:00"), may("03 18:00"), may("04 06:00")]
+}
+
+test "the crew stops early if the last mooring within its limit is too short" {
+  canal = through([reach(200), mooring("A"), reach(200), mooring("B", 30), reach(200)])
+  expect earliest(canal.legs(40), eight_hours, may("03 06:00"))
+    == [may("03 06:00"), may("04 06:00")]
+}
+
+test "midnight doesn't give a night crew a new limit" {
+  crew = Crew { daily_limit: 240, day: hours.parse_period("20:00-06:00") else panic("a period") }
+  legs = through([reach(240), mooring("A"), reach(60)]).legs(40)
+  expect earliest(legs, crew, may("03 20:00")) == [may("03 20:00"), may("04 20:00")]
+}
+
+test "the leg that can't be sailed is named" {
+  legs = through([reach(60), mooring("A"), reach(481)]).legs(40)
+  expect earliest(legs, eight_hours, may("03 06:00")) fails Impassable {
+    leg: Leg { from: route.Mooring { name: "A", .. }, .. },
+  }
+}
+
+test "the arrival is the model's" (seed: u64) {
+  world = model.random_world(seed)
+  legs = world.route().legs(40)
+  chosen = earliest(legs, world.crew(), world.ready) catch _ {
+    expect world.first_arrival(world.ready, world.ready + 21 * 1440) is none
+    return
+  }
+
+  arrival = chosen[legs.size - 1] + legs[legs.size - 1].minutes()
+  expect world.first_arrival(world.ready, arrival) == arrival
+}
