@@ -80,3 +80,5 @@ pub spec fn is_safe_schedule(legs: [Leg], crew: Crew, ready: Int, departures: [I
       minutes_worked(legs, crew, departures, day) <= crew.daily_limit
     }
 }
+
+pub spec fn arrival_by(legs: [Leg], departures: [Int]) -> Int { moored_at(legs, 0, departures) }

@@ -3,7 +3,9 @@ import ./clock { Minute }
 import ./crew { Crew }
 import ./departures { next_departure }
 import ./route { Leg, duration }
-import ./safety { is_safe_departure, is_safe_schedule, minutes_worked, moored_at, sailing_day }
+import ./safety {
+  arrival_by, is_safe_departure, is_safe_schedule, minutes_worked, moored_at, sailing_day,
+}
 
 part proofs/schedule
 
@@ -65,4 +67,62 @@ pub fn earliest(legs: [Leg], crew: Crew, ready: Minute) -> List<Minute> {
   }
 
   chosen
+}
+
+// Returns when a schedule reaches the end of its last leg.
+pub fn arrival(legs: [Leg], departures: [Minute]) -> Minute {
+  proved require departures.size == legs.size > 0
+
+  claim result == arrival_by(legs, departures)
+
+  departures[legs.size - 1] + legs[legs.size - 1].minutes()
+}
+
+// Returns the safe schedule that starts last, of those that arrive no later than `known` does. A
+// later start never arrives sooner, so it's found by halving.
+pub fn latest(legs: [Leg], crew: Crew, ready: Minute, known: [Minute]) -> List<Minute> {
+  proved require legs.size > 0 and is_safe_schedule(legs, crew, ready, known)
+
+  claim succeeds
+    and is_safe_schedule(legs, crew, ready, result)
+    and arrival_by(legs, result) <= arrival_by(legs, known)
+  claim if succeeds {
+    every other: List<Minute> {
+      if is_safe_schedule(legs, crew, ready, other)
+          and arrival_by(legs, other) <= arrival_by(legs, known) {
+        other[0] <= result[0]
+      }
+    }
+  }
+
+  deadline = arrival(legs, known)
+  var best = copy known, too_late = deadline + 1
+  prove misses_deadline_from(legs, crew, ready, too_late, deadline) by {
+    late_start_is_late(legs, crew, ready, deadline)
+  }
+
+  while best[0] + 1 < too_late {
+    invariant is_safe_schedule(legs, crew, ready, best) and arrival_by(legs, best) <= deadline
+    invariant misses_deadline_from(legs, crew, ready, too_late, deadline)
+    decreases too_late - best[0]
+
+    middle = best[0] + (too_late - best[0]) / 2
+    tried = earliest(legs, crew, middle)
+    proof start_only_matters_first(legs, crew, middle, ready, tried)
+    if arrival(legs, tried) <= deadline {
+      best = tried
+    } else {
+      prove every other: List<Minute> {
+        if is_safe_schedule(legs, crew, ready, other) and middle <= other[0] {
+          arrival_by(legs, other) > deadline
+        }
+      } by {
+        start_only_matters_first(legs, crew, ready, middle, other)
+      }
+
+      too_late = middle
+    }
+  }
+
+  best
 }

@@ -38,14 +38,36 @@ test "the leg that can't be sailed is named" {
   }
 }
 
-test "the arrival is the model's" (seed: u64) {
+fn latest_start(via: List<route.Place>, ready: Minute) -> Minute {
+  legs = through(via).legs(40)
+  latest(legs, eight_hours, ready, earliest(legs, eight_hours, ready))[0]
+}
+
+test "with nothing to wait for, there's no later start" {
+  expect latest_start([reach(60), mooring("A"), reach(60)], may("03 08:00")) == may("03 08:00")
+}
+
+test "a wait for a lock can be spent at the start instead" {
+  expect latest_start([reach(60), mooring("A"), lock(20, ["wed 10:00-12:00"])], may("03 08:00"))
+    == may("05 09:00")
+}
+
+test "the latest start leaves room for the crew's night" {
+  expect latest_start([reach(400), mooring("A"), reach(400)], may("03 08:00")) == may("03 15:20")
+}
+
+test "the earliest arrival and the latest start are the model's" (seed: u64) {
   world = model.random_world(seed)
   legs = world.route().legs(40)
-  chosen = earliest(legs, world.crew(), world.ready) catch _ {
+  soonest = earliest(legs, world.crew(), world.ready) catch _ {
     expect world.first_arrival(world.ready, world.ready + 21 * 1440) is none
     return
   }
 
-  arrival = chosen[legs.size - 1] + legs[legs.size - 1].minutes()
-  expect world.first_arrival(world.ready, arrival) == arrival
+  arrives = arrival(legs, soonest)
+  expect world.first_arrival(world.ready, arrives) == arrives
+
+  start = latest(legs, world.crew(), world.ready, soonest)[0]
+  expect world.first_arrival(start, arrives) == arrives
+  expect world.first_arrival(start + 1, arrives) is none
 }

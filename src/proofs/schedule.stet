@@ -93,3 +93,42 @@ proof fn work_adds_up(legs: [Leg], crew: Crew, departures: [Int], count: Int, da
     work_adds_up(legs, crew, departures[..departures.size - 1], count, day)
   }
 }
+
+spec fn misses_deadline_from(
+  legs: [Leg],
+  crew: Crew,
+  ready: Int,
+  start: Int,
+  deadline: Int,
+) -> Bool {
+  every other: List<Minute> {
+    if legs.size > 0 and is_safe_schedule(legs, crew, ready, other) and start <= other[0] {
+      arrival_by(legs, other) > deadline
+    }
+  }
+}
+
+proof fn late_start_is_late(legs: [Leg], crew: Crew, ready: Int, deadline: Int) {
+  claim misses_deadline_from(legs, crew, ready, deadline + 1, deadline)
+
+  prove every other: List<Minute> {
+    if legs.size > 0 and is_safe_schedule(legs, crew, ready, other) {
+      other[0] <= arrival_by(legs, other)
+    }
+  } by {
+    departures_rise(legs, crew, ready, other, legs.size - 1)
+  }
+}
+
+proof fn start_only_matters_first(
+  legs: [Leg],
+  crew: Crew,
+  ready: Int,
+  other_ready: Int,
+  departures: [Int],
+) {
+  require legs.size > 0 and is_safe_schedule(legs, crew, ready, departures)
+
+  claim ready <= departures[0]
+  claim if other_ready <= departures[0] { is_safe_schedule(legs, crew, other_ready, departures) }
+}
