@@ -46,11 +46,11 @@ spec fn is_of_use(place: Place, barge: Length) -> Bool {
   }
 }
 
-spec fn as_places(sections: [Section]) -> [Place] {
+pub spec fn as_places(sections: [Section]) -> [Place] {
   sections.map(section => Place.section(section))
 }
 
-spec fn places_along(legs: [Leg]) -> [Place] {
+pub spec fn places_along(legs: [Leg]) -> [Place] {
   legs.flat_map(leg => as_places(leg.sections) + [Place.mooring(leg.to)])
 }
 

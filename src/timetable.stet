@@ -1,0 +1,136 @@
+// Turns a schedule into an account of where the barge is at each minute.
+import ./clock { Minute, minutes_per_day }
+import ./crew { Crew }
+import ./route { Leg, Place, as_places, duration, places_along }
+import ./safety {
+  arrival_by, entry_time, is_open_throughout, is_safe_departure, is_safe_schedule, minutes_worked,
+  misses_closures, sailing_day,
+}
+
+// A visit to a mooring takes no time if the barge sails straight past.
+pub data Visit { place: Place, from: Minute, until: Minute }
+
+// The visits account for each minute from `start` to `end` once.
+pub spec fn runs_between(visits: [Visit], start: Int, end: Int) -> Bool {
+  if visits.size == 0 { return start == end }
+  visits[0].from == start
+    and visits[visits.size - 1].until == end
+    and every index in 1..visits.size { visits[index].from == visits[index - 1].until }
+}
+
+// A barge may stay at a mooring. Anywhere else it keeps moving, and only in the crew's day.
+pub spec fn is_safe_visit(visit: Visit, crew: Crew) -> Bool {
+  match visit.place {
+    :mooring(_) => visit.from <= visit.until
+    :section(section) => visit.until == visit.from + section.minutes
+      and is_open_throughout(section, visit.from)
+      and misses_closures(section, visit.from)
+      and visit.until
+        <= sailing_day(crew, visit.from) * minutes_per_day + crew.day.start + crew.day.minutes
+  }
+}
+
+pub spec fn minutes_under_way(visits: [Visit], crew: Crew, day: Int) -> Int {
+  visits.sum(visit => if visit.place is :section(_) and sailing_day(crew, visit.from) == day {
+    visit.until - visit.from
+  } else {
+    0
+  })
+}
+
+// Lists each place after the start, up to the last mooring.
+pub fn visits(legs: [Leg], crew: Crew, departures: [Minute]) -> List<Visit> {
+  proved require departures.size > 0 and is_safe_schedule(legs, crew, departures[0], departures)
+
+  claim result.map(visit => visit.place) == places_along(legs)
+  claim runs_between(result, departures[0], arrival_by(legs, departures))
+  claim every visit in result { is_safe_visit(visit, crew) }
+  claim every day: Int {
+    minutes_under_way(result, crew, day) == minutes_worked(legs, crew, departures, day)
+  }
+
+  var all = List<Visit>()
+  for index, leg in legs {
+    invariant all.map(visit => visit.place) == places_along(legs[..index])
+    invariant runs_between(
+      all,
+      departures[0],
+      departures.get(index) else arrival_by(legs, departures),
+    )
+    invariant every visit in all { is_safe_visit(visit, crew) }
+    invariant every day: Int {
+      minutes_under_way(all, crew, day) == minutes_worked(legs, crew, departures[..index], day)
+    }
+
+    arrives = departures[index] + leg.minutes()
+    all.append(visits_under_way(leg, crew, departures[index]))
+    all.push(Visit {
+      place: :mooring(leg.to),
+      from: arrives,
+      until: departures.get(index + 1) else arrives,
+    })
+  }
+
+  all
+}
+
+fn visits_under_way(leg: Leg, crew: Crew, departure: Minute) -> List<Visit> {
+  proved require is_safe_departure(leg, crew, departure)
+
+  claim result.map(visit => visit.place) == as_places(leg.sections)
+  claim runs_between(result, departure, departure + duration(leg.sections))
+  claim every visit in result { is_safe_visit(visit, crew) }
+  claim every day: Int {
+    minutes_under_way(result, crew, day)
+      == if day == sailing_day(crew, departure) { duration(leg.sections) } else { 0 }
+  }
+
+  var passed = List<Visit>(), now = departure
+  for index, section in leg.sections {
+    invariant now == entry_time(leg, index, departure) and departure <= now
+    invariant passed.map(visit => visit.place) == as_places(leg.sections[..index])
+    invariant runs_between(passed, departure, now)
+    invariant every visit in passed { is_safe_visit(visit, crew) }
+    invariant every day: Int {
+      minutes_under_way(passed, crew, day)
+        == if day == sailing_day(crew, departure) { now - departure } else { 0 }
+    }
+
+    prove now + section.minutes <= departure + duration(leg.sections)
+    prove sailing_day(crew, now) == sailing_day(crew, departure)
+    passed.push(Visit { place: :section(section), from: now, until: now + section.minutes })
+    now += section.minutes
+  }
+
+  passed
+}
+
+// Passing a bridge counts as sailing, and a night's rest as waiting.
+pub data Totals { sailing: Int = 0, locking: Int = 0, waiting: Int = 0 }
+
+pub fn totals(visits: [Visit]) -> Totals {
+  claim if visits.size > 0 and runs_between(visits, visits[0].from, visits[visits.size - 1].until) {
+    result.sailing + result.locking + result.waiting
+      == visits[visits.size - 1].until - visits[0].from
+  }
+
+  var sums = Totals {}
+  for index, visit in visits {
+    invariant if visits.size > 0
+        and runs_between(visits, visits[0].from, visits[visits.size - 1].until) {
+      sums.sailing + sums.locking + sums.waiting
+        == if index == 0 { 0 } else { visits[index - 1].until - visits[0].from }
+    }
+
+    minutes = visit.until - visit.from
+    match visit.place {
+      :mooring(_) => sums.waiting += minutes
+      :section(section) => match section.kind {
+        :lock => sums.locking += minutes
+        :reach | :bridge => sums.sailing += minutes
+      }
+    }
+  }
+
+  sums
+}
