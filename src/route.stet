@@ -39,7 +39,7 @@ pub fn Leg.minutes(self) -> Int {
   @sections.sum(section => Int(section.minutes))
 }
 
-spec fn is_of_use(place: Place, barge: Length) -> Bool {
+pub spec fn is_of_use(place: Place, barge: Length) -> Bool {
   match place {
     :mooring(mooring) => barge <= mooring.max_length
     :section(_) => true

@@ -1,0 +1,105 @@
+// Plans a voyage. This is where a user of the library starts.
+import ./clock { Minute }
+import ./crew { Crew }
+import ./route { Leg, Length, Mooring, Place, Route, is_of_use }
+import ./safety { arrival_by, is_safe_schedule, sailing_day }
+import ./schedule
+import ./timetable { Totals, Visit, is_safe_visit, minutes_under_way, runs_between }
+
+pub data Stop { mooring: Mooring, from: Minute, until: Minute, is_overnight: Bool }
+
+// A voyage starts when the barge casts off, so time at the first mooring isn't part of it.
+pub data Voyage {
+  departure: Minute,
+  arrival: Minute,
+  timetable: List<Visit>,
+  stops: List<Stop>,
+  totals: Totals,
+}
+
+// Both voyages have the earliest possible arrival. One leaves as soon as it safely can, and the
+// other as late as it can.
+pub data Plan { soonest: Voyage, latest: Voyage }
+
+pub spec fn are_the_waits(stops: [Stop], visits: [Visit]) -> Bool {
+  stops.map(stop => Visit { place: :mooring(stop.mooring), from: stop.from, until: stop.until })
+    == visits.filter(visit => visit.place is :mooring(_) and visit.from < visit.until)
+}
+
+pub spec fn is_safe_voyage(voyage: Voyage, route: Route, barge: Length, crew: Crew) -> Bool {
+  visits = voyage.timetable
+  totals = voyage.totals
+  visits.map(visit => visit.place)
+      == route.via.filter(place => is_of_use(place, barge)) + [Place.mooring(route.to)]
+    and runs_between(visits, voyage.departure, voyage.arrival)
+    and (every visit in visits { is_safe_visit(visit, crew) })
+    and (every day: Int { minutes_under_way(visits, crew, day) <= crew.daily_limit })
+    and are_the_waits(voyage.stops, visits)
+    and (every stop in voyage.stops { barge <= stop.mooring.max_length })
+    and totals.sailing + totals.locking + totals.waiting == voyage.arrival - voyage.departure
+}
+
+// Plans for a barge that's ready to leave at `ready`, with a crew that hasn't yet worked that day.
+// It fails with `route.MooringTooShort` or `schedule.Impassable` if there's no safe voyage.
+pub fn plan(route: Route, barge: Length, crew: Crew, ready: Minute) -> Plan {
+  claim if succeeds {
+    barge <= route.from.max_length and barge <= route.to.max_length
+  }
+
+  claim if succeeds {
+    is_safe_voyage(result.soonest, route, barge, crew)
+      and is_safe_voyage(result.latest, route, barge, crew)
+  }
+
+  claim if succeeds {
+    ready <= result.soonest.departure <= result.latest.departure
+      and result.latest.arrival == result.soonest.arrival
+  }
+
+  // If there's any safe schedule then there's a plan, and the schedule doesn't beat it.
+  claim if route.legs(barge) returns legs {
+    every other: List<Minute> {
+      if is_safe_schedule(legs, crew, ready, other) {
+        succeeds
+          and result.soonest.arrival <= arrival_by(legs, other)
+          and (other[0] <= result.latest.departure
+            or arrival_by(legs, other) > result.latest.arrival)
+      }
+    }
+  }
+
+  legs = route.legs(barge)
+  soonest = schedule.earliest(legs, crew, ready)
+  latest = schedule.latest(legs, crew, ready, soonest)
+  Plan { soonest: voyage_by(legs, crew, soonest), latest: voyage_by(legs, crew, latest) }
+}
+
+fn voyage_by(legs: [Leg], crew: Crew, departures: [Minute]) -> Voyage {
+  proved require departures.size > 0 and is_safe_schedule(legs, crew, departures[0], departures)
+
+  visits = timetable.visits(legs, crew, departures)
+  Voyage {
+    departure: departures[0],
+    arrival: schedule.arrival(legs, departures),
+    stops: stops_in(visits, crew),
+    totals: timetable.totals(visits),
+    timetable: visits,
+  }
+}
+
+fn stops_in(visits: [Visit], crew: Crew) -> List<Stop> {
+  claim are_the_waits(result, visits)
+  claim every stop in result {
+    stop.is_overnight == (sailing_day(crew, stop.from) < sailing_day(crew, stop.until))
+  }
+
+  var stops = List<Stop>()
+  for visit in visits {
+    if visit.place is :mooring(mooring) and visit.from < visit.until {
+      is_overnight = crew.day_number(visit.from) < crew.day_number(visit.until)
+      stops.push(Stop { mooring, from: visit.from, until: visit.until, is_overnight })
+    }
+  }
+
+  stops
+}

@@ -1,0 +1,73 @@
+import ./model
+import ./samples { lock, may, mooring, reach, through }
+
+const eight_hours = Crew { daily_limit: 480 }
+
+fn outline(voyage: Voyage) -> List<(Text, Minute, Minute, Bool)> {
+  voyage.stops.map(stop => (stop.mooring.name, stop.from, stop.until, stop.is_overnight))
+}
+
+test "a voyage with a wait for a lock and a night's rest" {
+  canal = through([
+    reach(60),
+    mooring("Quay"),
+    reach(30),
+    mooring("Jetty", 20),
+    lock(20, ["10:00-18:00"]),
+    reach(300),
+    mooring("Wharf"),
+    reach(200),
+  ])
+  planned = plan(canal, 38.5, eight_hours, may("03 07:00"))
+
+  expect planned.soonest.departure == may("03 07:00")
+  expect planned.soonest.arrival == may("04 09:20")
+  expect outline(planned.soonest) == [
+    ("Quay", may("03 08:00"), may("03 09:30"), false),
+    ("Wharf", may("03 15:20"), may("04 06:00"), true),
+  ]
+  expect planned.soonest.totals == Totals { sailing: 590, locking: 20, waiting: 970 }
+
+  expect planned.latest.departure == may("03 15:10")
+  expect outline(planned.latest) == [("Wharf", may("03 22:00"), may("04 06:00"), true)]
+}
+
+test "a lock is out of reach if the only mooring near it is too short" {
+  canal = through([lock(20, ["07:00-08:00"]), mooring("Jetty", 20), lock(20, ["15:00-16:00"])])
+  expect plan(canal, 20, eight_hours, may("03 07:00")).soonest.arrival == may("03 15:20")
+  expect plan(canal, 20.01, eight_hours, may("03 07:00")) fails schedule.Impassable { .. }
+}
+
+test "a route with nothing on it takes no time" {
+  planned = plan(through([]), 40, eight_hours, may("03 07:00"))
+  expect planned.latest.departure == may("03 07:00") and planned.latest.arrival == may("03 07:00")
+}
+
+test "the model can sail both voyages, stopping only where they say" (seed: u64) {
+  world = model.random_world(seed)
+  planned = plan(world.route(), 40, world.crew(), world.ready) catch _ { return }
+
+  for voyage in [planned.soonest, planned.latest] {
+    var at = 0, now = voyage.departure, worked = 0, waited = 0
+    for stop in voyage.stops {
+      next = stop.mooring.name.to_int() else panic("a stop is named by its position")
+      expect world.berths().has(next) and world.run(at, next, now) == stop.from
+      worked += stop.from - now
+      expect worked <= world.limit
+      if stop.is_overnight { worked = 0 }
+      waited += stop.until - stop.from
+      at = next
+      now = stop.until
+    }
+
+    expect world.run(at, world.parts.size - 1, now) == voyage.arrival
+    expect worked + voyage.arrival - now <= world.limit
+    expect voyage.totals.waiting == waited
+    expect voyage.totals.locking
+      == world.parts.sum(part => if part is :obstacle(each) and each.kind is :lock {
+        each.minutes
+      } else {
+        0
+      })
+  }
+}
