@@ -1,0 +1,73 @@
+// Reads a route from JSON. README.md describes the format.
+import json { Json }
+import ./clock { Minute, Span }
+import ./hours { Opening }
+import ./route { Kind, Length, Mooring, Place, Route, Section, TravelMinutes }
+
+pub type TimeText = Text where clock.parse(it) is not none, "must be a time like 2027-05-03T08:30"
+
+type HoursText = Text
+  where hours.parse(it) is not none, "must be hours like 07:00-19:00 or mon-fri,sun 07:00-19:00"
+
+data RouteEntry { from: MooringEntry, via: List<PlaceEntry>, to: MooringEntry }
+type PlaceEntry = mooring(MooringEntry) | reach(ReachEntry) | lock(GateEntry) | bridge(GateEntry)
+data MooringEntry { name: Text, max_length: Length }
+data ReachEntry { name: Text = "", minutes: TravelMinutes, closures: List<ClosureEntry> = [] }
+
+// `hours` has no default, since a lock whose hours were forgotten mustn't pass for always open.
+data GateEntry {
+  name: Text,
+  minutes: TravelMinutes,
+  hours: List<HoursText>,
+  closures: List<ClosureEntry> = [],
+}
+
+data ClosureEntry { from: TimeText, until: TimeText }
+  where (clock.parse(from), clock.parse(until)) is (some(start), some(end)) and start < end,
+    "must end after it starts"
+
+RouteEntry is Json
+PlaceEntry is Json { tag = :member("type") }
+
+// An unknown field is refused, so that a misspelled "closures" can't send a barge into one.
+pub fn parse(source: [u8]) -> Route {
+  entry = json.decode_strict<RouteEntry>(source)
+  Route {
+    from: entry.from.mooring(),
+    via: entry.via.map(each => each.place()),
+    to: entry.to.mooring(),
+  }
+}
+
+pub fn read_time(text: TimeText) -> Minute { clock.parse(text) else panic("a TimeText is a time") }
+
+fn PlaceEntry.place(self) -> Place {
+  match self {
+    :mooring(entry) => :mooring(entry.mooring())
+    :reach(entry) => :section(entry.section())
+    :lock(entry) => :section(entry.section(:lock))
+    :bridge(entry) => :section(entry.section(:bridge))
+  }
+}
+
+fn MooringEntry.mooring(self) -> Mooring { Mooring { name: @name, max_length: @max_length } }
+
+fn ReachEntry.section(self) -> Section {
+  Section {
+    kind: :reach,
+    name: @name,
+    minutes: @minutes,
+    hours: [hours.always_open],
+    closures: spans(@closures),
+  }
+}
+
+fn GateEntry.section(self, kind: Kind) -> Section {
+  openings: List<Opening> =
+    @hours.flat_map(line => hours.parse(line) else panic("an HoursText is hours"))
+  Section { kind, name: @name, minutes: @minutes, hours: openings, closures: spans(@closures) }
+}
+
+fn spans(closures: [ClosureEntry]) -> List<Span> {
+  closures.map(closure => Span { from: read_time(closure.from), until: read_time(closure.until) })
+}

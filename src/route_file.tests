@@ -1,0 +1,54 @@
+import ./samples { bridge, closed, lock, may, mooring, reach, through }
+
+const source = `
+  {
+    "from": {"name": "Start", "max_length": 100},
+    "via": [
+      {"type": "reach", "name": "Reach", "minutes": 30,
+       "closures": [{"from": "2027-05-04T08:00", "until": "2027-05-04T09:00"}]},
+      {"type": "mooring", "name": "Quay", "max_length": 38.5},
+      {"type": "lock", "name": "Lock", "minutes": 20, "hours": ["07:00-12:00", "mon-fri 13:00-19:00"],
+       "closures": [{"from": "2027-05-05 00:00", "until": "2027-05-07 00:00"}]},
+      {"type": "bridge", "name": "Bridge", "minutes": 5, "hours": []}
+    ],
+    "to": {"name": "End", "max_length": 100}
+  }
+  `
+
+test "each kind of place is read" {
+  expect parse(source) == through([
+    closed(reach(30), may("04 08:00"), may("04 09:00")),
+    mooring("Quay", 38.5),
+    closed(lock(20, ["07:00-12:00", "mon-fri 13:00-19:00"]), may("05 00:00"), may("07 00:00")),
+    bridge(5, []),
+  ])
+}
+
+fn complaint(right: Str, wrong: Str) -> Text {
+  _ = parse(source.replace(right, wrong)) catch e { return "{e}" }
+  "none"
+}
+
+test "a mistake is refused, with where it is" {
+  expect complaint(`"closures"`, `"closure"`)
+    == `"via[0]": line 5: closure isn't allowed here. Did you mean closures?`
+  expect complaint(`, "hours": []`, "") == `"via[3].hours": is needed`
+  expect complaint("mon-fri", "weekdays")
+    == `"via[2].hours[1]": must be hours like 07:00-19:00 or mon-fri,sun 07:00-19:00`
+  expect complaint("05-04T08", "05-32T08")
+    == `"via[0].closures[0].from": must be a time like 2027-05-03T08:30`
+  expect complaint("05-04T09", "05-04T08") == `"via[0].closures[0]": must end after it starts`
+  expect complaint(`"minutes": 30`, `"minutes": 0`) == `"via[0].minutes": must be 1 to 5259492000`
+  expect complaint("38.5", "0") == `"via[1].max_length": must be more than 0`
+  expect complaint("38.5", "38.499")
+    == `"via[1].max_length": must have at most 2 digits after the point`
+  expect complaint(`"bridge"`, `"tunnel"`)
+    == `"via[3].type": must be mooring, reach, lock or bridge`
+}
+
+test "a damaged file is read or refused, without a panic" (position: u16, new_byte: u8?) {
+  var damaged = copy source.bytes
+  index = Int(position) % damaged.size
+  if new_byte is some(byte) { damaged[index] = byte } else { damaged.truncate(index) }
+  _ = parse(damaged) catch _ { return }
+}
