@@ -1,0 +1,67 @@
+// Puts the library's answers into words for a skipper.
+import printf { replace_control_chars }
+import ./clock { Minute }
+import ./crew { Crew }
+import ./route { Leg, Mooring, Route }
+import ./voyage { Plan, Voyage }
+
+// A time after the year 9999 can't be written.
+pub data PastCalendar {}
+
+fn time(minute: Minute) -> Text { clock.format(minute) else fail PastCalendar {} }
+
+fn name(mooring: Mooring) -> Text { replace_control_chars(mooring.name) }
+
+fn leg_name(leg: Leg) -> Text { "{name(leg.from)} to {name(leg.to)}" }
+
+// Describes the plan, with the timetable of one of its voyages.
+pub fn describe_plan(route: Route, plan: Plan, shown: Voyage) -> Text {
+  var text = "Earliest arrival: {time(plan.soonest.arrival)}\n"
+  text.add("Latest departure with that arrival: {time(plan.latest.departure)}\n\n")
+
+  text.add("{time(shown.departure)}  leave {name(route.from)}\n")
+  for (minute, event) in events(shown) { text.add("{time(minute)}  {event}\n") }
+  text.add("{time(shown.arrival)}  arrive at {name(route.to)}\n\n")
+
+  totals = shown.totals
+  text.add("{totals.sailing} sailing + {totals.locking} locking + {totals.waiting} waiting")
+  text.add(" = {shown.arrival - shown.departure} min\n")
+  text
+}
+
+// Lists the stops, locks and bridges in order.
+fn events(voyage: Voyage) -> List<(Minute, Text)> {
+  var listed = List<(Minute, Text)>()
+  for stop in voyage.stops {
+    activity = if stop.is_overnight { "rest overnight" } else { "wait" }
+    listed.push((stop.from, "{activity} at {name(stop.mooring)} until {time(stop.until)}"))
+  }
+
+  for visit in voyage.timetable {
+    if visit.place is :section(section) and section.kind is :lock | :bridge {
+      listed.push(
+        (visit.from, "pass {replace_control_chars(section.name)} ({section.minutes} min)")
+      )
+    }
+  }
+
+  listed.sort_by(event => event.0)
+  listed
+}
+
+pub fn describe_too_short(mooring: Mooring) -> Text {
+  "the barge doesn't fit at {name(mooring)}, which takes {mooring.max_length} m"
+}
+
+pub fn describe_impassable(leg: Leg, crew: Crew) -> Text {
+  run = "{leg_name(leg)} takes {leg.minutes()} min with no mooring between that fits"
+  if leg.minutes() > crew.daily_limit {
+    return "{run}, and the daily limit is {crew.daily_limit} min"
+  }
+
+  if leg.minutes() > crew.day.minutes {
+    return "{run}, and the crew's day is {crew.day.minutes} min"
+  }
+
+  "{run}, and no departure in the crew's day finds each lock and bridge open"
+}
