@@ -3,6 +3,7 @@ import cli
 import io
 import json
 import system
+import ./clock { Span }
 import ./crew { Crew }
 import ./hours { UpToADay }
 import ./report
@@ -10,7 +11,9 @@ import ./route { Length, Route }
 import ./route_file { TimeText }
 import ./schedule
 import ./voyage
+import ./windows { departure_windows }
 
+type Days = Int where 1 <= it <= clock.minutes_in_calendar / clock.minutes_per_day
 type DayText = Text where hours.parse_period(it) is not none, "must be hours like 06:00-22:00"
 
 // Times a barge's voyage through locks and bridges.
@@ -25,9 +28,15 @@ data Options {
 type Command =
   // find the earliest arrival, its stops and the latest departure
   | plan(route: cli.File, PlanOptions)
+  // list when the barge can safely leave each mooring that fits it
+  | windows(route: cli.File, WindowsOptions)
 
 data PlanOptions {
   leave_late: Bool,  // show the timetable for the latest departure
+}
+
+data WindowsOptions {
+  days: Days = 1,  // how many days to list, from when the barge is ready
 }
 
 Options is cli.Cli {
@@ -39,6 +48,7 @@ Options is cli.Cli {
 }
 
 PlanOptions is cli.Cli
+WindowsOptions is cli.Cli
 
 const no_voyage: u8 = 1
 const bad_input: u8 = 2
@@ -62,6 +72,13 @@ fn answer(options: Options) -> Text {
         plan,
         if wanted.leave_late { plan.latest } else { plan.soonest },
       )
+    }
+    :windows(file, wanted) => {
+      period = Span { from: ready, until: ready + wanted.days * clock.minutes_per_day }
+      legs = read_route(file).legs(options.length)
+      legs
+        .map(leg => report.describe_windows(leg, departure_windows(leg, options.crew(), period)))
+        .join("")
     }
   }
 }

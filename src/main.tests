@@ -60,6 +60,31 @@ test "the skipper can set the crew's day" with scenarios {
   })
 }
 
+test "windows are listed for each mooring that fits" with scenarios {
+  expected = """
+    Town Quay to Mill Wharf (50 min)
+      2027-05-03 07:00 to 2027-05-03 21:10
+      2027-05-04 06:00 to 2027-05-04 06:59
+    Mill Wharf to Grain Basin (310 min)
+      2027-05-03 09:45 to 2027-05-03 09:55
+      2027-05-03 13:15 to 2027-05-03 13:25
+    Grain Basin to Old Harbour (195 min)
+      2027-05-03 07:00 to 2027-05-03 16:00
+
+    """
+  with_canal(() => {
+    expect run_command("windows {usual}") == CommandResult { stdout: expected }
+  })
+}
+
+test "a leg has no windows on the day that its lock is shut" with scenarios {
+  on_sunday = "windows {usual.replace("05-03", "05-09")}"
+  with_canal(() => {
+    expect run_command(on_sunday).stdout.contains("(310 min)\n  no safe departure\n")
+    expect run_command("{on_sunday} --days 2").stdout.contains("(310 min)\n  2027-05-10 09:45 to")
+  })
+}
+
 test "with no safe voyage, it says why and exits with 1" with scenarios {
   run = "Mill Wharf to Grain Basin takes 310 min with no mooring between that fits"
   with_canal(() => {

@@ -1,6 +1,6 @@
 // Puts the library's answers into words for a skipper.
 import printf { replace_control_chars }
-import ./clock { Minute }
+import ./clock { Minute, Span }
 import ./crew { Crew }
 import ./route { Leg, Mooring, Route }
 import ./voyage { Plan, Voyage }
@@ -47,6 +47,17 @@ fn events(voyage: Voyage) -> List<(Minute, Text)> {
 
   listed.sort_by(event => event.0)
   listed
+}
+
+// Gives each window's first and last minute, since the barge may leave at either.
+pub fn describe_windows(leg: Leg, windows: [Span]) -> Text {
+  var text = "{leg_name(leg)} ({leg.minutes()} min)\n"
+  for window in windows {
+    text.add("  {time(window.from)} to {time(window.until - 1)}\n")
+  }
+
+  if windows.is_empty() { text.add("  no safe departure\n") }
+  text
 }
 
 pub fn describe_too_short(mooring: Mooring) -> Text {

@@ -1,0 +1,43 @@
+#!/usr/bin/env python3
+"""Runs the built program, $PROGRAM, on routes far larger than any real one."""
+import json
+import os
+import subprocess
+from datetime import datetime, timedelta
+
+MONDAY = datetime(2027, 5, 3)
+
+
+def at(days, hours=0, minutes=0):
+    return f"{MONDAY + timedelta(days=days, hours=hours, minutes=minutes):%Y-%m-%d %H:%M}"
+
+
+def run(command, via, *options):
+    quay = {"name": "Quay", "max_length": 40}
+    with open("route.json", "w") as file:
+        json.dump({"from": quay, "via": via, "to": quay}, file)
+    skipper = ["--length", "40", "--limit", "480", "--ready", at(0)]
+    arguments = [os.environ["PROGRAM"], command, "route.json", *skipper, *options]
+    done = subprocess.run(arguments, check=True, capture_output=True, text=True, timeout=120)
+    return done.stdout.splitlines()
+
+
+def lock(closures=()):
+    return {"type": "lock", "name": "Lock", "minutes": 20, "hours": ["07:00-19:00"],
+            "closures": list(closures)}
+
+
+# 40,000 legs of an hour, at eight a day from 06:20.
+leg = [{"type": "reach", "minutes": 40}, lock(), {"type": "mooring", "name": "M", "max_length": 40}]
+long_route = (leg * 40_000)[:-1]
+lines = run("plan", long_route)
+assert lines[0] == f"Earliest arrival: {at(4_999, 14, 20)}", lines[0]
+assert lines[1] == f"Latest departure with that arrival: {at(0, 11)}", lines[1]
+assert len(run("windows", long_route, "--days", "7")) == 40_000 * 8
+
+# A lock that's closed during its hours on each of 10,000 days, which are listed last first.
+closed_lock = [lock({"from": at(day, 7), "until": at(day, 19)} for day in reversed(range(10_000)))]
+lines = run("plan", closed_lock)
+assert lines[0] == f"Earliest arrival: {at(10_000, 7, 20)}", lines[0]
+lines = run("windows", closed_lock, "--days", "10001")
+assert lines[1:] == [f"  {at(10_000, 7)} to {at(10_000, 18, 40)}"], lines
