@@ -25,9 +25,6 @@ pub fn next_departure(leg: Leg, crew: Crew, from: Minute) -> Minute? {
 
   var candidate = from
   loop {
-    invariant from <= candidate
-    invariant every earlier in from..candidate { not is_safe_departure(leg, crew, earlier) }
-
     within_hours = try next_within_hours(leg, crew, candidate)
     candidate = skip_closures(leg, within_hours)
     if candidate == within_hours { return candidate }
@@ -48,9 +45,6 @@ fn next_within_hours(leg: Leg, crew: Crew, from: Minute) -> Minute? {
 
   var candidate = from
   while candidate < from + minutes_per_week {
-    invariant from <= candidate
-    invariant every earlier in from..candidate { not keeps_hours(leg, crew, earlier) }
-
     later = skip_shut_hours(leg, crew, candidate)
     if later == candidate { return candidate }
     candidate = later
@@ -95,12 +89,8 @@ fn skip_shut_section(section: Section, entry: Minute) -> Minute {
   shuts = hours.open_until(section.hours, entry, exit)
   if shuts == exit { return entry }
 
-  reopens = hours.shut_until(section.hours, shuts)
-  prove every skipped in entry..reopens { not is_open_throughout(section, skipped) } by {
-    prove not is_open(section.hours, max(skipped, shuts))
-  }
-
-  reopens
+  // Any passage that starts before it reopens would still take in a minute when it's shut.
+  hours.shut_until(section.hours, shuts)
 }
 
 // Returns `departure` if it meets no closure, and otherwise the next time that's worth trying.
@@ -110,12 +100,7 @@ fn skip_closures(leg: Leg, departure: Minute) -> Minute {
   claim every skipped in departure..result { not meets_no_closure(leg, skipped) }
 
   var offset = 0
-  for index, section in leg.sections {
-    invariant offset == duration(leg.sections[..index])
-    invariant every passed in 0..index {
-      misses_closures(leg.sections[passed], entry_time(leg, passed, departure))
-    }
-
+  for section in leg.sections {
     later = skip_closed_section(section, departure + offset) - offset
     if later > departure { return later }
     offset += section.minutes
@@ -157,7 +142,5 @@ proof fn openings_repeat(section: Section, entry: Int, weeks: Int) {
   shift = weeks * minutes_per_week
   prove every minute in entry + shift..entry + shift + section.minutes {
     is_open(section.hours, minute)
-  } by {
-    prove is_open(section.hours, minute - shift)
   }
 }

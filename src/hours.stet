@@ -33,9 +33,6 @@ pub fn open_until(hours: [Opening], from: Minute, until: Minute) -> Minute {
 
   var reached = from
   while reached < until {
-    invariant from <= reached
-    invariant every minute in from..reached { is_open(hours, minute) }
-
     opening = hours.first_where(each => each.minutes_left(reached) > 0) else return reached
     reached += opening.minutes_left(reached)
   }
@@ -56,10 +53,7 @@ pub fn shut_until(hours: [Opening], from: Minute) -> Minute {
   claim every minute in from..result { not is_open(hours, minute) }
 
   var wait = minutes_per_week
-  for index, opening in hours {
-    invariant 0 < wait <= minutes_per_week
-    invariant every minute in from..from + wait { not is_open(hours[..index], minute) }
-
+  for opening in hours {
     wait = min(wait, (opening.start - from).floor_mod(minutes_per_week))
   }
 

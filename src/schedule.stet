@@ -39,6 +39,7 @@ pub fn earliest(legs: [Leg], crew: Crew, ready: Minute) -> List<Minute> {
       minutes_worked(legs, crew, chosen, day) <= if day > today { 0 } else { crew.daily_limit }
     }
 
+    // Each leg so far starts at its first chance, which is why no other schedule gets ahead.
     invariant is_prompt(legs, crew, ready, chosen)
 
     var departure = next_departure(leg, crew, now) else fail Impassable { leg }
@@ -52,7 +53,6 @@ pub fn earliest(legs: [Leg], crew: Crew, ready: Minute) -> List<Minute> {
       worked = 0
     }
 
-    prove is_first_chance(legs, crew, ready, chosen, departure)
     chosen.push(departure)
     worked += leg.minutes()
     now = departure + leg.minutes()

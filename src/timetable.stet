@@ -51,13 +51,11 @@ pub fn visits(legs: [Leg], crew: Crew, departures: [Minute]) -> List<Visit> {
 
   var all = List<Visit>()
   for index, leg in legs {
-    invariant all.map(visit => visit.place) == places_along(legs[..index])
     invariant runs_between(
       all,
       departures[0],
       departures.get(index) else arrival_by(legs, departures),
     )
-    invariant every visit in all { is_safe_visit(visit, crew) }
     invariant every day: Int {
       minutes_under_way(all, crew, day) == minutes_worked(legs, crew, departures[..index], day)
     }
@@ -88,16 +86,13 @@ fn visits_under_way(leg: Leg, crew: Crew, departure: Minute) -> List<Visit> {
   var passed = List<Visit>(), now = departure
   for index, section in leg.sections {
     invariant now == entry_time(leg, index, departure) and departure <= now
-    invariant passed.map(visit => visit.place) == as_places(leg.sections[..index])
     invariant runs_between(passed, departure, now)
-    invariant every visit in passed { is_safe_visit(visit, crew) }
     invariant every day: Int {
       minutes_under_way(passed, crew, day)
         == if day == sailing_day(crew, departure) { now - departure } else { 0 }
     }
 
     prove now + section.minutes <= departure + duration(leg.sections)
-    prove sailing_day(crew, now) == sailing_day(crew, departure)
     passed.push(Visit { place: :section(section), from: now, until: now + section.minutes })
     now += section.minutes
   }

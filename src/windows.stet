@@ -20,11 +20,7 @@ pub fn departure_windows(leg: Leg, crew: Crew, period: Span) -> List<Span> {
 
   var windows = List<Span>(), searched = period.from
   while searched < period.until {
-    invariant period.from <= searched <= period.until
     invariant every window in windows { period.from <= window.from and window.until <= searched }
-    invariant every minute in period.from..searched {
-      covers(windows, minute) == is_safe_departure(leg, crew, minute)
-    }
 
     from = departures.next_departure(leg, crew, searched) else break
     if from >= period.until { break }

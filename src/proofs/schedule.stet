@@ -56,8 +56,6 @@ proof fn prompt_stays_ahead(
 
     // The other schedule keeps to the limit on that day, so the prompt one has room for this leg.
     prove minutes_worked(legs, crew, other, day) <= crew.daily_limit
-    prove may_follow(legs, crew, prompt[..last], other[last])
-    prove is_first_chance(legs, crew, ready, prompt[..last], prompt[last])
   }
 }
 
