@@ -19,3 +19,26 @@
 6. If I leave at the latest departure I arrive at the same time, and if I leave any later I don't.
 7. Every minute of a departure window takes me safely to the next mooring, and no such minute is
    left out.
+
+## Other rules
+- All times are whole minutes on one clock, with no time zone and no change for summer time. After
+  a change of the clocks during a voyage, plan again.
+- The crew is taken not to have worked yet on the day that the barge is ready.
+- A crew's day may run past midnight, and still has one limit. With `--day 00:00-24:00` there's no
+  night, but the barge is at a mooring at midnight, when the limit starts again.
+- A barge can't slow down or hold in midstream, not even for a minute at a bridge. If there's
+  somewhere to lie at a lock or a bridge, the route has to list it as a mooring.
+- A mooring fits a barge of exactly its length, and the first and last have to fit too. Moorings are
+  never full or closed.
+- A passage may end at the minute that a place shuts or a closure starts, and may begin at the minute
+  that it opens or a closure ends. Hours that touch or overlap count as one opening.
+- Each reach, lock and bridge takes at least a minute. A lock or a bridge with
+  `"hours": []` never opens.
+- The days in `"sat 22:00-02:00"` are those on which the opening starts.
+- Passing a bridge counts as sailing, and a night's rest as waiting. A voyage starts when the barge
+  casts off, so time at the first mooring isn't a stop and isn't counted.
+- Of the voyages with the earliest arrival, the one shown leaves each mooring as soon as it safely
+  can. The one for the latest departure does the same after its start.
+- A window's first and last minutes are both safe departures. `windows` exits with 0 even if a leg
+  has none.
+- An unknown field in a route is refused, and so is an answer that runs past the year 9999.
