@@ -18,6 +18,9 @@ pub fn departure_windows(leg: Leg, crew: Crew, period: Span) -> List<Span> {
     covers(result, minute) == is_safe_departure(leg, crew, minute)
   }
 
+  // With a gap between each window and the next, only one list covers those minutes.
+  claim every index in 1..result.size { result[index - 1].until < result[index].from }
+
   var windows = List<Span>(), searched = period.from
   while searched < period.until {
     invariant every window in windows { period.from <= window.from and window.until <= searched }
@@ -25,7 +28,13 @@ pub fn departure_windows(leg: Leg, crew: Crew, period: Span) -> List<Span> {
     from = departures.next_departure(leg, crew, searched) else break
     if from >= period.until { break }
     searched = min(from + slack(leg, crew, from) + 1, period.until)
-    windows.push(Span { from, until: searched })
+
+    // Slack stops at the end of the crew's day, but a very short leg may be safe right through.
+    if edit windows.last() is some(last) and last.until == from {
+      last.until = searched
+    } else {
+      windows.push(Span { from, until: searched })
+    }
   }
 
   windows

@@ -32,6 +32,20 @@ test "a leg that's longer than the daily limit has no windows" {
     == []
 }
 
+test "a window that runs on into the crew's next day is listed once" {
+  (via, day_minutes): (List<route.Place>, hours.UpToADay) =
+    each(([], 1440), ([reach(1)], 1440), ([], 1439))
+  crew = Crew { daily_limit: 480, day: hours.Period { start: 0, minutes: day_minutes } }
+  three_days = window("03 12:00", "06 11:59")
+  expect departure_windows(only_leg(via), crew, three_days) == [three_days]
+}
+
+test "a leg of two minutes can't start in the last minute of a 24-hour day" {
+  crew = Crew { daily_limit: 480, day: hours.Period { start: 0, minutes: 1440 } }
+  expect departure_windows(only_leg([reach(2)]), crew, window("03 12:00", "04 11:59"))
+    == [window("03 12:00", "03 23:58"), window("04 00:00", "04 11:59")]
+}
+
 test "the windows are the model's" (seed: u64) {
   world = model.random_world(seed)
   berths = world.berths()
