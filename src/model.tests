@@ -7,7 +7,8 @@ import ./hours { Period }
 import ./route { Kind, Length, Place, Route, Section }
 import ./samples
 
-// These are minutes of the day, and `until` is the smaller if the hours run past midnight.
+// These are minutes of the day, and `until` is the smaller if the hours run past midnight. Both are
+// 0 for the whole day.
 pub data Shift { weekdays: List<Int>, from: Int, until: Int }
 pub data Obstacle { kind: Kind, minutes: Int, shifts: List<Shift>, closures: List<Span> }
 pub type Part = berth(metres: Int) | obstacle(Obstacle)
@@ -39,13 +40,20 @@ pub fn World.berths(self) -> List<Int> {
   berths
 }
 
-// Sails between two parts without stopping, and returns the arrival if nothing forbids it.
+// The crew's limit starts again at this minute.
+pub fn World.is_morning(self, minute: Int) -> Bool { minute % 1440 == @crew_shift.from }
+
+// Sails from one berth to the next, and returns the arrival if nothing forbids it.
 pub fn World.run(self, from: Int, to: Int, departure: Int) -> Int? {
+  // Even a move that takes no time is made in the crew's day, or as it ends.
+  if not @crew_shift.includes(departure) and not @crew_shift.includes(departure - 1) { return none }
+
   var now = departure
   for part in @parts[from..to] {
     :obstacle(obstacle) = part else continue
     for _ in 0..obstacle.minutes {
       if not @crew_shift.includes(now) or not obstacle.is_usable(now) { return none }
+      if now > departure and @is_morning(now) { return none }
       now += 1
     }
   }
@@ -60,27 +68,41 @@ pub fn World.first_arrival(self, start: Int, horizon: Int) -> Int? {
 
   // For each berth, the least that the crew can have worked today with the barge lying there.
   var least_worked: List<Int?> = List.filled(berths.size, none)
-  var arrivals = Map<Int, List<(Int, Int)>>()
+  var arrivals = Map<(Int, Int), List<Int>>()
   least_worked[0] = 0
   for now in start..=horizon {
-    for (berth, worked) in arrivals.swap_remove(now) else [] {
-      least_worked[berth] = min(worked, least_worked[berth] else worked)
-    }
+    for berth in 0..berths.size {
+      for worked in arrivals.swap_remove((now, berth)) else [] {
+        least_worked[berth] = min(worked, least_worked[berth] else worked)
+      }
 
-    if least_worked[berths.size - 1] is not none { return now }
-
-    for berth in 0..berths.size - 1 {
       if least_worked[berth] is none { break }
-      if now % 1440 == @crew_shift.from { least_worked[berth] = 0 }
+      if berth == berths.size - 1 { return now }
+      if @is_morning(now) { least_worked[berth] = 0 }
       arrival = @run(berths[berth], berths[berth + 1], now) else continue
       worked = (least_worked[berth] else panic("the barge can be there")) + arrival - now
       if worked <= @limit {
-        arrivals.get_or_insert(arrival, []).push((berth + 1, worked))
+        arrivals.get_or_insert((arrival, berth + 1), []).push(worked)
       }
     }
   }
 
   none
+}
+
+// Returns the runs of minutes in `period` at which the barge can sail from one berth to the next.
+pub fn World.windows(self, from: Int, to: Int, period: Span) -> List<Span> {
+  var windows = List<Span>()
+  for minute in period.from..period.until {
+    if @run(from, to, minute) is none { continue }
+    if windows.last()?.until == minute {
+      windows[windows.size - 1].until = minute + 1
+    } else {
+      windows.push(Span { from: minute, until: minute + 1 })
+    }
+  }
+
+  windows
 }
 
 // Most times are round, so that they often tie, and some are a minute off.
@@ -96,6 +118,14 @@ fn random_shift(edit rng: random.Rng) -> Shift {
   Shift { weekdays, from, until: (from + about(edit rng, 60, 900)) % 1440 }
 }
 
+// A day of 24 hours has no night, and others have one of only a minute or two.
+fn random_crew_shift(edit rng: random.Rng) -> Shift {
+  if rng.below(4) == 0 { return Shift { weekdays: every_day, from: 0, until: 0 } }
+  from = about(edit rng, 240, 720)
+  minutes = if rng.below(6) == 0 { 1438 + rng.below(2) } else { about(edit rng, 600, 1080) }
+  Shift { weekdays: every_day, from, until: (from + minutes) % 1440 }
+}
+
 fn random_obstacle(edit rng: random.Rng, ready: Int) -> Part {
   kind = Kind.all[rng.below(3)]
   var shifts = List<Shift>(), closures = List<Span>()
@@ -105,7 +135,8 @@ fn random_obstacle(edit rng: random.Rng, ready: Int) -> Part {
     closures.push(Span { from, until: from + about(edit rng, 30, 1500) })
   }
 
-  minutes = about(edit rng, 30, if kind is :reach { 180 } else { 60 })
+  longest = if kind is :reach { 180 } else { 60 }
+  minutes = if rng.below(4) == 0 { 1 + rng.below(2) } else { about(edit rng, 30, longest) }
   :obstacle(Obstacle { kind, minutes, shifts, closures })
 }
 
@@ -114,23 +145,19 @@ pub fn random_world(seed: u64) -> World {
   ready = samples.may("03 00:00") + about(edit rng, 0, 10_080)
   var parts: List<Part> = [:berth(40)]
   for berths_left in reverse 0..=rng.below(8) {
-    for _ in 0..=rng.below(2) { parts.push(random_obstacle(edit rng, ready)) }
+    obstacles = if rng.below(6) == 0 { 0 } else { 1 + rng.below(2) }
+    for _ in 0..obstacles { parts.push(random_obstacle(edit rng, ready)) }
     parts.push(:berth(if berths_left > 0 and rng.below(5) == 0 { 39 } else { 40 + rng.below(2) }))
   }
 
-  from = about(edit rng, 240, 720)
-  crew_shift = Shift {
-    weekdays: every_day,
-    from,
-    until: (from + about(edit rng, 600, 1080)) % 1440,
-  }
-
+  crew_shift = random_crew_shift(edit rng)
   World { parts, barge: 40, limit: about(edit rng, 240, 600), crew_shift, ready }
 }
 
 // The rest puts a world in the library's terms.
 
 fn Shift.times(self) -> Text {
+  if @from == @until { return "00:00-24:00" }
   [@from, @until].map(time => "{(time / 60).zero_pad(2)}:{(time % 60).zero_pad(2)}").join("-")
 }
 

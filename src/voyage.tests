@@ -47,21 +47,26 @@ test "the model can sail both voyages, stopping only where they say" (seed: u64)
   world = model.random_world(seed)
   planned = plan(world.route(), 40, world.crew(), world.ready) catch _ { return }
 
+  berths = world.berths()
   for voyage in [planned.soonest, planned.latest] {
-    var at = 0, now = voyage.departure, worked = 0, waited = 0
-    for stop in voyage.stops {
-      next = stop.mooring.name.to_int() else panic("a stop is named by its position")
-      expect world.berths().has(next) and world.run(at, next, now) == stop.from
-      worked += stop.from - now
+    var stops = copy voyage.stops, now = voyage.departure, worked = 0, waited = 0
+    for leg in 1..berths.size {
+      arrival = world.run(berths[leg - 1], berths[leg], now) else panic("the model can't sail it")
+      worked += arrival - now
       expect worked <= world.limit
+      now = arrival
+      if world.is_morning(now) { worked = 0 }
+
+      // A mooring is named by its position.
+      if stops.first()?.mooring.name != "{berths[leg]}" { continue }
+      stop = stops.remove(0)
+      expect stop.from == now < stop.until
       if stop.is_overnight { worked = 0 }
       waited += stop.until - stop.from
-      at = next
       now = stop.until
     }
 
-    expect world.run(at, world.parts.size - 1, now) == voyage.arrival
-    expect worked + voyage.arrival - now <= world.limit
+    expect stops.is_empty() and now == voyage.arrival
     expect voyage.totals.waiting == waited
     expect voyage.totals.locking
       == world.parts.sum(part => if part is :obstacle(each) and each.kind is :lock {

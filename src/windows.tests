@@ -46,22 +46,10 @@ test "a leg of two minutes can't start in the last minute of a 24-hour day" {
     == [window("03 12:00", "03 23:58"), window("04 00:00", "04 11:59")]
 }
 
-test "the windows are the model's" (seed: u64) {
+test "each leg's windows are the model's" (seed: u64) {
   world = model.random_world(seed)
   berths = world.berths()
   period = Span { from: world.ready, until: world.ready + 2 * 1440 }
-
-  var expected = List<Span>()
-  for minute in period.from..period.until {
-    if world.run(berths[0], berths[1], minute) is none { continue }
-    from = if expected.last()?.until == minute {
-      expected.remove(expected.size - 1).from
-    } else {
-      minute
-    }
-
-    expected.push(Span { from, until: minute + 1 })
-  }
-
-  expect departure_windows(world.route().legs(40)[0], world.crew(), period) == expected
+  expect world.route().legs(40).map(leg => departure_windows(leg, world.crew(), period))
+    == List.filled_by(berths.size - 1, leg => world.windows(berths[leg], berths[leg + 1], period))
 }
