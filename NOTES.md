@@ -32,6 +32,8 @@
   never full or closed.
 - A passage may end at the minute that a place shuts or a closure starts, and may begin at the minute
   that it opens or a closure ends. Hours that touch or overlap count as one opening.
+- A move between two moorings side by side takes no time, but is still made in the crew's day or at
+  the minute that it ends.
 - Each reach, lock and bridge takes at least a minute. A lock or a bridge with
   `"hours": []` never opens.
 - The days in `"sat 22:00-02:00"` are those on which the opening starts.

@@ -24,9 +24,13 @@ pub spec fn sailing_day(crew: Crew, minute: Int) -> Int {
   (minute - crew.day.start).floor_div(minutes_per_day)
 }
 
+// When the minute's sailing day ends. During the night, that's in the past.
+pub spec fn nightfall(crew: Crew, minute: Int) -> Int {
+  sailing_day(crew, minute) * minutes_per_day + crew.day.start + crew.day.minutes
+}
+
 pub spec fn ends_before_night(leg: Leg, crew: Crew, departure: Int) -> Bool {
-  morning = sailing_day(crew, departure) * minutes_per_day + crew.day.start
-  departure + duration(leg.sections) <= morning + crew.day.minutes
+  departure + duration(leg.sections) <= nightfall(crew, departure)
 }
 
 // The part of safety that repeats every week.

@@ -1,11 +1,13 @@
 // Turns a schedule into an account of where the barge is at each minute.
-import ./clock { Minute, minutes_per_day }
+import ./clock { Minute }
 import ./crew { Crew }
 import ./route { Leg, Place, as_places, duration, places_along }
 import ./safety {
   arrival_by, entry_time, is_open_throughout, is_safe_departure, is_safe_schedule, minutes_worked,
-  misses_closures, sailing_day,
+  misses_closures, moored_at, nightfall, sailing_day,
 }
+
+part proofs/timetable
 
 // A visit to a mooring takes no time if the barge sails straight past.
 pub data Visit { place: Place, from: Minute, until: Minute }
@@ -18,15 +20,24 @@ pub spec fn runs_between(visits: [Visit], start: Int, end: Int) -> Bool {
     and every index in 1..visits.size { visits[index].from == visits[index - 1].until }
 }
 
-// A barge may stay at a mooring. Anywhere else it keeps moving, and only in the crew's day.
+// A barge may stay at a mooring that it reaches in the crew's day. Anywhere else it keeps moving,
+// and only in the crew's day.
 pub spec fn is_safe_visit(visit: Visit, crew: Crew) -> Bool {
   match visit.place {
-    :mooring(_) => visit.from <= visit.until
+    :mooring(_) => visit.from <= visit.until and visit.from <= nightfall(crew, visit.from)
     :section(section) => visit.until == visit.from + section.minutes
       and is_open_throughout(section, visit.from)
       and misses_closures(section, visit.from)
-      and visit.until
-        <= sailing_day(crew, visit.from) * minutes_per_day + crew.day.start + crew.day.minutes
+      and visit.until <= nightfall(crew, visit.from)
+  }
+}
+
+// Even a crew that has no night can't start a new day, with a new limit, in midstream.
+pub spec fn is_moored_between_days(visits: [Visit], crew: Crew) -> Bool {
+  every index in 1..visits.size {
+    if visits[index - 1].place is :section(_) and visits[index].place is :section(_) {
+      sailing_day(crew, visits[index - 1].from) == sailing_day(crew, visits[index].from)
+    }
   }
 }
 
@@ -38,16 +49,29 @@ pub spec fn minutes_under_way(visits: [Visit], crew: Crew, day: Int) -> Int {
   })
 }
 
+pub spec fn is_safe_timetable(visits: [Visit], crew: Crew, start: Int, end: Int) -> Bool {
+  runs_between(visits, start, end)
+    and (every visit in visits { is_safe_visit(visit, crew) })
+    and is_moored_between_days(visits, crew)
+    and every day: Int { minutes_under_way(visits, crew, day) <= crew.daily_limit }
+}
+
+// When the barge leaves each mooring that it visits.
+pub spec fn leaving_times(visits: [Visit]) -> [Int] {
+  visits.filter(visit => visit.place is :mooring(_)).map(visit => visit.until)
+}
+
+// When the barge leaves each mooring but the last, beginning with the one at the start.
+pub spec fn schedule_of(visits: [Visit], start: Int) -> [Int] {
+  ([start] + leaving_times(visits)).first_items(leaving_times(visits).size)
+}
+
 // Lists each place after the start, up to the last mooring.
 pub fn visits(legs: [Leg], crew: Crew, departures: [Minute]) -> List<Visit> {
   proved require departures.size > 0 and is_safe_schedule(legs, crew, departures[0], departures)
 
   claim result.map(visit => visit.place) == places_along(legs)
-  claim runs_between(result, departures[0], arrival_by(legs, departures))
-  claim every visit in result { is_safe_visit(visit, crew) }
-  claim every day: Int {
-    minutes_under_way(result, crew, day) == minutes_worked(legs, crew, departures, day)
-  }
+  claim is_safe_timetable(result, crew, departures[0], arrival_by(legs, departures))
 
   var all = List<Visit>()
   for index, leg in legs {
@@ -56,6 +80,9 @@ pub fn visits(legs: [Leg], crew: Crew, departures: [Minute]) -> List<Visit> {
       departures[0],
       departures.get(index) else arrival_by(legs, departures),
     )
+    invariant every visit in all { is_safe_visit(visit, crew) }
+    invariant is_moored_between_days(all, crew)
+    invariant all.size == 0 or all[all.size - 1].place is :mooring(_)
     invariant every day: Int {
       minutes_under_way(all, crew, day) == minutes_worked(legs, crew, departures[..index], day)
     }
@@ -77,7 +104,10 @@ fn visits_under_way(leg: Leg, crew: Crew, departure: Minute) -> List<Visit> {
 
   claim result.map(visit => visit.place) == as_places(leg.sections)
   claim runs_between(result, departure, departure + duration(leg.sections))
-  claim every visit in result { is_safe_visit(visit, crew) }
+  claim every visit in result {
+    is_safe_visit(visit, crew) and sailing_day(crew, visit.from) == sailing_day(crew, departure)
+  }
+
   claim every day: Int {
     minutes_under_way(result, crew, day)
       == if day == sailing_day(crew, departure) { duration(leg.sections) } else { 0 }

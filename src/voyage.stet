@@ -4,7 +4,7 @@ import ./crew { Crew }
 import ./route { Leg, Length, Mooring, Place, Route, is_of_use }
 import ./safety { arrival_by, is_safe_schedule, sailing_day }
 import ./schedule
-import ./timetable { Totals, Visit, is_safe_visit, minutes_under_way, runs_between }
+import ./timetable { Totals, Visit, is_safe_timetable, schedule_of }
 
 pub data Stop { mooring: Mooring, from: Minute, until: Minute, is_overnight: Bool }
 
@@ -26,15 +26,20 @@ pub spec fn are_the_waits(stops: [Stop], visits: [Visit]) -> Bool {
     == visits.filter(visit => visit.place is :mooring(_) and visit.from < visit.until)
 }
 
+// This is the one meaning of safe in `plan`'s claims, both for its own voyages and for all those
+// that they're compared with.
 pub spec fn is_safe_voyage(voyage: Voyage, route: Route, barge: Length, crew: Crew) -> Bool {
-  visits = voyage.timetable
-  totals = voyage.totals
-  visits.map(visit => visit.place)
+  barge <= route.from.max_length
+    and barge <= route.to.max_length
+    and voyage.timetable.map(visit => visit.place)
       == route.via.filter(place => is_of_use(place, barge)) + [Place.mooring(route.to)]
-    and runs_between(visits, voyage.departure, voyage.arrival)
-    and (every visit in visits { is_safe_visit(visit, crew) })
-    and (every day: Int { minutes_under_way(visits, crew, day) <= crew.daily_limit })
-    and are_the_waits(voyage.stops, visits)
+    and is_safe_timetable(voyage.timetable, crew, voyage.departure, voyage.arrival)
+}
+
+// The stops and the totals agree with the timetable.
+pub spec fn is_summed_up(voyage: Voyage, barge: Length) -> Bool {
+  totals = voyage.totals
+  are_the_waits(voyage.stops, voyage.timetable)
     and (every stop in voyage.stops { barge <= stop.mooring.max_length })
     and totals.sailing + totals.locking + totals.waiting == voyage.arrival - voyage.departure
 }
@@ -43,12 +48,12 @@ pub spec fn is_safe_voyage(voyage: Voyage, route: Route, barge: Length, crew: Cr
 // It fails with `route.MooringTooShort` or `schedule.Impassable` if there's no safe voyage.
 pub fn plan(route: Route, barge: Length, crew: Crew, ready: Minute) -> Plan {
   claim if succeeds {
-    barge <= route.from.max_length and barge <= route.to.max_length
+    is_safe_voyage(result.soonest, route, barge, crew)
+      and is_safe_voyage(result.latest, route, barge, crew)
   }
 
   claim if succeeds {
-    is_safe_voyage(result.soonest, route, barge, crew)
-      and is_safe_voyage(result.latest, route, barge, crew)
+    is_summed_up(result.soonest, barge) and is_summed_up(result.latest, barge)
   }
 
   claim if succeeds {
@@ -56,19 +61,34 @@ pub fn plan(route: Route, barge: Length, crew: Crew, ready: Minute) -> Plan {
       and result.latest.arrival == result.soonest.arrival
   }
 
-  // If there's any safe schedule then there's a plan, and the schedule doesn't beat it.
-  claim if route.legs(barge) returns legs {
-    every other: List<Minute> {
-      if is_safe_schedule(legs, crew, ready, other) {
-        succeeds
-          and result.soonest.arrival <= arrival_by(legs, other)
-          and (other[0] <= result.latest.departure
-            or arrival_by(legs, other) > result.latest.arrival)
+  // A refusal means that there's no safe voyage on any date.
+  claim if fails {
+    every other: Voyage { not is_safe_voyage(other, route, barge, crew) }
+  }
+
+  // No safe voyage arrives sooner, or leaves later and arrives as soon.
+  claim if succeeds {
+    every other: Voyage {
+      if is_safe_voyage(other, route, barge, crew) and ready <= other.departure {
+        result.soonest.arrival <= other.arrival
+          and (other.departure <= result.latest.departure or other.arrival > result.latest.arrival)
       }
     }
   }
 
   legs = route.legs(barge)
+
+  // The search only looks at schedules, which loses nothing since every safe voyage keeps to one.
+  prove every other: Voyage {
+    if is_safe_voyage(other, route, barge, crew) {
+      timetable.has_safe_schedule(legs, crew, other.timetable, other.departure, other.arrival)
+    }
+  } by {
+    timetable.safe_timetable_has_schedule(
+      legs, crew, other.timetable, other.departure, other.arrival,
+    )
+  }
+
   soonest = schedule.earliest(legs, crew, ready)
   latest = schedule.latest(legs, crew, ready, soonest)
   Plan { soonest: voyage_by(legs, crew, soonest), latest: voyage_by(legs, crew, latest) }

@@ -1,3 +1,4 @@
+import ./hours
 import ./model
 import ./samples { lock, may, mooring, reach, through }
 
@@ -41,6 +42,26 @@ test "a lock is out of reach if the only mooring near it is too short" {
 test "a route with nothing on it takes no time" {
   planned = plan(through([]), 40, eight_hours, may("03 07:00"))
   expect planned.latest.departure == may("03 07:00") and planned.latest.arrival == may("03 07:00")
+}
+
+test "a crew that has no night is still at a mooring when its limit starts again" {
+  crew = Crew { daily_limit: 480, day: hours.Period { start: 0, minutes: 1440 } }
+  expect plan(
+    through([reach(400), reach(400)]),
+    40,
+    crew,
+    may("03 17:20"),
+  ) fails schedule.Impassable { .. }
+  expect plan(through([reach(200), reach(200)]), 40, crew, may("03 20:40")).soonest.departure
+    == may("04 00:00")
+
+  with_mooring = through([reach(400), mooring("A"), reach(400)])
+  expect plan(with_mooring, 40, crew, may("03 17:20")).soonest.arrival == may("04 06:40")
+}
+
+test "a move between moorings side by side isn't made in the night" {
+  expect plan(through([]), 40, eight_hours, may("03 22:00")).soonest.arrival == may("03 22:00")
+  expect plan(through([]), 40, eight_hours, may("03 22:01")).soonest.arrival == may("04 06:00")
 }
 
 test "the model can sail both voyages, stopping only where they say" (seed: u64) {
