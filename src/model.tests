@@ -90,6 +90,26 @@ pub fn World.first_arrival(self, start: Int, horizon: Int) -> Int? {
   none
 }
 
+// Leaves each berth at the first minute that nothing forbids, and returns when each leg starts and
+// ends. Every leg has to be one that can be sailed.
+pub fn World.prompt_legs(self, start: Int) -> List<(Int, Int)> {
+  berths = @berths()
+  var legs = List<(Int, Int)>(), now = start, worked = 0
+  while legs.size < berths.size - 1 {
+    if @is_morning(now) { worked = 0 }
+    arrival = @run(berths[legs.size], berths[legs.size + 1], now)
+    if arrival is some(end) and worked + end - now <= @limit {
+      legs.push((now, end))
+      worked += end - now
+      now = end
+    } else {
+      now += 1
+    }
+  }
+
+  legs
+}
+
 // Returns the runs of minutes in `period` at which the barge can sail from one berth to the next.
 pub fn World.windows(self, from: Int, to: Int, period: Span) -> List<Span> {
   var windows = List<Span>()

@@ -12,18 +12,20 @@ part proofs/schedule
 // The leg has no safe departure on any date.
 pub data Impassable { leg: Leg }
 
+// No safe schedule that starts from `ready` on leaves any mooring sooner.
+pub spec fn is_never_behind(legs: [Leg], crew: Crew, ready: Int, departures: [Int]) -> Bool {
+  departures.size == legs.size and every other: List<Minute> {
+    if is_safe_schedule(legs, crew, ready, other) {
+      every index in 0..legs.size { departures[index] <= other[index] }
+    }
+  }
+}
+
 // Leaves each mooring as soon as that's safe. Holding back never pays, since a barge that's ahead
 // can always wait, and has no more of the day's work behind it than one that has to catch up.
 pub fn earliest(legs: [Leg], crew: Crew, ready: Minute) -> List<Minute> {
   claim if succeeds { is_safe_schedule(legs, crew, ready, result) }
-  claim if succeeds {
-    every other: List<Minute> {
-      if is_safe_schedule(legs, crew, ready, other) {
-        every index in 0..legs.size { result[index] <= other[index] }
-      }
-    }
-  }
-
+  claim if succeeds { is_never_behind(legs, crew, ready, result) }
   claim if fails {
     any leg in legs {
       every departure: Minute { not is_safe_departure(leg, crew, departure) }
@@ -78,6 +80,21 @@ pub fn arrival(legs: [Leg], departures: [Minute]) -> Minute {
   departures[legs.size - 1] + legs[legs.size - 1].minutes()
 }
 
+// Every safe schedule that starts from `start` on arrives after the deadline.
+pub spec fn misses_deadline_from(
+  legs: [Leg],
+  crew: Crew,
+  ready: Int,
+  start: Int,
+  deadline: Int,
+) -> Bool {
+  every other: List<Minute> {
+    if legs.size > 0 and is_safe_schedule(legs, crew, ready, other) and start <= other[0] {
+      arrival_by(legs, other) > deadline
+    }
+  }
+}
+
 // Returns the safe schedule that starts last, of those that arrive no later than `known` does. A
 // later start never arrives sooner, so it's found by halving.
 pub fn latest(legs: [Leg], crew: Crew, ready: Minute, known: [Minute]) -> List<Minute> {
@@ -87,15 +104,15 @@ pub fn latest(legs: [Leg], crew: Crew, ready: Minute, known: [Minute]) -> List<M
     and is_safe_schedule(legs, crew, ready, result)
     and arrival_by(legs, result) <= arrival_by(legs, known)
   claim if succeeds {
-    every other: List<Minute> {
-      if is_safe_schedule(legs, crew, ready, other)
-          and arrival_by(legs, other) <= arrival_by(legs, known) {
-        other[0] <= result[0]
-      }
-    }
+    misses_deadline_from(legs, crew, ready, result[0] + 1, arrival_by(legs, known))
+  }
+
+  claim if succeeds and is_never_behind(legs, crew, ready, known) {
+    is_never_behind(legs, crew, result[0], result)
   }
 
   deadline = arrival(legs, known)
+  proof ahead_from_own_start(legs, crew, ready, known)
   var best = copy known, too_late = deadline + 1
   prove misses_deadline_from(legs, crew, ready, too_late, deadline) by {
     late_start_is_late(legs, crew, ready, deadline)
@@ -104,12 +121,17 @@ pub fn latest(legs: [Leg], crew: Crew, ready: Minute, known: [Minute]) -> List<M
   while best[0] + 1 < too_late {
     invariant is_safe_schedule(legs, crew, ready, best) and arrival_by(legs, best) <= deadline
     invariant misses_deadline_from(legs, crew, ready, too_late, deadline)
+    invariant if is_never_behind(legs, crew, ready, known) {
+      is_never_behind(legs, crew, best[0], best)
+    }
+
     decreases too_late - best[0]
 
     middle = best[0] + (too_late - best[0]) / 2
     tried = earliest(legs, crew, middle)
     proof start_only_matters_first(legs, crew, middle, ready, tried)
     if arrival(legs, tried) <= deadline {
+      proof ahead_from_own_start(legs, crew, middle, tried)
       best = tried
     } else {
       prove every other: List<Minute> {

@@ -72,6 +72,7 @@ pub fn visits(legs: [Leg], crew: Crew, departures: [Minute]) -> List<Visit> {
 
   claim result.map(visit => visit.place) == places_along(legs)
   claim is_safe_timetable(result, crew, departures[0], arrival_by(legs, departures))
+  claim schedule_of(result, departures[0]) == departures
 
   var all = List<Visit>()
   for index, leg in legs {
@@ -82,11 +83,14 @@ pub fn visits(legs: [Leg], crew: Crew, departures: [Minute]) -> List<Visit> {
     )
     invariant every visit in all { is_safe_visit(visit, crew) }
     invariant is_moored_between_days(all, crew)
+    invariant [departures[0]] + leaving_times(all)
+      == departures[..index] + [departures.get(index) else arrival_by(legs, departures)]
     invariant all.size == 0 or all[all.size - 1].place is :mooring(_)
     invariant every day: Int {
       minutes_under_way(all, crew, day) == minutes_worked(legs, crew, departures[..index], day)
     }
 
+    spec before = all
     arrives = departures[index] + leg.minutes()
     all.append(visits_under_way(leg, crew, departures[index]))
     all.push(Visit {
@@ -94,6 +98,8 @@ pub fn visits(legs: [Leg], crew: Crew, departures: [Minute]) -> List<Visit> {
       from: arrives,
       until: departures.get(index + 1) else arrives,
     })
+
+    prove leaving_times(all) == leaving_times(before) + [departures.get(index + 1) else arrives]
   }
 
   all
@@ -104,6 +110,7 @@ fn visits_under_way(leg: Leg, crew: Crew, departure: Minute) -> List<Visit> {
 
   claim result.map(visit => visit.place) == as_places(leg.sections)
   claim runs_between(result, departure, departure + duration(leg.sections))
+  claim leaving_times(result).size == 0
   claim every visit in result {
     is_safe_visit(visit, crew) and sailing_day(crew, visit.from) == sailing_day(crew, departure)
   }

@@ -1,10 +1,12 @@
 // Plans a voyage. This is where a user of the library starts.
 import ./clock { Minute }
 import ./crew { Crew }
-import ./route { Leg, Length, Mooring, Place, Route, is_of_use }
+import ./route { Leg, Length, Mooring, Place, Route, is_of_use, places_along }
 import ./safety { arrival_by, is_safe_schedule, sailing_day }
 import ./schedule
 import ./timetable { Totals, Visit, is_safe_timetable, schedule_of }
+
+part proofs/voyage
 
 pub data Stop { mooring: Mooring, from: Minute, until: Minute, is_overnight: Bool }
 
@@ -44,6 +46,22 @@ pub spec fn is_summed_up(voyage: Voyage, barge: Length) -> Bool {
     and totals.sailing + totals.locking + totals.waiting == voyage.arrival - voyage.departure
 }
 
+// Of the safe voyages that start from `start` on, none leaves any mooring sooner.
+pub spec fn is_prompt(voyage: Voyage, route: Route, barge: Length, crew: Crew, start: Int) -> Bool {
+  every other: Voyage {
+    if is_safe_voyage(other, route, barge, crew) and start <= other.departure {
+      is_no_later(
+        schedule_of(voyage.timetable, voyage.departure),
+        schedule_of(other.timetable, other.departure),
+      )
+    }
+  }
+}
+
+pub spec fn is_no_later(times: [Int], others: [Int]) -> Bool {
+  times.size == others.size and every index, time in times { time <= others[index] }
+}
+
 // Plans for a barge that's ready to leave at `ready`, with a crew that hasn't yet worked that day.
 // It fails with `route.MooringTooShort` or `schedule.Impassable` if there's no safe voyage.
 pub fn plan(route: Route, barge: Length, crew: Crew, ready: Minute) -> Plan {
@@ -76,21 +94,30 @@ pub fn plan(route: Route, barge: Length, crew: Crew, ready: Minute) -> Plan {
     }
   }
 
+  // Neither voyage lingers at a mooring that it could safely leave.
+  claim if succeeds {
+    is_prompt(result.soonest, route, barge, crew, ready)
+      and is_prompt(result.latest, route, barge, crew, result.latest.departure)
+  }
+
   legs = route.legs(barge)
 
   // The search only looks at schedules, which loses nothing since every safe voyage keeps to one.
-  prove every other: Voyage {
-    if is_safe_voyage(other, route, barge, crew) {
-      timetable.has_safe_schedule(legs, crew, other.timetable, other.departure, other.arrival)
-    }
-  } by {
-    timetable.safe_timetable_has_schedule(
-      legs, crew, other.timetable, other.departure, other.arrival,
-    )
-  }
+  proof voyages_have_schedules(route, barge, crew, legs)
 
   soonest = schedule.earliest(legs, crew, ready)
   latest = schedule.latest(legs, crew, ready, soonest)
+  proof no_voyage_is_ahead(route, barge, crew, legs, ready, soonest)
+  proof no_voyage_is_ahead(route, barge, crew, legs, latest[0], latest)
+  proof no_voyage_starts_later(
+    route,
+    barge,
+    crew,
+    legs,
+    ready,
+    latest[0],
+    arrival_by(legs, soonest),
+  )
   Plan { soonest: voyage_by(legs, crew, soonest), latest: voyage_by(legs, crew, latest) }
 }
 

@@ -97,3 +97,21 @@ test "the model can sail both voyages, stopping only where they say" (seed: u64)
       })
   }
 }
+
+fn leg_times(voyage: Voyage) -> List<(Minute, Minute)> {
+  var legs = List<(Minute, Minute)>(), departure = voyage.departure
+  for visit in voyage.timetable {
+    if visit.place is not :mooring(_) { continue }
+    legs.push((departure, visit.from))
+    departure = visit.until
+  }
+
+  legs
+}
+
+test "both voyages leave each mooring as soon as the model can" (seed: u64) {
+  world = model.random_world(seed)
+  planned = plan(world.route(), 40, world.crew(), world.ready) catch _ { return }
+  expect leg_times(planned.soonest) == world.prompt_legs(world.ready)
+  expect leg_times(planned.latest) == world.prompt_legs(planned.latest.departure)
+}

@@ -92,20 +92,6 @@ proof fn work_adds_up(legs: [Leg], crew: Crew, departures: [Int], count: Int, da
   }
 }
 
-spec fn misses_deadline_from(
-  legs: [Leg],
-  crew: Crew,
-  ready: Int,
-  start: Int,
-  deadline: Int,
-) -> Bool {
-  every other: List<Minute> {
-    if legs.size > 0 and is_safe_schedule(legs, crew, ready, other) and start <= other[0] {
-      arrival_by(legs, other) > deadline
-    }
-  }
-}
-
 proof fn late_start_is_late(legs: [Leg], crew: Crew, ready: Int, deadline: Int) {
   claim misses_deadline_from(legs, crew, ready, deadline + 1, deadline)
 
@@ -118,7 +104,7 @@ proof fn late_start_is_late(legs: [Leg], crew: Crew, ready: Int, deadline: Int) 
   }
 }
 
-proof fn start_only_matters_first(
+pub proof fn start_only_matters_first(
   legs: [Leg],
   crew: Crew,
   ready: Int,
@@ -129,4 +115,21 @@ proof fn start_only_matters_first(
 
   claim ready <= departures[0]
   claim if other_ready <= departures[0] { is_safe_schedule(legs, crew, other_ready, departures) }
+}
+
+proof fn ahead_from_own_start(legs: [Leg], crew: Crew, ready: Int, departures: [Int]) {
+  require legs.size > 0 and is_safe_schedule(legs, crew, ready, departures)
+
+  claim if is_never_behind(legs, crew, ready, departures) {
+    is_never_behind(legs, crew, departures[0], departures)
+  }
+
+  start_only_matters_first(legs, crew, ready, ready, departures)
+  prove every other: List<Minute> {
+    if is_safe_schedule(legs, crew, departures[0], other) {
+      is_safe_schedule(legs, crew, ready, other)
+    }
+  } by {
+    start_only_matters_first(legs, crew, departures[0], ready, other)
+  }
 }
