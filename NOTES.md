@@ -37,6 +37,8 @@
 - Each reach, lock and bridge takes at least a minute. A lock or a bridge with
   `"hours": []` never opens.
 - The days in `"sat 22:00-02:00"` are those on which the opening starts.
+- A stop is a night's rest if the crew's next day starts during it or as it ends. With
+  `--day 00:00-24:00`, one that begins at midnight is a plain wait.
 - Passing a bridge counts as sailing, and a night's rest as waiting. A voyage starts when the barge
   casts off, so time at the first mooring isn't a stop and isn't counted.
 - Of the voyages with the earliest arrival, the one shown leaves each mooring as soon as it safely

@@ -43,6 +43,10 @@ pub fn World.berths(self) -> List<Int> {
 // The crew's limit starts again at this minute.
 pub fn World.is_morning(self, minute: Int) -> Bool { minute % 1440 == @crew_shift.from }
 
+pub fn World.has_morning_after(self, from: Int, until: Int) -> Bool {
+  any minute in from + 1..=until { @is_morning(minute) }
+}
+
 // Sails from one berth to the next, and returns the arrival if nothing forbids it.
 pub fn World.run(self, from: Int, to: Int, departure: Int) -> Int? {
   // Even a move that takes no time is made in the crew's day, or as it ends.

@@ -1,7 +1,7 @@
 // Turns a schedule into an account of where the barge is at each minute.
 import ./clock { Minute }
 import ./crew { Crew }
-import ./route { Leg, Place, as_places, duration, places_along }
+import ./route { Kind, Leg, Place, as_places, duration, places_along }
 import ./safety {
   arrival_by, entry_time, is_open_throughout, is_safe_departure, is_safe_schedule, minutes_worked,
   misses_closures, moored_at, nightfall, sailing_day,
@@ -66,6 +66,13 @@ pub spec fn schedule_of(visits: [Visit], start: Int) -> [Int] {
   ([start] + leaving_times(visits)).first_items(leaving_times(visits).size)
 }
 
+// The barge reaches and leaves each place in the crew's day.
+pub spec fn moves_by_day(visits: [Visit], crew: Crew) -> Bool {
+  every visit in visits {
+    visit.from <= nightfall(crew, visit.from) and visit.until <= nightfall(crew, visit.until)
+  }
+}
+
 // Lists each place after the start, up to the last mooring.
 pub fn visits(legs: [Leg], crew: Crew, departures: [Minute]) -> List<Visit> {
   proved require departures.size > 0 and is_safe_schedule(legs, crew, departures[0], departures)
@@ -73,6 +80,7 @@ pub fn visits(legs: [Leg], crew: Crew, departures: [Minute]) -> List<Visit> {
   claim result.map(visit => visit.place) == places_along(legs)
   claim is_safe_timetable(result, crew, departures[0], arrival_by(legs, departures))
   claim schedule_of(result, departures[0]) == departures
+  claim moves_by_day(result, crew)
 
   var all = List<Visit>()
   for index, leg in legs {
@@ -83,6 +91,7 @@ pub fn visits(legs: [Leg], crew: Crew, departures: [Minute]) -> List<Visit> {
     )
     invariant every visit in all { is_safe_visit(visit, crew) }
     invariant is_moored_between_days(all, crew)
+    invariant moves_by_day(all, crew)
     invariant [departures[0]] + leaving_times(all)
       == departures[..index] + [departures.get(index) else arrival_by(legs, departures)]
     invariant all.size == 0 or all[all.size - 1].place is :mooring(_)
@@ -140,7 +149,26 @@ fn visits_under_way(leg: Leg, crew: Crew, departure: Minute) -> List<Visit> {
 // Passing a bridge counts as sailing, and a night's rest as waiting.
 pub data Totals { sailing: Int = 0, locking: Int = 0, waiting: Int = 0 }
 
+pub spec fn minutes_passing(visits: [Visit], kind: Kind) -> Int {
+  visits.sum(visit => if visit.place is :section(section) and section.kind == kind {
+    visit.until - visit.from
+  } else {
+    0
+  })
+}
+
+pub spec fn minutes_moored(visits: [Visit]) -> Int {
+  visits.sum(visit => if visit.place is :mooring(_) { visit.until - visit.from } else { 0 })
+}
+
+pub spec fn are_the_totals(sums: Totals, visits: [Visit]) -> Bool {
+  sums.sailing == minutes_passing(visits, :reach) + minutes_passing(visits, :bridge)
+    and sums.locking == minutes_passing(visits, :lock)
+    and sums.waiting == minutes_moored(visits)
+}
+
 pub fn totals(visits: [Visit]) -> Totals {
+  claim are_the_totals(result, visits)
   claim if visits.size > 0 and runs_between(visits, visits[0].from, visits[visits.size - 1].until) {
     result.sailing + result.locking + result.waiting
       == visits[visits.size - 1].until - visits[0].from
@@ -148,6 +176,7 @@ pub fn totals(visits: [Visit]) -> Totals {
 
   var sums = Totals {}
   for index, visit in visits {
+    invariant are_the_totals(sums, visits[..index])
     invariant if visits.size > 0
         and runs_between(visits, visits[0].from, visits[visits.size - 1].until) {
       sums.sailing + sums.locking + sums.waiting

@@ -2,7 +2,7 @@
 import ./clock { Minute }
 import ./crew { Crew }
 import ./route { Leg, Length, Mooring, Place, Route, is_of_use, places_along }
-import ./safety { arrival_by, is_safe_schedule, sailing_day }
+import ./safety { arrival_by, is_safe_schedule, nightfall, sailing_day }
 import ./schedule
 import ./timetable { Totals, Visit, is_safe_timetable, schedule_of }
 
@@ -38,12 +38,28 @@ pub spec fn is_safe_voyage(voyage: Voyage, route: Route, barge: Length, crew: Cr
     and is_safe_timetable(voyage.timetable, crew, voyage.departure, voyage.arrival)
 }
 
+// A stop is overnight if the crew's next day starts during it, or as it ends.
+pub spec fn is_rightly_marked(stop: Stop, crew: Crew) -> Bool {
+  stop.is_overnight == (sailing_day(crew, stop.from) < sailing_day(crew, stop.until))
+}
+
 // The stops and the totals agree with the timetable.
-pub spec fn is_summed_up(voyage: Voyage, barge: Length) -> Bool {
+pub spec fn is_summed_up(voyage: Voyage, barge: Length, crew: Crew) -> Bool {
   totals = voyage.totals
   are_the_waits(voyage.stops, voyage.timetable)
-    and (every stop in voyage.stops { barge <= stop.mooring.max_length })
+    and (every stop in voyage.stops {
+      barge <= stop.mooring.max_length and is_rightly_marked(stop, crew)
+    })
+    and timetable.are_the_totals(totals, voyage.timetable)
     and totals.sailing + totals.locking + totals.waiting == voyage.arrival - voyage.departure
+}
+
+pub spec fn fit_the_night(stops: [Stop], crew: Crew) -> Bool {
+  every stop in stops {
+    dusk = nightfall(crew, stop.from)
+    dawn = dusk + clock.minutes_per_day - crew.day.minutes
+    if stop.is_overnight { stop.from <= dusk and dawn <= stop.until } else { stop.until <= dusk }
+  }
 }
 
 // Of the safe voyages that start from `start` on, none leaves any mooring sooner.
@@ -71,7 +87,12 @@ pub fn plan(route: Route, barge: Length, crew: Crew, ready: Minute) -> Plan {
   }
 
   claim if succeeds {
-    is_summed_up(result.soonest, barge) and is_summed_up(result.latest, barge)
+    is_summed_up(result.soonest, barge, crew) and is_summed_up(result.latest, barge, crew)
+  }
+
+  // A promised night's rest is never cut short, and a plain wait never runs into the night.
+  claim if succeeds {
+    fit_the_night(result.soonest.stops, crew) and fit_the_night(result.latest.stops, crew)
   }
 
   claim if succeeds {
@@ -136,9 +157,8 @@ fn voyage_by(legs: [Leg], crew: Crew, departures: [Minute]) -> Voyage {
 
 fn stops_in(visits: [Visit], crew: Crew) -> List<Stop> {
   claim are_the_waits(result, visits)
-  claim every stop in result {
-    stop.is_overnight == (sailing_day(crew, stop.from) < sailing_day(crew, stop.until))
-  }
+  claim every stop in result { is_rightly_marked(stop, crew) }
+  claim if timetable.moves_by_day(visits, crew) { fit_the_night(result, crew) }
 
   var stops = List<Stop>()
   for visit in visits {

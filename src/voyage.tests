@@ -82,6 +82,7 @@ test "the model can sail both voyages, stopping only where they say" (seed: u64)
       if stops.first()?.mooring.name != "{berths[leg]}" { continue }
       stop = stops.remove(0)
       expect stop.from == now < stop.until
+      expect stop.is_overnight == world.has_morning_after(stop.from, stop.until)
       if stop.is_overnight { worked = 0 }
       waited += stop.until - stop.from
       now = stop.until
