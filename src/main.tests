@@ -99,6 +99,26 @@ test "with no safe voyage, it says why and exits with 1" with scenarios {
   })
 }
 
+test "neither the limit nor the day is blamed for a leg that just fits it" with scenarios {
+  run = "Mill Wharf to Grain Basin takes 310 min with no mooring between that fits"
+  shut = refusal(1, "{run}, and no departure in the crew's day finds each lock and bridge open")
+  with_canal(() => {
+    expect run_command("plan {usual} --day 06:00-11:09")
+      == refusal(1, "{run}, and the crew's day is 309 min")
+    expect run_command("plan {usual} --day 06:00-11:10") == shut
+    expect run_command("plan {usual.replace("480", "310")} --day 18:00-06:00") == shut
+    expect run_command("plan {usual.replace("480", "310")} --day 09:45-14:55").exit_code == 0
+  })
+}
+
+test "a barge that doesn't fit at the end is refused by both commands" with scenarios {
+  with_canal(() => {
+    write_file("canal.json", canal.replace(`"max_length": 110`, `"max_length": 38.49`))
+    expect run_command("{each("plan", "windows")} {usual}")
+      == refusal(1, "the barge doesn't fit at Old Harbour, which takes 38.49 m")
+  })
+}
+
 test "bad input exits with 2" with scenarios {
   with_canal(() => {
     expect run_command("plan {usual.replace("480", "0")}")
@@ -119,5 +139,24 @@ test "a name can't add a line to the timetable" with scenarios {
   with_canal(() => {
     write_file("canal.json", canal.replace("Mill ", `Mill\n`))
     expect run_command("plan {usual}").stdout.lines().size == 12
+  })
+}
+
+fn with_names_after(prefix: Str) -> Text { canal.replace(`"name": "`, `"name": "` + prefix) }
+
+test "control characters are replaced in every name that's printed" with scenarios {
+  command = each(
+    "plan {usual}",
+    "windows {usual}",
+    "plan {usual.replace("38.5", "61")}",
+    "plan {usual.replace("480", "309")}",
+  )
+  with_canal(() => {
+    write_file("canal.json", with_names_after(`\ufffd`.repeat(4)))
+    replaced = run_command(command)
+    expect (replaced.stdout + replaced.stderr).contains("\u{fffd}".repeat(4))
+
+    write_file("canal.json", with_names_after(`\n\r\u001b\u202e`))
+    expect run_command(command) == replaced
   })
 }

@@ -26,10 +26,8 @@ pub spec fn is_never_behind(legs: [Leg], crew: Crew, ready: Int, departures: [In
 pub fn earliest(legs: [Leg], crew: Crew, ready: Minute) -> List<Minute> {
   claim if succeeds { is_safe_schedule(legs, crew, ready, result) }
   claim if succeeds { is_never_behind(legs, crew, ready, result) }
-  claim if fails {
-    any leg in legs {
-      every departure: Minute { not is_safe_departure(leg, crew, departure) }
-    }
+  claim if fails Impassable { leg } {
+    legs.has(leg) and every departure: Minute { not is_safe_departure(leg, crew, departure) }
   }
 
   var chosen = List<Minute>(), now = ready, today = crew.day_number(ready), worked = 0
