@@ -54,7 +54,36 @@ const no_voyage: u8 = 1
 const bad_input: u8 = 2
 const lost_output: u8 = 3
 
+// The library is only ever asked about the barge, the crew and the time that the skipper gave.
+claim before voyage.plan(_, barge, crew, ready) {
+  any cli.read<Options>(_, _, _, _, _) returned options {
+    barge == options.length and is_given_crew(crew, options) and clock.parse(options.ready) == ready
+  }
+}
+
+claim before Route.legs(_, barge) {
+  any cli.read<Options>(_, _, _, _, _) returned options { barge == options.length }
+}
+
+claim before departure_windows(_, crew, period) {
+  any cli.read<Options>(_, _, _, _, _) returned options {
+    is_given_crew(crew, options)
+      and clock.parse(options.ready) == period.from
+      and options.command is :windows(_, wanted)
+      and period.until == period.from + wanted.days * 24 * 60
+  }
+}
+
+spec fn is_given_crew(crew: Crew, options: Options) -> Bool {
+  crew.daily_limit == options.limit and match options.day {
+    some(text) => hours.parse_period(text) == crew.day
+    none => crew.day.start == 6 * 60 and crew.day.start + crew.day.minutes == 22 * 60
+  }
+}
+
 fn Options.crew(self) -> Crew {
+  claim is_given_crew(result, self)
+
   day = @day else return Crew { daily_limit: @limit }
   Crew { daily_limit: @limit, day: hours.parse_period(day) else panic("a DayText is a period") }
 }
