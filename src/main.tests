@@ -1,5 +1,6 @@
 // These tests run the real main on a simulated machine.
 import server/scenarios { CommandResult, run_command, write_file }
+import ./model { World }
 
 const canal: Str = embed "../examples/canal.json"
 const usual = "canal.json --length 38.5 --limit 480 --ready 2027-05-03T07:00"
@@ -57,6 +58,29 @@ test "the skipper can set the crew's day" with scenarios {
   with_canal(() => {
     expect run_command("plan {usual} --day 09:00-17:00").stdout
       .starts_with("Earliest arrival: 2027-05-04 12:15\n")
+  })
+}
+
+test "giving the usual day changes nothing, whatever the limit" with scenarios {
+  command = "{each("plan", "windows")} {usual.replace("480", each("309", "310", "480", "1440"))}"
+  with_canal(() => {
+    expect run_command("{command} --day 06:00-22:00") == run_command(command)
+  })
+}
+
+test "windows keep to the skipper's day and limit" with scenarios {
+  expected = """
+    Town Quay to Mill Wharf (50 min)
+      2027-05-03 09:00 to 2027-05-03 16:10
+    Mill Wharf to Grain Basin (310 min)
+      no safe departure
+    Grain Basin to Old Harbour (195 min)
+      2027-05-03 09:00 to 2027-05-03 13:45
+
+    """
+  with_canal(() => {
+    expect run_command("windows {usual.replace("480", "309")} --day 09:00-17:00")
+      == CommandResult { stdout: expected }
   })
 }
 
@@ -158,5 +182,40 @@ test "control characters are replaced in every name that's printed" with scenari
 
     write_file("canal.json", with_names_after(`\n\r\u001b\u202e`))
     expect run_command(command) == replaced
+  })
+}
+
+fn in_world(world: World, scene: fn()) {
+  scenarios.run(main, autostart: false, files: [("route.json", world.route_json())], scene)
+}
+
+test "plan prints the model's timetable" (seed: u64, leave_late: Bool) with scenarios {
+  world = model.random_world(seed)
+  command = "plan route.json {world.options()}" + if leave_late { " --leave-late" } else { "" }
+
+  // The schedule's tests compare the library's refusals and latest departures with the model's.
+  planned = voyage.plan(world.route(), 40, world.crew(), world.ready) catch _ {
+    in_world(world, () => {
+      refused = run_command(command)
+      expect refused.exit_code == 1 and refused.stdout == ""
+    })
+
+    return
+  }
+
+  expected = "Earliest arrival: {model.time(planned.soonest.arrival)}\n"
+    + "Latest departure with that arrival: {model.time(planned.latest.departure)}\n\n"
+    + world.printed_timetable(if leave_late { planned.latest.departure } else { world.ready })
+  in_world(world, () => {
+    expect run_command(command) == CommandResult { stdout: expected }
+  })
+}
+
+test "windows prints the model's windows" (seed: u64, is_two_days: Bool) with scenarios {
+  world = model.random_world(seed)
+  days = if is_two_days { 2 } else { 1 }
+  in_world(world, () => {
+    expect run_command("windows route.json {world.options()} --days {days}")
+      == CommandResult { stdout: world.printed_windows(days) }
   })
 }

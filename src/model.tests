@@ -215,3 +215,97 @@ pub fn World.crew(self) -> Crew {
   day: Period = hours.parse_period(@crew_shift.times()) else panic("that's a period")
   Crew { daily_limit: @limit, day }
 }
+
+// And this puts it in the command's.
+
+pub fn time(minute: Int) -> Text { clock.format(minute) else panic("that's in the calendar") }
+
+fn json_object(members: [(Str, Text)]) -> Text {
+  `{` + members.map(((key, value)) => "\"{key}\": {value}").join(", ") + `}`
+}
+
+fn json_list(items: [Text]) -> Text { "[{items.join(", ")}]" }
+
+fn quoted(text: Str) -> Text { "\"{text}\"" }
+
+fn Part.json(self, name: Str) -> Text {
+  var members: List<(Str, Text)> = [("name", quoted(name))]
+  match self {
+    :berth(metres) => members.append([("type", quoted("mooring")), ("max_length", "{metres}")])
+    :obstacle(Obstacle { kind, minutes, shifts, closures }) => {
+      spans = closures.map(span => json_object([
+        ("from", quoted(time(span.from))),
+        ("until", quoted(time(span.until))),
+      ]))
+      members.append([
+        ("type", quoted(kind.name)),
+        ("minutes", "{minutes}"),
+        ("closures", json_list(spans)),
+      ])
+      if kind is not :reach {
+        members.push(("hours", json_list(shifts.map(shift => quoted(shift.line())))))
+      }
+    }
+  }
+
+  json_object(members)
+}
+
+// Every place is named by its position.
+pub fn World.route_json(self) -> Text {
+  last = @parts.size - 1
+  json_object([
+    ("from", json_object([("name", quoted("0")), ("max_length", "{@barge}")])),
+    ("via", json_list(List.filled_by(last - 1, at => @parts[at + 1].json("{at + 1}")))),
+    ("to", json_object([("name", quoted("{last}")), ("max_length", "{@barge}")])),
+  ])
+}
+
+pub fn World.options(self) -> Text {
+  "--length {@barge} --limit {@limit} --ready '{time(@ready)}' --day {@crew_shift.times()}"
+}
+
+// Sails from `start` on, and writes out the timetable and its totals as README.md shows them.
+pub fn World.printed_timetable(self, start: Int) -> Text {
+  berths = @berths()
+  legs = @prompt_legs(start)
+  departure = legs[0].0
+  var text = "{time(departure)}  leave 0\n", now = departure, sailing = 0, locking = 0, waiting = 0
+  for leg, (leaves, _) in legs {
+    if now < leaves {
+      activity = if @has_morning_after(now, leaves) { "rest overnight" } else { "wait" }
+      text.add("{time(now)}  {activity} at {berths[leg]} until {time(leaves)}\n")
+      waiting += leaves - now
+      now = leaves
+    }
+
+    for at in berths[leg]..berths[leg + 1] {
+      :obstacle(Obstacle { kind, minutes, .. }) = @parts[at] else continue
+      if kind is not :reach { text.add("{time(now)}  pass {at} ({minutes} min)\n") }
+      if kind is :lock { locking += minutes } else { sailing += minutes }
+      now += minutes
+    }
+  }
+
+  text.add("{time(now)}  arrive at {@parts.size - 1}\n\n")
+  text + "{sailing} sailing + {locking} locking + {waiting} waiting = {now - departure} min\n"
+}
+
+pub fn World.printed_windows(self, days: Int) -> Text {
+  berths = @berths()
+  var text = ""
+  for leg in 1..berths.size {
+    (from, to) = (berths[leg - 1], berths[leg])
+    minutes = @parts[from..to].sum(part => if part is :obstacle(each) { each.minutes } else { 0 })
+    text.add("{from} to {to} ({minutes} min)\n")
+
+    windows = @windows(from, to, Span { from: @ready, until: @ready + days * 1440 })
+    for window in windows {
+      text.add("  {time(window.from)} to {time(window.until - 1)}\n")
+    }
+
+    if windows.is_empty() { text.add("  no safe departure\n") }
+  }
+
+  text
+}

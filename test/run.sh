@@ -27,3 +27,8 @@ code=0
 "$PROGRAM" plan route.json --length 40 --limit 49 --ready 2027-05-03T07:00 2> err || code=$?
 [ "$code" = 1 ]
 grep -q 'the daily limit is 49 min' err
+
+code=0
+"$PROGRAM" plan route.json --length 40 --limit 480 --ready 2027-05-03T07:00 > /dev/full 2> err || code=$?
+[ "$code" = 3 ]
+grep -q 'the output is incomplete' err
