@@ -1,5 +1,5 @@
 // Finds when a barge can leave a mooring and be sure of reaching the next.
-import ./clock { Minute, minutes_per_week }
+import ./clock { Minute, Span, minutes_per_week }
 import ./crew { Crew }
 import ./hours { is_open }
 import ./route { Leg, Section, duration }
@@ -25,6 +25,9 @@ pub fn next_departure(leg: Leg, crew: Crew, from: Minute) -> Minute? {
 
   var candidate = from
   loop {
+    // Each time around skips a closure, and the last of them has to end.
+    decreases max(last_reopening(leg.sections) - candidate, 0)
+
     within_hours = try next_within_hours(leg, crew, candidate)
     candidate = skip_closures(leg, within_hours)
     if candidate == within_hours { return candidate }
@@ -98,6 +101,7 @@ fn skip_closures(leg: Leg, departure: Minute) -> Minute {
   claim departure <= result
   claim if result == departure { meets_no_closure(leg, departure) }
   claim every skipped in departure..result { not meets_no_closure(leg, skipped) }
+  claim result == departure or result <= last_reopening(leg.sections)
 
   var offset = 0
   for section in leg.sections {
@@ -118,6 +122,21 @@ fn skip_closed_section(section: Section, entry: Minute) -> Minute {
   closure =
     section.closures.first_where(each => each.from < exit and entry < each.until) else return entry
   closure.until
+}
+
+// No closure of any of these sections goes on past this time.
+spec fn last_reopening(sections: [Section]) -> Int {
+  claim every section in sections { last_end(section.closures) <= result }
+
+  last = sections.last() else return 0
+  max(last_reopening(sections[..sections.size - 1]), last_end(last.closures))
+}
+
+spec fn last_end(closures: [Span]) -> Int {
+  claim every closure in closures { closure.until <= result }
+
+  last = closures.last() else return 0
+  max(last_end(closures[..closures.size - 1]), last.until)
 }
 
 proof fn hours_repeat(leg: Leg, crew: Crew, departure: Int, weeks: Int) {

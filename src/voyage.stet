@@ -81,6 +81,7 @@ pub spec fn is_no_later(times: [Int], others: [Int]) -> Bool {
 // Plans for a barge that's ready to leave at `ready`, with a crew that hasn't yet worked that day.
 // It fails with `route.MooringTooShort` or `schedule.Impassable` if there's no safe voyage.
 pub fn plan(route: Route, barge: Length, crew: Crew, ready: Minute) -> Plan {
+  claim terminates
   claim if succeeds {
     is_safe_voyage(result.soonest, route, barge, crew)
       and is_safe_voyage(result.latest, route, barge, crew)

@@ -13,6 +13,7 @@ pub spec fn covers(windows: [Span], minute: Int) -> Bool {
 // Returns the leg's safe departures during `period`, in order, for a crew that hasn't yet worked
 // on the day.
 pub fn departure_windows(leg: Leg, crew: Crew, period: Span) -> List<Span> {
+  claim terminates
   claim every window in result { period.from <= window.from and window.until <= period.until }
   claim every minute in period.from..period.until {
     covers(result, minute) == is_safe_departure(leg, crew, minute)
