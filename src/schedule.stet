@@ -118,26 +118,20 @@ pub fn latest(legs: [Leg], crew: Crew, ready: Minute, known: [Minute]) -> List<M
 
   while best[0] + 1 < too_late {
     invariant is_safe_schedule(legs, crew, ready, best) and arrival_by(legs, best) <= deadline
-    invariant misses_deadline_from(legs, crew, ready, too_late, deadline)
-    invariant if is_never_behind(legs, crew, ready, known) {
-      is_never_behind(legs, crew, best[0], best)
-    }
 
+    // So the latest start is from `best[0]` up to `too_late`.
+    invariant misses_deadline_from(legs, crew, ready, too_late, deadline)
     decreases too_late - best[0]
 
     middle = best[0] + (too_late - best[0]) / 2
     tried = earliest(legs, crew, middle)
-    proof start_only_matters_first(legs, crew, middle, ready, tried)
     if arrival(legs, tried) <= deadline {
-      proof ahead_from_own_start(legs, crew, middle, tried)
       best = tried
     } else {
       prove every other: List<Minute> {
         if is_safe_schedule(legs, crew, ready, other) and middle <= other[0] {
           arrival_by(legs, other) > deadline
         }
-      } by {
-        start_only_matters_first(legs, crew, ready, middle, other)
       }
 
       too_late = middle

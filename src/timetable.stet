@@ -94,7 +94,6 @@ pub fn visits(legs: [Leg], crew: Crew, departures: [Minute]) -> List<Visit> {
     invariant moves_by_day(all, crew)
     invariant [departures[0]] + leaving_times(all)
       == departures[..index] + [departures.get(index) else arrival_by(legs, departures)]
-    invariant all.size == 0 or all[all.size - 1].place is :mooring(_)
     invariant every day: Int {
       minutes_under_way(all, crew, day) == minutes_worked(legs, crew, departures[..index], day)
     }
@@ -176,7 +175,6 @@ pub fn totals(visits: [Visit]) -> Totals {
 
   var sums = Totals {}
   for index, visit in visits {
-    invariant are_the_totals(sums, visits[..index])
     invariant if visits.size > 0
         and runs_between(visits, visits[0].from, visits[visits.size - 1].until) {
       sums.sailing + sums.locking + sums.waiting

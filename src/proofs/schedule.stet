@@ -123,13 +123,4 @@ proof fn ahead_from_own_start(legs: [Leg], crew: Crew, ready: Int, departures: [
   claim if is_never_behind(legs, crew, ready, departures) {
     is_never_behind(legs, crew, departures[0], departures)
   }
-
-  start_only_matters_first(legs, crew, ready, ready, departures)
-  prove every other: List<Minute> {
-    if is_safe_schedule(legs, crew, departures[0], other) {
-      is_safe_schedule(legs, crew, ready, other)
-    }
-  } by {
-    start_only_matters_first(legs, crew, departures[0], ready, other)
-  }
 }

@@ -30,8 +30,6 @@ pub proof fn safe_timetable_has_schedule(
 
   claim has_safe_schedule(legs, crew, visits, start, end)
 
-  prove legs[..legs.size] == legs
-
   first_legs_have_schedule(legs, crew, visits, start, end, legs.size)
 }
 
@@ -62,21 +60,16 @@ proof fn first_legs_have_schedule(
     minutes_worked(legs, crew, times[..count], day) == minutes_under_way(visits, crew, day)
   }
 
+  // Cut the timetable where its last leg starts.
   if count > 0 {
     leg = legs[count - 1]
-    prove places_along(legs[..count]) == places_along(legs[..count - 1]) + places_along([leg])
     cut = places_along(legs[..count - 1]).size
-    prove visits.size == cut + leg.sections.size + 1
     before = visits[..cut]
     after = visits[cut..]
     departure = visits[cut].from
-    prove before.map(visit => visit.place) == places_along(legs[..count - 1])
-    prove after.map(visit => visit.place) == places_along([leg])
     halves_are_safe(visits, crew, start, end, cut)
     first_legs_have_schedule(legs, crew, before, start, departure, count - 1)
     one_leg_is_safe(leg, crew, after, departure, end)
-    prove leaving_times(visits) == leaving_times(before) + [end]
-    prove times[..count] == [start] + leaving_times(before)
   }
 }
 
@@ -91,7 +84,6 @@ proof fn halves_are_safe(visits: [Visit], crew: Crew, start: Int, end: Int, cut:
       == minutes_under_way(visits[..cut], crew, day) + minutes_under_way(visits[cut..], crew, day)
   }
 
-  prove visits == visits[..cut] + visits[cut..]
   prove every day: Int { minutes_under_way(visits[..cut], crew, day) >= 0 }
   prove every day: Int { minutes_under_way(visits[cut..], crew, day) >= 0 }
 }
@@ -116,6 +108,7 @@ proof fn one_leg_is_safe(leg: Leg, crew: Crew, visits: [Visit], start: Int, end:
   prove minutes_under_way(visits, crew, sailing_day(crew, start)) == duration(leg.sections)
 }
 
+// Through the first `count` sections of a leg, the barge neither stops nor starts a new day.
 proof fn keeps_moving(leg: Leg, crew: Crew, visits: [Visit], start: Int, end: Int, count: Int) {
   require 0 <= count <= leg.sections.size < visits.size
   require every index in 0..leg.sections.size {

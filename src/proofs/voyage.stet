@@ -62,12 +62,12 @@ proof fn schedule_is_not_ahead(
 ) {
   require legs.size > 0 and schedule.is_never_behind(legs, crew, start, departures)
   require is_safe_schedule(legs, crew, other_start, other) and start <= other_start
+
+  // `is_never_behind` only speaks of schedules that fit in a List.
   require legs.size <= 1 << 48
     and every departure in other { Int.min_value() <= departure <= Int.max_value() }
 
   claim is_no_later(departures, other) and arrival_by(legs, departures) <= arrival_by(legs, other)
-
-  schedule.start_only_matters_first(legs, crew, other_start, start, other)
 }
 
 proof fn no_voyage_starts_later(
