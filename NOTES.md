@@ -9,6 +9,9 @@
    Waiting at a mooring doesn't.
 3. **May a lock passage span a break in the lock's hours?** Read to the letter, it only has to start
    and end within them. Here the lock has to be open throughout, or the barge would be shut in it.
+4. **Is there a shortest night's rest?** SPEC.md gives none, so the rest is whatever `--day` leaves.
+   With `--day 00:00-24:00` that's nothing, and a crew that passes a mooring at midnight can work two
+   days' limits without a break.
 
 ## Rules that must always hold
 1. I only ever wait or spend the night at a mooring that's long enough for my barge.
@@ -43,6 +46,7 @@
   casts off, so time at the first mooring isn't a stop and isn't counted.
 - Of the voyages with the earliest arrival, the one shown leaves each mooring as soon as it safely
   can. The one for the latest departure does the same after its start.
+- An unbroken run of safe departures is one window, even if it runs on into the crew's next day.
 - A window's first and last minutes are both safe departures. `windows` exits with 0 even if a leg
   has none.
 - An unknown field in a route is refused, and so is an answer that runs past the year 9999.

@@ -82,25 +82,43 @@ For the windows, pass each of `route.legs(length)` to `windows.departure_windows
 
 ## What's proved
 
-These hold for every route, whenever the library returns an answer. src/safety.stet and
-`voyage.is_safe_voyage` define what's safe.
+These hold for every route, whenever the library returns an answer or a refusal. A voyage is safe if
+it keeps the first three. `voyage.is_safe_voyage` says so exactly, in the terms of src/timetable.stet
+and src/safety.stet.
 
-- A voyage passes the whole route in order, and stops only at moorings that fit the barge. Its list
-  of stops has every wait.
+- Both of a plan's voyages pass the whole route in order, and start, stop and end only at moorings
+  that fit the barge.
 - Each lock and bridge is open for the whole of its passage, and no passage meets a closure.
-- The barge is under way only in the crew's day, and for no more than the limit in any one.
-- Sailing, locking and waiting add up to the time from departure to arrival.
-- No safe voyage arrives sooner, and a plan is refused only if there's no safe voyage on any date.
-- The voyage with the latest departure has the same arrival, and none that leaves later does.
+- The barge is under way only in the crew's day, and for no more than the limit in any one. It's at
+  a mooring when the limit starts again, even if the day has 24 hours.
+- Neither voyage leaves before the barge is ready, and no safe voyage from then on arrives sooner.
+- The voyage with the latest departure has the same arrival, and no safe one that leaves later does.
+- Each of the two leaves every mooring as soon as it safely can. No safe voyage leaves one sooner,
+  counting from when the barge is ready, or for the second, from the latest departure.
+- A plan is refused only if there's no safe voyage on any date. The mooring that the failure names is
+  an end of the route that's too short, or its leg is one that can never be sailed.
+- The list of stops has every wait. An overnight stop takes in the whole of a crew's night, and any
+  other stop none of it.
+- Sailing is the minutes on reaches and at bridges, locking those in locks and waiting those at
+  moorings. They add up to the time from departure to arrival.
 - In the period that's asked for, a minute is in a departure window exactly if a crew that hasn't
-  yet worked that day can leave then and safely reach the next mooring.
+  yet worked that day can leave then and safely reach the next mooring. The windows are in order,
+  with a gap between each and the next.
+- Planning and listing windows never run forever.
+
+Of the command, it's proved that it only asks the library for a plan or for windows with the
+skipper's length, limit, day, ready time and number of days. That takes the reading of times and
+hours as right. Which route it passes, and what it does with the answer, are only tested.
 
 ## What's only tested
 
-- Reading routes, times, hours and options, and all that's printed, including the reason for a
-  refusal.
-- Which of the three totals a minute goes to, and that windows are in order and don't overlap.
-- That the search ends, and soon. Routes with 40,000 locks or 10,000 closures take under a second.
+- Reading routes, times, hours and options.
+- All that's printed, and the exit codes. That includes which voyage `--leave-late` shows, the reason
+  that's given for a refusal, and that control characters in names are replaced.
+- That the search ends soon. Routes with 40,000 locks or 10,000 closures take under a second.
 
-Plans and windows are also compared with a minute-by-minute model on random routes. Overflow is
-checked at run time, and needs a time far outside the years 0 to 9999 that the command accepts.
+The library's answers and both commands' output are also compared with a minute-by-minute model on
+random routes, which have 24-hour days, legs of a minute and moorings side by side among them.
+
+Overflow is checked at run time, and needs a time far outside the years 0 to 9999 that the command
+accepts.
