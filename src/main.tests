@@ -135,6 +135,16 @@ test "neither the limit nor the day is blamed for a leg that just fits it" with 
   })
 }
 
+test "a day that ends too soon isn't blamed on the locks and bridges alone" with scenarios {
+  run = "Mill Wharf to Grain Basin takes 310 min with no mooring between that fits"
+  reason = "no run that starts and ends within one crew's day finds each lock and bridge open"
+  with_canal(() => {
+    // Leaving Mill Wharf at 09:45 finds them all open, but reaches Grain Basin at 14:55.
+    expect run_command("plan {usual} --day 06:00-14:55").exit_code == 0
+    expect run_command("plan {usual} --day 06:00-14:00") == refusal(1, "{run}, and {reason}")
+  })
+}
+
 test "a barge that doesn't fit at the end is refused by both commands" with scenarios {
   with_canal(() => {
     write_file("canal.json", canal.replace(`"max_length": 110`, `"max_length": 38.49`))
