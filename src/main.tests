@@ -221,6 +221,23 @@ test "plan prints the model's timetable" (seed: u64, leave_late: Bool) with scen
   })
 }
 
+test "a refusal names the first leg that can't be sailed, and a true reason" (
+  seed: u64,
+  is_day_short: Bool,
+) with scenarios {
+  world = if is_day_short {
+    model.random_world_with_short_day(seed)
+  } else {
+    model.random_world(seed)
+  }
+
+  truths = world.true_refusals().map(truth => refusal(1, truth))
+  in_world(world, () => {
+    answered = run_command("plan route.json {world.options()}")
+    if truths.is_empty() { expect answered.exit_code == 0 } else { expect truths.has(answered) }
+  })
+}
+
 test "windows prints the model's windows" (seed: u64, is_two_days: Bool) with scenarios {
   world = model.random_world(seed)
   days = if is_two_days { 2 } else { 1 }

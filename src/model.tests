@@ -47,6 +47,10 @@ pub fn World.has_morning_after(self, from: Int, until: Int) -> Bool {
   any minute in from + 1..=until { @is_morning(minute) }
 }
 
+fn World.minutes_between(self, from: Int, to: Int) -> Int {
+  @parts[from..to].sum(part => if part is :obstacle(each) { each.minutes } else { 0 })
+}
+
 // Sails from one berth to the next, and returns the arrival if nothing forbids it.
 pub fn World.run(self, from: Int, to: Int, departure: Int) -> Int? {
   // Even a move that takes no time is made in the crew's day, or as it ends.
@@ -178,6 +182,21 @@ pub fn random_world(seed: u64) -> World {
   World { parts, barge: 40, limit: about(edit rng, 240, 600), crew_shift, ready }
 }
 
+// The crew's day is about as long as the longest leg, which often can't be fitted into it.
+pub fn random_world_with_short_day(seed: u64) -> World {
+  world = random_world(seed)
+  berths = world.berths()
+  var longest = 0
+  for leg in 1..berths.size {
+    longest = max(longest, world.minutes_between(berths[leg - 1], berths[leg]))
+  }
+
+  var rng = random.new(~seed)
+  from = about(edit rng, 30, 1410)
+  until = (from + (longest + about(edit rng, 0, 60)).clamp(1, 1439)) % 1440
+  World { ..world, crew_shift: Shift { weekdays: every_day, from, until } }
+}
+
 // The rest puts a world in the library's terms.
 
 fn Shift.times(self) -> Text {
@@ -296,8 +315,7 @@ pub fn World.printed_windows(self, days: Int) -> Text {
   var text = ""
   for leg in 1..berths.size {
     (from, to) = (berths[leg - 1], berths[leg])
-    minutes = @parts[from..to].sum(part => if part is :obstacle(each) { each.minutes } else { 0 })
-    text.add("{from} to {to} ({minutes} min)\n")
+    text.add("{from} to {to} ({@minutes_between(from, to)} min)\n")
 
     windows = @windows(from, to, Span { from: @ready, until: @ready + days * 1440 })
     for window in windows {
@@ -308,4 +326,62 @@ pub fn World.printed_windows(self, days: Int) -> Text {
   }
 
   text
+}
+
+// Returns each true sentence that says why the first leg that can never be sailed can't be, and
+// nothing if there's no such leg.
+pub fn World.true_refusals(self) -> List<Text> {
+  // Every closure is over by then.
+  week = Span { from: @ready + 7 * 1440, until: @ready + 14 * 1440 }
+  berths = @berths()
+  for leg in 1..berths.size {
+    (from, to) = (berths[leg - 1], berths[leg])
+    if any minute in week.from..week.until { @run(from, to, minute) is not none } { continue }
+    run = "{from} to {to} takes {@minutes_between(from, to)} min with no mooring between that fits"
+    return @true_reasons(from, to, week).map(reason => "{run}, and {reason}")
+  }
+
+  []
+}
+
+fn World.true_reasons(self, from: Int, to: Int, week: Span) -> List<Text> {
+  minutes = @minutes_between(from, to)
+  day_minutes = (@crew_shift.until - @crew_shift.from - 1).floor_mod(1440) + 1
+  var reasons = List<Text>()
+  if minutes > @limit { reasons.push("the daily limit is {@limit} min") }
+  if minutes > day_minutes { reasons.push("the crew's day is {day_minutes} min") }
+
+  // The hours aren't to blame for a leg that's too long even if everything is open.
+  if not reasons.is_empty() { return reasons }
+
+  open_starts = List
+    .filled_by(week.until - week.from, later => week.from + later)
+    .filter(start => @crew_shift.includes(start) and @finds_all_open(from, to, start))
+  if open_starts.is_empty() {
+    reasons.push("no departure in the crew's day finds each lock and bridge open")
+  }
+
+  if not open_starts.any(start => @is_within_one_day(start, start + minutes)) {
+    reasons.push(
+      "no run that starts and ends within one crew's day finds each lock and bridge open"
+    )
+  }
+
+  reasons
+}
+
+fn World.finds_all_open(self, from: Int, to: Int, departure: Int) -> Bool {
+  var now = departure
+  for part in @parts[from..to] {
+    :obstacle(obstacle) = part else continue
+    if any minute in now..now + obstacle.minutes { not obstacle.is_usable(minute) } { return false }
+    now += obstacle.minutes
+  }
+
+  true
+}
+
+fn World.is_within_one_day(self, from: Int, until: Int) -> Bool {
+  (every minute in from..until { @crew_shift.includes(minute) })
+    and not @has_morning_after(from, until - 1)
 }
