@@ -5,6 +5,9 @@ import ./model { World }
 const canal: Str = embed "../examples/canal.json"
 const usual = "canal.json --length 38.5 --limit 480 --ready 2027-05-03T07:00"
 
+const no_open_run =
+  "no run that starts and ends within one crew's day finds each lock and bridge open"
+
 fn with_canal(scene: fn()) {
   scenarios.run(main, autostart: false, files: [("canal.json", canal)], scene)
 }
@@ -118,14 +121,13 @@ test "with no safe voyage, it says why and exits with 1" with scenarios {
       == refusal(1, "{run}, and the daily limit is 309 min")
     expect run_command("plan {usual} --day 06:00-08:00")
       == refusal(1, "{run}, and the crew's day is 120 min")
-    expect run_command("plan {usual} --day 18:00-06:00")
-      == refusal(1, "{run}, and no departure in the crew's day finds each lock and bridge open")
+    expect run_command("plan {usual} --day 18:00-06:00") == refusal(1, "{run}, and {no_open_run}")
   })
 }
 
 test "neither the limit nor the day is blamed for a leg that just fits it" with scenarios {
   run = "Mill Wharf to Grain Basin takes 310 min with no mooring between that fits"
-  shut = refusal(1, "{run}, and no departure in the crew's day finds each lock and bridge open")
+  shut = refusal(1, "{run}, and {no_open_run}")
   with_canal(() => {
     expect run_command("plan {usual} --day 06:00-11:09")
       == refusal(1, "{run}, and the crew's day is 309 min")
@@ -137,11 +139,10 @@ test "neither the limit nor the day is blamed for a leg that just fits it" with 
 
 test "a day that ends too soon isn't blamed on the locks and bridges alone" with scenarios {
   run = "Mill Wharf to Grain Basin takes 310 min with no mooring between that fits"
-  reason = "no run that starts and ends within one crew's day finds each lock and bridge open"
   with_canal(() => {
     // Leaving Mill Wharf at 09:45 finds them all open, but reaches Grain Basin at 14:55.
     expect run_command("plan {usual} --day 06:00-14:55").exit_code == 0
-    expect run_command("plan {usual} --day 06:00-14:00") == refusal(1, "{run}, and {reason}")
+    expect run_command("plan {usual} --day 06:00-14:00") == refusal(1, "{run}, and {no_open_run}")
   })
 }
 

@@ -338,50 +338,25 @@ pub fn World.true_refusals(self) -> List<Text> {
     (from, to) = (berths[leg - 1], berths[leg])
     if any minute in week.from..week.until { @run(from, to, minute) is not none } { continue }
     run = "{from} to {to} takes {@minutes_between(from, to)} min with no mooring between that fits"
-    return @true_reasons(from, to, week).map(reason => "{run}, and {reason}")
+    return @true_reasons(from, to).map(reason => "{run}, and {reason}")
   }
 
   []
 }
 
-fn World.true_reasons(self, from: Int, to: Int, week: Span) -> List<Text> {
+fn World.true_reasons(self, from: Int, to: Int) -> List<Text> {
   minutes = @minutes_between(from, to)
   day_minutes = (@crew_shift.until - @crew_shift.from - 1).floor_mod(1440) + 1
   var reasons = List<Text>()
   if minutes > @limit { reasons.push("the daily limit is {@limit} min") }
   if minutes > day_minutes { reasons.push("the crew's day is {day_minutes} min") }
 
-  // The hours aren't to blame for a leg that's too long even if everything is open.
-  if not reasons.is_empty() { return reasons }
-
-  open_starts = List
-    .filled_by(week.until - week.from, later => week.from + later)
-    .filter(start => @crew_shift.includes(start) and @finds_all_open(from, to, start))
-  if open_starts.is_empty() {
-    reasons.push("no departure in the crew's day finds each lock and bridge open")
-  }
-
-  if not open_starts.any(start => @is_within_one_day(start, start + minutes)) {
+  // Then `run` can only have found something shut, or gone outside the crew's day.
+  if reasons.is_empty() {
     reasons.push(
       "no run that starts and ends within one crew's day finds each lock and bridge open"
     )
   }
 
   reasons
-}
-
-fn World.finds_all_open(self, from: Int, to: Int, departure: Int) -> Bool {
-  var now = departure
-  for part in @parts[from..to] {
-    :obstacle(obstacle) = part else continue
-    if any minute in now..now + obstacle.minutes { not obstacle.is_usable(minute) } { return false }
-    now += obstacle.minutes
-  }
-
-  true
-}
-
-fn World.is_within_one_day(self, from: Int, until: Int) -> Bool {
-  (every minute in from..until { @crew_shift.includes(minute) })
-    and not @has_morning_after(from, until - 1)
 }

@@ -74,5 +74,5 @@ pub fn describe_impassable(leg: Leg, crew: Crew) -> Text {
     return "{run}, and the crew's day is {crew.day.minutes} min"
   }
 
-  "{run}, and no departure in the crew's day finds each lock and bridge open"
+  "{run}, and no run that starts and ends within one crew's day finds each lock and bridge open"
 }
