@@ -62,23 +62,20 @@ moorings, and `via` lists the places between them in order, each with its `type`
 
 ## The library
 
-Everything in src/ but main.stet is the library, which reads no files and no clock. From a module
-in that folder:
+The library reads no files and no clock. Add it to a project with `stet add DIR navigation/barge`,
+where DIR is this folder. [barge.stet](barge.stet) lists all that it offers.
 
 ```stet
-import ./clock
-import ./crew { Crew }
-import ./route_file
-import ./voyage
+import navigation/barge { Crew }
 
-pub fn nights_on_the_way(route_json: Str) -> Int {
-  ready = clock.parse("2027-05-03T07:00") else panic("that's a time")
-  plan = voyage.plan(route_file.parse(route_json), 38.5, Crew { daily_limit: 480 }, ready)
+fn nights_on_the_way(route_json: Str) -> Int {
+  ready = barge.parse_time("2027-05-03T07:00") else panic("that's a time")
+  plan = barge.plan(barge.parse_route(route_json), 38.5, Crew { daily_limit: 480 }, ready)
   plan.soonest.stops.count(stop => stop.is_overnight)
 }
 ```
 
-For the windows, pass each of `route.legs(length)` to `windows.departure_windows`.
+For the windows, pass each of `route.legs(length)` to `barge.departure_windows`.
 
 ## What's proved
 

@@ -59,7 +59,7 @@ pub spec fn is_joined(legs: [Leg]) -> Bool {
 }
 
 // Cuts the route at each mooring that fits the barge.
-pub fn Route.legs(self, barge: Length) -> List<Leg> {
+pub fn Route.legs(self, barge: Length) -> List<Leg> fails MooringTooShort {
   claim fails == (barge > @from.max_length or barge > @to.max_length)
   claim if fails MooringTooShort { mooring } {
     barge > mooring.max_length and (mooring == @from or mooring == @to)

@@ -1,4 +1,4 @@
-// Plans a voyage. This is where a user of the library starts.
+// Plans a voyage.
 import ./clock { Minute }
 import ./crew { Crew }
 import ./route { Leg, Length, Mooring, Place, Route, is_of_use, places_along }

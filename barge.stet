@@ -1,0 +1,73 @@
+// Times a barge's voyage through locks and bridges. This is all that another project can import,
+// and the modules in src/ describe each name and hold its proofs.
+pub module
+
+import json
+import ./src/clock
+import ./src/crew
+import ./src/hours
+import ./src/route
+import ./src/route_file
+import ./src/schedule
+import ./src/timetable
+import ./src/voyage
+import ./src/windows
+
+// Times and hours.
+pub type Minute = clock.Minute
+pub type Span = clock.Span
+pub type MinuteOfDay = hours.MinuteOfDay
+pub type MinuteOfWeek = hours.MinuteOfWeek
+pub type UpToADay = hours.UpToADay
+pub type UpToAWeek = hours.UpToAWeek
+pub type Period = hours.Period
+pub type Opening = hours.Opening
+
+// The waterway and the crew.
+pub type Metres = route.Metres
+pub type Length = route.Length
+pub type TravelMinutes = route.TravelMinutes
+pub type Mooring = route.Mooring
+pub type Kind = route.Kind
+pub type Section = route.Section
+pub type Place = route.Place
+pub type Route = route.Route
+pub type Leg = route.Leg
+pub type Crew = crew.Crew
+
+// A plan, and the two reasons that there may be none.
+pub type Plan = voyage.Plan
+pub type Voyage = voyage.Voyage
+pub type Stop = voyage.Stop
+pub type Visit = timetable.Visit
+pub type Totals = timetable.Totals
+pub type MooringTooShort = route.MooringTooShort
+pub type Impassable = schedule.Impassable
+
+// Reads "2027-05-03 08:30" or "2027-05-03T08:30".
+pub fn parse_time(text: Str) -> Minute? { clock.parse(text) }
+
+// Writes "2027-05-03 08:30", or returns none outside the years 0 to 9999.
+pub fn format_time(minute: Minute) -> Text? { clock.format(minute) }
+
+// Reads a route from JSON. README.md describes the format.
+pub fn parse_route(source: [u8]) -> Route fails json.Error { route_file.parse(source) }
+
+// Plans for a barge that's ready to leave at `ready`, with a crew that hasn't yet worked that day.
+pub fn plan(route: Route, length: Length, crew: Crew, ready: Minute) -> Plan
+    fails MooringTooShort | Impassable {
+  claim terminates
+  claim if succeeds { voyage.plan(route, length, crew, ready) returned result }
+  claim if fails { voyage.plan(route, length, crew, ready) failed }
+
+  voyage.plan(route, length, crew, ready)
+}
+
+// Lists the safe departures during `period` for one of `route.legs(length)`, for a crew that hasn't
+// yet worked on the day.
+pub fn departure_windows(leg: Leg, crew: Crew, period: Span) -> List<Span> {
+  claim terminates
+  claim windows.departure_windows(leg, crew, period) returned result
+
+  windows.departure_windows(leg, crew, period)
+}

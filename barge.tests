@@ -1,0 +1,27 @@
+const canal: Str = embed "examples/canal.json"
+const eight_hours = Crew { daily_limit: 480 }
+
+fn at(time: Str) -> Minute { parse_time("2027-05-03 {time}") else panic("that's a time") }
+
+test "a route is read and planned" {
+  planned = plan(parse_route(canal), 38.5, eight_hours, at("07:00"))
+  expect format_time(planned.soonest.arrival) == "2027-05-04 11:15"
+  expect planned.latest.departure == at("12:35")
+}
+
+test "a caller can tell why there's no voyage" {
+  waterway = parse_route(canal)
+  expect plan(waterway, 61, eight_hours, at("07:00")) fails MooringTooShort {
+    mooring: Mooring { name: "Town Quay", .. },
+  }
+
+  expect plan(waterway, 38.5, Crew { daily_limit: 309 }, at("07:00")) fails Impassable {
+    leg: Leg { from: Mooring { name: "Mill Wharf", .. }, .. },
+  }
+}
+
+test "a leg's windows are listed" {
+  leg = parse_route(canal).legs(38.5)[1]
+  expect departure_windows(leg, eight_hours, Span { from: at("07:00"), until: at("12:00") })
+    == [Span { from: at("09:45"), until: at("09:56") }]
+}
