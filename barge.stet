@@ -58,7 +58,13 @@ pub fn plan(route: Route, length: Length, crew: Crew, ready: Minute) -> Plan
     fails MooringTooShort | Impassable {
   claim terminates
   claim if succeeds { voyage.plan(route, length, crew, ready) returned result }
-  claim if fails { voyage.plan(route, length, crew, ready) failed }
+  claim if fails MooringTooShort { mooring } {
+    voyage.plan(route, length, crew, ready) failed MooringTooShort { mooring }
+  }
+
+  claim if fails Impassable { leg } {
+    voyage.plan(route, length, crew, ready) failed Impassable { leg }
+  }
 
   voyage.plan(route, length, crew, ready)
 }

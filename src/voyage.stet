@@ -1,9 +1,9 @@
 // Plans a voyage.
 import ./clock { Minute }
 import ./crew { Crew }
-import ./route { Leg, Length, Mooring, Place, Route, is_of_use, places_along }
-import ./safety { arrival_by, is_safe_schedule, nightfall, sailing_day }
-import ./schedule
+import ./route { Leg, Length, Mooring, MooringTooShort, Place, Route, is_of_use, places_along }
+import ./safety { arrival_by, is_safe_departure, is_safe_schedule, nightfall, sailing_day }
+import ./schedule { Impassable }
 import ./timetable { Totals, Visit, is_safe_timetable, schedule_of }
 
 part proofs/voyage
@@ -79,7 +79,7 @@ pub spec fn is_no_later(times: [Int], others: [Int]) -> Bool {
 }
 
 // Plans for a barge that's ready to leave at `ready`, with a crew that hasn't yet worked that day.
-// It fails with `route.MooringTooShort` or `schedule.Impassable` if there's no safe voyage.
+// It fails with `MooringTooShort` or `Impassable` if there's no safe voyage.
 pub fn plan(route: Route, barge: Length, crew: Crew, ready: Minute) -> Plan {
   claim terminates
   claim if succeeds {
@@ -104,6 +104,16 @@ pub fn plan(route: Route, barge: Length, crew: Crew, ready: Minute) -> Plan {
   // A refusal means that there's no safe voyage on any date.
   claim if fails {
     every other: Voyage { not is_safe_voyage(other, route, barge, crew) }
+  }
+
+  // And what it names is at fault.
+  claim if fails MooringTooShort { mooring } {
+    barge > mooring.max_length and (mooring == route.from or mooring == route.to)
+  }
+
+  claim if fails Impassable { leg } {
+    route.legs(barge).has(leg)
+      and every departure: Minute { not is_safe_departure(leg, crew, departure) }
   }
 
   // No safe voyage arrives sooner, or leaves later and arrives as soon.
