@@ -10,8 +10,20 @@
 3. **May a lock passage span a break in the lock's hours?** Read to the letter, it only has to start
    and end within them. Here the lock has to be open throughout, or the barge would be shut in it.
 4. **Is there a shortest night's rest?** SPEC.md gives none, so the rest is whatever `--day` leaves.
-   With `--day 00:00-24:00` that's nothing, and a crew that passes a mooring at midnight can work two
-   days' limits without a break.
+   With `--day 00:00-24:00` that's nothing: `--limit 480` can give a plan that sails from 16:00 to
+   08:00 without a stop, while a leg that has to cross midnight is refused at any limit. With
+   `--day 06:00-05:59`, one minute passes for a night's rest. The alternative is a shortest rest
+   after which the limit starts again, and that needs a number from the owner.
+5. **Should the skipper be able to say how long the crew has already worked?** Both commands take it
+   to be fresh. On the sample canal the crew reaches Grain Basin at 14:55 after 360 minutes. That's
+   inside a window there, and a new plan from there leaves at once, which makes 555 minutes on
+   `--limit 480`. The alternative is an option for the minutes worked.
+6. **Should a change of the clocks be allowed for?** Routes have no time zone, so it isn't. A night
+   crew that's under way as the clocks go forward is an hour later than planned, and may find a lock
+   shut with no mooring to wait at. The alternative is a time zone in the route.
+7. **Can a place be closed until further notice?** Every closure needs an end. One that ends with the
+   year 9999 makes `plan` exit with 2, as "the answer runs past the year 9999", without naming the
+   place. The alternative is a closure with no end, which gives no safe voyage.
 
 ## Rules that must always hold
 1. I only ever wait or spend the night at a mooring that's long enough for my barge.
@@ -20,8 +32,8 @@
 4. Sailing, locking and waiting add up to the whole voyage.
 5. No safe voyage arrives sooner, and I'm only told that there's no voyage if there is none.
 6. If I leave at the latest departure I arrive at the same time, and if I leave any later I don't.
-7. Every minute of a departure window takes me safely to the next mooring, and no such minute is
-   left out.
+7. If my crew hasn't yet worked that day, every minute of a departure window takes me safely to the
+   next mooring, and no such minute is left out.
 
 ## Other rules
 - All times are whole minutes on one clock, with no time zone and no change for summer time. After
@@ -49,4 +61,5 @@
 - An unbroken run of safe departures is one window, even if it runs on into the crew's next day.
 - A window's first and last minutes are both safe departures. `windows` exits with 0 even if a leg
   has none.
+- If several legs can never be sailed, `plan` names the first.
 - An unknown field in a route is refused, and so is an answer that runs past the year 9999.

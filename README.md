@@ -45,6 +45,11 @@ Grain Basin to Old Harbour (195 min)
 
 It exits with 1 if there's no safe voyage, 2 for bad input and 3 if its output was lost.
 
+- The crew is taken not to have worked yet that day, both at `--ready` and in every window. So
+  following one window after another, or planning again on the way, can break the limit.
+- The only rest is the night that `--day` leaves. With `00:00-24:00` there's none, and a plan may
+  work two days' limits without a break.
+
 ## A route
 
 A route is a JSON file like [examples/canal.json](examples/canal.json). `from` and `to` are
@@ -87,15 +92,15 @@ and src/safety.stet.
   that fit the barge.
 - Each lock and bridge is open for the whole of its passage, and no passage meets a closure.
 - The barge is under way only in the crew's day, and for no more than the limit in any one. It's at
-  a mooring when the limit starts again, even if the day has 24 hours.
+  a mooring when the limit starts again, though on a 24-hour day it may only be passing.
 - Neither voyage leaves before the barge is ready, and no safe voyage from then on arrives sooner.
 - The voyage with the latest departure has the same arrival, and no safe one that leaves later does.
 - Each of the two leaves every mooring as soon as it safely can. No safe voyage leaves one sooner,
   counting from when the barge is ready, or for the second, from the latest departure.
-- A plan is refused only if there's no safe voyage on any date. The mooring that the failure names is
-  an end of the route that's too short, or its leg is one that can never be sailed.
-- The list of stops has every wait. An overnight stop takes in the whole of a crew's night, and any
-  other stop none of it.
+- A plan is refused only if there's no safe voyage on any date. The failure names an end of the
+  route that's too short, or a leg that can never be sailed.
+- The list of stops has every wait after the barge casts off. An overnight stop takes in the whole of
+  a crew's night, and any other stop none of it.
 - Sailing is the minutes on reaches and at bridges, locking those in locks and waiting those at
   moorings. They add up to the time from departure to arrival.
 - In the period that's asked for, a minute is in a departure window exactly if a crew that hasn't
@@ -112,10 +117,12 @@ hours as right. Which route it passes, and what it does with the answer, are onl
 - Reading routes, times, hours and options.
 - All that's printed, and the exit codes. That includes which voyage `--leave-late` shows, the reason
   that's given for a refusal, and that control characters in names are replaced.
-- That the search ends soon. Routes with 40,000 locks or 10,000 closures take under a second.
+- That the search ends soon. Routes with 40,000 locks or 10,000 closures take under a second. The
+  time can grow with the square of one place's closures, and 80,000 took 5 seconds.
 
-The library's answers and both commands' output are also compared with a minute-by-minute model on
-random routes, which have 24-hour days, legs of a minute and moorings side by side among them.
+The library's answers and both commands' output, with the reason for a refusal, are also compared
+with a minute-by-minute model on random routes, which have 24-hour days, legs of a minute and
+moorings side by side among them.
 
 Overflow is checked at run time, and needs a time far outside the years 0 to 9999 that the command
 accepts.
