@@ -170,6 +170,47 @@ test "bad input exits with 2" with scenarios {
   })
 }
 
+const two_long_reaches = `
+  {"from": {"name": "Town Quay", "max_length": 60},
+   "via": [{"type": "reach", "minutes": 480},
+           {"type": "mooring", "name": "Halfway Wharf", "max_length": 60},
+           {"type": "reach", "minutes": 480}],
+   "to": {"name": "Old Harbour", "max_length": 60}}
+  `
+
+// The options are those after the barge's length and the crew's limit.
+fn on_route(source: Str, command: Str, options: Str) -> CommandResult {
+  write_file("route.json", source)
+  run_command("{command} route.json --length 38.5 --limit 480 {options}")
+}
+
+test "a day of more than 18 hours is bad input" with scenarios {
+  command = each("plan", "windows")
+  day = each("00:00-24:00", "06:00-05:59", "06:00-00:01")
+  with_canal(() => {
+    expect on_route(two_long_reaches, command, "--ready 2027-05-03T16:00 --day {day}")
+      == refusal(2, "--day: must be at most 18 hours, to leave a night's rest (see --help)")
+  })
+}
+
+test "a day of 18 hours leaves six for the night" with scenarios {
+  expected = """
+    Earliest arrival: 2027-05-04 13:00
+    Latest departure with that arrival: 2027-05-03 15:00
+
+    2027-05-03 15:00  leave Town Quay
+    2027-05-03 23:00  rest overnight at Halfway Wharf until 2027-05-04 05:00
+    2027-05-04 13:00  arrive at Old Harbour
+
+    960 sailing + 0 locking + 360 waiting = 1320 min
+
+    """
+  with_canal(() => {
+    expect on_route(two_long_reaches, "plan", "--ready 2027-05-03T15:00 --day 05:00-23:00")
+      == CommandResult { stdout: expected }
+  })
+}
+
 test "a name can't add a line to the timetable" with scenarios {
   with_canal(() => {
     write_file("canal.json", canal.replace("Mill ", `Mill\n`))
