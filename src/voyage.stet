@@ -62,6 +62,15 @@ pub spec fn fit_the_night(stops: [Stop], crew: Crew) -> Bool {
   }
 }
 
+// The crew's next day, with its new limit, only ever starts in a stay of six hours at a mooring.
+pub spec fn rests_between_days(visits: [Visit], crew: Crew) -> Bool {
+  every visit in visits {
+    if sailing_day(crew, visit.from) != sailing_day(crew, visit.until) {
+      visit.place is :mooring(_) and visit.until - visit.from >= 6 * 60
+    }
+  }
+}
+
 // Of the safe voyages that start from `start` on, none leaves any mooring sooner.
 pub spec fn is_prompt(voyage: Voyage, route: Route, barge: Length, crew: Crew, start: Int) -> Bool {
   every other: Voyage {
@@ -94,6 +103,11 @@ pub fn plan(route: Route, barge: Length, crew: Crew, ready: Minute) -> Plan {
   // A promised night's rest is never cut short, and a plain wait never runs into the night.
   claim if succeeds {
     fit_the_night(result.soonest.stops, crew) and fit_the_night(result.latest.stops, crew)
+  }
+
+  claim if succeeds {
+    rests_between_days(result.soonest.timetable, crew)
+      and rests_between_days(result.latest.timetable, crew)
   }
 
   claim if succeeds {

@@ -116,3 +116,22 @@ test "both voyages leave each mooring as soon as the model can" (seed: u64) {
   expect leg_times(planned.soonest) == world.prompt_legs(world.ready)
   expect leg_times(planned.latest) == world.prompt_legs(planned.latest.departure)
 }
+
+// This knows nothing of the crew's days, and is tried on every crew that a caller can make.
+test "only six hours at a mooring let the crew work past its limit" (seed: u64, any_crew: Crew) {
+  world = model.random_world(seed)
+  crew = Crew { ..any_crew, daily_limit: world.limit }
+  planned = plan(world.route(), 40, crew, world.ready) catch _ { return }
+  for voyage in [planned.soonest, planned.latest] {
+    var since_rest = 0
+    for visit in voyage.timetable {
+      minutes = visit.until - visit.from
+      match visit.place {
+        :section(_) => since_rest += minutes
+        :mooring(_) => if minutes >= 6 * 60 { since_rest = 0 }
+      }
+
+      expect since_rest <= world.limit
+    }
+  }
+}
