@@ -9,11 +9,6 @@
    Waiting at a mooring doesn't.
 3. **May a lock passage span a break in the lock's hours?** Read to the letter, it only has to start
    and end within them. Here the lock has to be open throughout, or the barge would be shut in it.
-4. **Is there a shortest night's rest?** SPEC.md gives none, so the rest is whatever `--day` leaves.
-   With `--day 00:00-24:00` that's nothing: `--limit 480` can give a plan that sails from 16:00 to
-   08:00 without a stop, while a leg that has to cross midnight is refused at any limit. With
-   `--day 06:00-05:59`, one minute passes for a night's rest. The alternative is a shortest rest
-   after which the limit starts again, and that needs a number from the owner.
 5. **Should the skipper be able to say how long the crew has already worked?** Both commands take it
    to be fresh. On the sample canal the crew reaches Grain Basin at 14:55 after 360 minutes. That's
    inside a window there, and a new plan from there leaves at once, which makes 555 minutes on
@@ -34,13 +29,13 @@
 6. If I leave at the latest departure I arrive at the same time, and if I leave any later I don't.
 7. If my crew hasn't yet worked that day, every minute of a departure window takes me safely to the
    next mooring, and no such minute is left out.
+8. Between one day's work and the next, my crew rests at a mooring for at least six hours.
 
 ## Other rules
 - All times are whole minutes on one clock, with no time zone and no change for summer time. After
   a change of the clocks during a voyage, plan again.
 - The crew is taken not to have worked yet on the day that the barge is ready.
-- A crew's day may run past midnight, and still has one limit. With `--day 00:00-24:00` there's no
-  night, but the barge is at a mooring at midnight, when the limit starts again.
+- A crew's day may run past midnight, and still has one limit.
 - A barge can't slow down or hold in midstream, not even for a minute at a bridge. If there's
   somewhere to lie at a lock or a bridge, the route has to list it as a mooring.
 - A mooring fits a barge of exactly its length, and the first and last have to fit too. Moorings are
@@ -52,13 +47,12 @@
 - Each reach, lock and bridge takes at least a minute. A lock or a bridge with
   `"hours": []` never opens.
 - The days in `"sat 22:00-02:00"` are those on which the opening starts.
-- A stop is a night's rest if the crew's next day starts during it or as it ends. With
-  `--day 00:00-24:00`, one that begins at midnight is a plain wait.
+- A stop is a night's rest if the crew's next day starts during it or as it ends.
 - Passing a bridge counts as sailing, and a night's rest as waiting. A voyage starts when the barge
   casts off, so time at the first mooring isn't a stop and isn't counted.
 - Of the voyages with the earliest arrival, the one shown leaves each mooring as soon as it safely
   can. The one for the latest departure does the same after its start.
-- An unbroken run of safe departures is one window, even if it runs on into the crew's next day.
+- An unbroken run of safe departures is one window.
 - A window's first and last minutes are both safe departures. `windows` exits with 0 even if a leg
   has none.
 - If several legs can never be sailed, `plan` names the first.

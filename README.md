@@ -39,7 +39,7 @@ Grain Basin to Old Harbour (195 min)
 | `--length METRES` | The barge's length |
 | `--limit MINUTES` | The most that the crew sails and locks in a day |
 | `--ready TIME` | When the barge can leave |
-| `--day HOURS` | The crew's day, 06:00-22:00 by default. The barge is moored outside it |
+| `--day HOURS` | The crew's day, 06:00-22:00 by default and at most 18 hours. The barge is moored outside it |
 | `--leave-late` | With `plan`, shows the timetable for the latest departure |
 | `--days N` | With `windows`, how many days to list from `--ready`, 1 by default |
 
@@ -47,8 +47,8 @@ It exits with 1 if there's no safe voyage, 2 for bad input and 3 if its output w
 
 - The crew is taken not to have worked yet that day, both at `--ready` and in every window. So
   following one window after another, or planning again on the way, can break the limit.
-- The only rest is the night that `--day` leaves. With `00:00-24:00` there's none, and a plan may
-  work two days' limits without a break.
+- A night's rest is at least six hours, so sailing round the clock in shifts isn't planned. Locks
+  and bridges may still be open all day.
 
 ## A route
 
@@ -82,6 +82,9 @@ fn nights_on_the_way(route_json: Str) -> Int {
 
 For the windows, pass each of `route.legs(length)` to `barge.departure_windows`.
 
+A `Crew` can't be made with a `day` of more than 18 hours, and trying to is a panic. Check hours that
+come from a user with `CrewDay.of(period)`, which is none if they're too long.
+
 ## What's proved
 
 These hold for every route, whenever the library returns an answer or a refusal. A voyage is safe if
@@ -91,8 +94,8 @@ and src/safety.stet.
 - Both of a plan's voyages pass the whole route in order, and start, stop and end only at moorings
   that fit the barge.
 - Each lock and bridge is open for the whole of its passage, and no passage meets a closure.
-- The barge is under way only in the crew's day, and for no more than the limit in any one. It's at
-  a mooring when the limit starts again, though on a 24-hour day it may only be passing.
+- The barge is under way only in the crew's day, and for no more than the limit in any one.
+- Between one day's work and the next, the barge lies at a mooring for at least six hours.
 - Neither voyage leaves before the barge is ready, and no safe voyage from then on arrives sooner.
 - The voyage with the latest departure has the same arrival, and no safe one that leaves later does.
 - Each of the two leaves every mooring as soon as it safely can. No safe voyage leaves one sooner,
@@ -121,7 +124,7 @@ hours as right. Which route it passes, and what it does with the answer, are onl
   time can grow with the square of one place's closures, and 80,000 took 5 seconds.
 
 The library's answers and both commands' output, with the reason for a refusal, are also compared
-with a minute-by-minute model on random routes, which have 24-hour days, legs of a minute and
+with a minute-by-minute model on random routes, which have 18-hour days, legs of a minute and
 moorings side by side among them.
 
 Overflow is checked at run time, and needs a time far outside the years 0 to 9999 that the command

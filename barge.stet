@@ -34,6 +34,7 @@ pub type Place = route.Place
 pub type Route = route.Route
 pub type Leg = route.Leg
 pub type Crew = crew.Crew
+pub type CrewDay = crew.CrewDay
 
 // A plan, and the two reasons that there may be none.
 pub type Plan = voyage.Plan

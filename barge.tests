@@ -25,3 +25,8 @@ test "a leg's windows are listed" {
   expect departure_windows(leg, eight_hours, Span { from: at("07:00"), until: at("12:00") })
     == [Span { from: at("09:45"), until: at("09:56") }]
 }
+
+test "a crew's day is at most 18 hours" {
+  expect CrewDay.of(Period { start: 0, minutes: 18 * 60 }) is not none
+  expect CrewDay.of(Period { start: 0, minutes: each(18 * 60 + 1, 24 * 60) }) is none
+}

@@ -2,11 +2,14 @@
 import ./clock { Minute, minutes_per_day }
 import ./hours { Period, UpToADay }
 
+// The rest of the 24 hours is the night's rest, which has to be at least six.
+pub type CrewDay = Period where it.minutes <= 18 * 60
+
 // From 06:00 to 22:00.
 pub const usual_day = Period { start: 6 * 60, minutes: 16 * 60 }
 
 // The crew sails and locks for at most `daily_limit` minutes of each `day`, and rests outside it.
-pub data Crew { daily_limit: UpToADay, day: Period = usual_day }
+pub data Crew { daily_limit: UpToADay, day: CrewDay = usual_day }
 
 // Numbers the sailing days. A night has the number of the day before it.
 pub fn Crew.day_number(self, minute: Minute) -> Int {

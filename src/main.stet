@@ -4,7 +4,7 @@ import io
 import json
 import system
 import ./clock { Span }
-import ./crew { Crew }
+import ./crew { Crew, CrewDay }
 import ./hours { UpToADay }
 import ./report
 import ./route { Length, Route }
@@ -14,14 +14,17 @@ import ./voyage
 import ./windows { departure_windows }
 
 type Days = Int where 1 <= it <= clock.minutes_in_calendar / clock.minutes_per_day
-type DayText = Text where hours.parse_period(it) is not none, "must be hours like 06:00-22:00"
+type PeriodText = Text where hours.parse_period(it) is not none, "must be hours like 06:00-22:00"
+
+type DayText = PeriodText
+  where parse_day(it) is not none, "must be at most 18 hours, to leave a night's rest"
 
 // Times a barge's voyage through locks and bridges.
 data Options {
   length: Length,   // the barge's length
   limit: UpToADay,  // the most that the crew sails and locks in a day
   ready: TimeText,  // when the barge can leave, as in 2027-05-03T07:00
-  day: DayText?,    // the crew's day, if it isn't 06:00-22:00
+  day: DayText?,    // the crew's day of up to 18 hours, if it isn't 06:00-22:00
   command: Command,
 }
 
@@ -81,11 +84,13 @@ spec fn is_given_crew(crew: Crew, options: Options) -> Bool {
   }
 }
 
+fn parse_day(text: Str) -> CrewDay? { CrewDay.of(try hours.parse_period(text)) }
+
 fn Options.crew(self) -> Crew {
   claim is_given_crew(result, self)
 
   day = @day else return Crew { daily_limit: @limit }
-  Crew { daily_limit: @limit, day: hours.parse_period(day) else panic("a DayText is a period") }
+  Crew { daily_limit: @limit, day: parse_day(day) else panic("a DayText is a crew's day") }
 }
 
 fn read_route(file: cli.File) -> Route { route_file.parse(io.read(file.path())) }

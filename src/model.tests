@@ -7,8 +7,7 @@ import ./hours { Period }
 import ./route { Kind, Length, Place, Route, Section }
 import ./samples
 
-// These are minutes of the day, and `until` is the smaller if the hours run past midnight. Both are
-// 0 for the whole day.
+// These are minutes of the day, and `until` is the smaller if the hours run past midnight.
 pub data Shift { weekdays: List<Int>, from: Int, until: Int }
 pub data Obstacle { kind: Kind, minutes: Int, shifts: List<Shift>, closures: List<Span> }
 pub type Part = berth(metres: Int) | obstacle(Obstacle)
@@ -17,6 +16,7 @@ pub type Part = berth(metres: Int) | obstacle(Obstacle)
 pub data World { parts: List<Part>, barge: Int, limit: Int, crew_shift: Shift, ready: Int }
 
 const every_day: List<Int> = [0, 1, 2, 3, 4, 5, 6]
+const longest_day = 18 * 60
 
 fn Shift.includes(self, minute: Int) -> Bool {
   day = minute / 1440
@@ -61,7 +61,6 @@ pub fn World.run(self, from: Int, to: Int, departure: Int) -> Int? {
     :obstacle(obstacle) = part else continue
     for _ in 0..obstacle.minutes {
       if not @crew_shift.includes(now) or not obstacle.is_usable(now) { return none }
-      if now > departure and @is_morning(now) { return none }
       now += 1
     }
   }
@@ -146,11 +145,14 @@ fn random_shift(edit rng: random.Rng) -> Shift {
   Shift { weekdays, from, until: (from + about(edit rng, 60, 900)) % 1440 }
 }
 
-// A day of 24 hours has no night, and others have one of only a minute or two.
+// Many days are the longest that's allowed, or a minute less, and some of those start at midnight.
 fn random_crew_shift(edit rng: random.Rng) -> Shift {
-  if rng.below(4) == 0 { return Shift { weekdays: every_day, from: 0, until: 0 } }
+  if rng.below(4) == 0 {
+    return Shift { weekdays: every_day, from: 0, until: longest_day }
+  }
+
   from = about(edit rng, 240, 720)
-  minutes = if rng.below(6) == 0 { 1438 + rng.below(2) } else { about(edit rng, 600, 1080) }
+  minutes = if rng.below(6) == 0 { longest_day - rng.below(2) } else { about(edit rng, 600, 1050) }
   Shift { weekdays: every_day, from, until: (from + minutes) % 1440 }
 }
 
@@ -193,14 +195,13 @@ pub fn random_world_with_short_day(seed: u64) -> World {
 
   var rng = random.new(~seed)
   from = about(edit rng, 30, 1410)
-  until = (from + (longest + about(edit rng, 0, 60)).clamp(1, 1439)) % 1440
+  until = (from + (longest + about(edit rng, 0, 60)).clamp(1, longest_day)) % 1440
   World { ..world, crew_shift: Shift { weekdays: every_day, from, until } }
 }
 
 // The rest puts a world in the library's terms.
 
 fn Shift.times(self) -> Text {
-  if @from == @until { return "00:00-24:00" }
   [@from, @until].map(time => "{(time / 60).zero_pad(2)}:{(time % 60).zero_pad(2)}").join("-")
 }
 

@@ -44,8 +44,8 @@ test "a route with nothing on it takes no time" {
   expect planned.latest.departure == may("03 07:00") and planned.latest.arrival == may("03 07:00")
 }
 
-test "a crew that has no night is still at a mooring when its limit starts again" {
-  crew = Crew { daily_limit: 480, day: hours.Period { start: 0, minutes: 1440 } }
+test "a crew with the longest day is still at a mooring when its limit starts again" {
+  crew = Crew { daily_limit: 480, day: hours.Period { start: 6 * 60, minutes: 18 * 60 } }
   expect plan(
     through([reach(400), reach(400)]),
     40,
@@ -53,10 +53,10 @@ test "a crew that has no night is still at a mooring when its limit starts again
     may("03 17:20"),
   ) fails schedule.Impassable { .. }
   expect plan(through([reach(200), reach(200)]), 40, crew, may("03 20:40")).soonest.departure
-    == may("04 00:00")
+    == may("04 06:00")
 
   with_mooring = through([reach(400), mooring("A"), reach(400)])
-  expect plan(with_mooring, 40, crew, may("03 17:20")).soonest.arrival == may("04 06:40")
+  expect plan(with_mooring, 40, crew, may("03 17:20")).soonest.arrival == may("04 12:40")
 }
 
 test "a move between moorings side by side isn't made in the night" {

@@ -32,18 +32,12 @@ test "a leg that's longer than the daily limit has no windows" {
     == []
 }
 
-test "a window that runs on into the crew's next day is listed once" {
-  (via, day_minutes): (List<route.Place>, hours.UpToADay) =
-    each(([], 1440), ([reach(1)], 1440), ([], 1439))
-  crew = Crew { daily_limit: 480, day: hours.Period { start: 0, minutes: day_minutes } }
-  three_days = window("03 12:00", "06 11:59")
-  expect departure_windows(only_leg(via), crew, three_days) == [three_days]
-}
-
-test "a leg of two minutes can't start in the last minute of a 24-hour day" {
-  crew = Crew { daily_limit: 480, day: hours.Period { start: 0, minutes: 1440 } }
-  expect departure_windows(only_leg([reach(2)]), crew, window("03 12:00", "04 11:59"))
-    == [window("03 12:00", "03 23:58"), window("04 00:00", "04 11:59")]
+test "even the shortest legs have no window in the shortest night" {
+  (via, last): (List<route.Place>, Str) =
+    each(([], "03 18:00"), ([reach(1)], "03 17:59"), ([reach(2)], "03 17:58"))
+  crew = Crew { daily_limit: 480, day: hours.Period { start: 0, minutes: 18 * 60 } }
+  expect departure_windows(only_leg(via), crew, window("03 12:00", "04 11:59"))
+    == [window("03 12:00", last), window("04 00:00", "04 11:59")]
 }
 
 test "each leg's windows are the model's" (seed: u64) {
