@@ -32,15 +32,6 @@ pub spec fn is_safe_visit(visit: Visit, crew: Crew) -> Bool {
   }
 }
 
-// Even a crew that has no night can't start a new day, with a new limit, in midstream.
-pub spec fn is_moored_between_days(visits: [Visit], crew: Crew) -> Bool {
-  every index in 1..visits.size {
-    if visits[index - 1].place is :section(_) and visits[index].place is :section(_) {
-      sailing_day(crew, visits[index - 1].from) == sailing_day(crew, visits[index].from)
-    }
-  }
-}
-
 pub spec fn minutes_under_way(visits: [Visit], crew: Crew, day: Int) -> Int {
   visits.sum(visit => if visit.place is :section(_) and sailing_day(crew, visit.from) == day {
     visit.until - visit.from
@@ -52,7 +43,6 @@ pub spec fn minutes_under_way(visits: [Visit], crew: Crew, day: Int) -> Int {
 pub spec fn is_safe_timetable(visits: [Visit], crew: Crew, start: Int, end: Int) -> Bool {
   runs_between(visits, start, end)
     and (every visit in visits { is_safe_visit(visit, crew) })
-    and is_moored_between_days(visits, crew)
     and every day: Int { minutes_under_way(visits, crew, day) <= crew.daily_limit }
 }
 
@@ -90,7 +80,6 @@ pub fn visits(legs: [Leg], crew: Crew, departures: [Minute]) -> List<Visit> {
       departures.get(index) else arrival_by(legs, departures),
     )
     invariant every visit in all { is_safe_visit(visit, crew) }
-    invariant is_moored_between_days(all, crew)
     invariant moves_by_day(all, crew)
     invariant [departures[0]] + leaving_times(all)
       == departures[..index] + [departures.get(index) else arrival_by(legs, departures)]

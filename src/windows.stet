@@ -25,17 +25,14 @@ pub fn departure_windows(leg: Leg, crew: Crew, period: Span) -> List<Span> {
   var windows = List<Span>(), searched = period.from
   while searched < period.until {
     invariant every window in windows { period.from <= window.from and window.until <= searched }
+    invariant windows.size == 0
+      or searched == period.until
+      or not is_safe_departure(leg, crew, searched)
 
     from = departures.next_departure(leg, crew, searched) else break
     if from >= period.until { break }
     searched = min(from + slack(leg, crew, from) + 1, period.until)
-
-    // Slack stops at the end of the crew's day, but a very short leg may be safe right through.
-    if edit windows.last() is some(last) and last.until == from {
-      last.until = searched
-    } else {
-      windows.push(Span { from, until: searched })
-    }
+    windows.push(Span { from, until: searched })
   }
 
   windows
@@ -47,6 +44,7 @@ fn slack(leg: Leg, crew: Crew, departure: Minute) -> Int {
 
   claim result >= 0
   claim every later in departure..=departure + result { is_safe_departure(leg, crew, later) }
+  claim not is_safe_departure(leg, crew, departure + result + 1)
 
   var spare = crew.minutes_until_night(departure) - leg.minutes(), entry = departure
   for index, section in leg.sections {
@@ -55,6 +53,8 @@ fn slack(leg: Leg, crew: Crew, departure: Minute) -> Int {
     invariant every passed in 0..index {
       stays_passable(leg.sections[passed], entry_time(leg, passed, departure), spare)
     }
+
+    invariant not is_safe_departure(leg, crew, departure + spare + 1)
 
     spare = section_slack(section, entry, spare)
     entry += section.minutes
@@ -74,6 +74,9 @@ fn section_slack(section: Section, entry: Minute, at_most: Int) -> Int {
   proved require is_open_throughout(section, entry) and misses_closures(section, entry)
 
   claim 0 <= result <= at_most and stays_passable(section, entry, result)
+  claim result == at_most
+    or not (is_open_throughout(section, entry + result + 1)
+      and misses_closures(section, entry + result + 1))
 
   exit = entry + section.minutes
   var until = hours.open_until(section.hours, exit, exit + at_most)
