@@ -49,6 +49,8 @@ It exits with 1 if there's no safe voyage, 2 for bad input and 3 if its output w
   following one window after another, or planning again on the way, can break the limit.
 - A night's rest is at least six hours, so sailing round the clock in shifts isn't planned. Locks
   and bridges may still be open all day.
+- Routes have no time zone, so a change of the clocks isn't allowed for. If they change during a
+  voyage, plan again.
 
 ## A route
 
