@@ -40,13 +40,14 @@ Grain Basin to Old Harbour (195 min)
 | `--limit MINUTES` | The most that the crew sails and locks in a day |
 | `--ready TIME` | When the barge can leave |
 | `--day HOURS` | The crew's day, 06:00-22:00 by default and at most 18 hours. The barge is moored outside it |
+| `--worked MINUTES` | What the crew has already sailed and locked in the crew's day in which `--ready` falls, from 0 (the default) to 1440 |
 | `--leave-late` | With `plan`, shows the timetable for the latest departure |
 | `--days N` | With `windows`, how many days to list from `--ready`, 1 by default |
 
 It exits with 1 if there's no safe voyage, 2 for bad input and 3 if its output was lost.
 
-- The crew is taken not to have worked yet that day, both at `--ready` and in every window. So
-  following one window after another, or planning again on the way, can break the limit.
+- When you plan again on the way, give `--worked`, or the crew is taken to be fresh.
+- `windows` takes each leg alone, so following one window after another can break the limit.
 - A night's rest is at least six hours, so sailing round the clock in shifts isn't planned. Locks
   and bridges may still be open all day.
 - Routes have no time zone, so a change of the clocks isn't allowed for. If they change during a
@@ -84,6 +85,8 @@ fn nights_on_the_way(route_json: Str) -> Int {
 
 For the windows, pass each of `route.legs(length)` to `barge.departure_windows`.
 
+If the crew has already worked that day, give it `worked: Worked { minutes: 360, as_of: ready }`.
+
 A `Crew` can't be made with a `day` of more than 18 hours, and trying to is a panic. Check hours that
 come from a user with `CrewDay.of(period)`, which is none if they're too long.
 
@@ -96,7 +99,8 @@ and src/safety.stet.
 - Both of a plan's voyages pass the whole route in order, and start, stop and end only at moorings
   that fit the barge.
 - Each lock and bridge is open for the whole of its passage, and no passage meets a closure.
-- The barge is under way only in the crew's day, and for no more than the limit in any one.
+- The barge is under way only in the crew's day, and for no more than the limit in any one, counting
+  what the crew had already worked.
 - Between one day's work and the next, the barge lies at a mooring for at least six hours.
 - Neither voyage leaves before the barge is ready, and no safe voyage from then on arrives sooner.
 - The voyage with the latest departure has the same arrival, and no safe one that leaves later does.
@@ -108,14 +112,14 @@ and src/safety.stet.
   a crew's night, and any other stop none of it.
 - Sailing is the minutes on reaches and at bridges, locking those in locks and waiting those at
   moorings. They add up to the time from departure to arrival.
-- In the period that's asked for, a minute is in a departure window exactly if a crew that hasn't
-  yet worked that day can leave then and safely reach the next mooring. The windows are in order,
-  with a gap between each and the next.
+- In the period that's asked for, a minute is in a departure window exactly if the crew can leave
+  then and safely reach the next mooring, having done no work but what it had already worked. The
+  windows are in order, with a gap between each and the next.
 - Planning and listing windows never run forever.
 
 Of the command, it's proved that it only asks the library for a plan or for windows with the
-skipper's length, limit, day, ready time and number of days. That takes the reading of times and
-hours as right. Which route it passes, and what it does with the answer, are only tested.
+skipper's length, limit, day, minutes worked, ready time and number of days. That takes the reading
+of times and hours as right. Which route it passes, and what it does with the answer, are only tested.
 
 ## What's only tested
 

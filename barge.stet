@@ -35,6 +35,8 @@ pub type Route = route.Route
 pub type Leg = route.Leg
 pub type Crew = crew.Crew
 pub type CrewDay = crew.CrewDay
+pub type Worked = crew.Worked
+pub type WorkedMinutes = crew.WorkedMinutes
 
 // A plan, and the two reasons that there may be none.
 pub type Plan = voyage.Plan
@@ -54,7 +56,7 @@ pub fn format_time(minute: Minute) -> Text? { clock.format(minute) }
 // Reads a route from JSON. README.md describes the format.
 pub fn parse_route(source: [u8]) -> Route fails json.Error { route_file.parse(source) }
 
-// Plans for a barge that's ready to leave at `ready`, with a crew that hasn't yet worked that day.
+// Plans for a barge that's ready to leave at `ready`.
 pub fn plan(route: Route, length: Length, crew: Crew, ready: Minute) -> Plan
     fails MooringTooShort | Impassable {
   claim terminates
@@ -70,8 +72,8 @@ pub fn plan(route: Route, length: Length, crew: Crew, ready: Minute) -> Plan
   voyage.plan(route, length, crew, ready)
 }
 
-// Lists the safe departures during `period` for one of `route.legs(length)`, for a crew that hasn't
-// yet worked on the day.
+// Lists the safe departures during `period` for one of `route.legs(length)`, for a crew that has
+// done no work on the day but its `worked`.
 pub fn departure_windows(leg: Leg, crew: Crew, period: Span) -> List<Span> {
   claim terminates
   claim windows.departure_windows(leg, crew, period) returned result

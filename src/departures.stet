@@ -23,6 +23,29 @@ pub fn next_departure(leg: Leg, crew: Crew, from: Minute) -> Minute? {
 
   if leg.minutes() > crew.daily_limit { return none }
 
+  departure = try next_clear_run(leg, crew, from)
+  if leg.minutes() <= crew.limit_on(crew.day_number(departure)) { return departure }
+
+  // The crew has only worked on that one day, so any later one has room for the leg.
+  next_clear_run(leg, crew, crew.next_morning(departure))
+}
+
+spec fn is_clear_run(leg: Leg, crew: Crew, departure: Int) -> Bool {
+  keeps_hours(leg, crew, departure) and meets_no_closure(leg, departure)
+}
+
+// Returns the first departure from `from` on that would be safe if the crew had no limit.
+fn next_clear_run(leg: Leg, crew: Crew, from: Minute) -> Minute? {
+  claim if result is some(departure) {
+    from <= departure
+      and is_clear_run(leg, crew, departure)
+      and every earlier in from..departure { not is_clear_run(leg, crew, earlier) }
+  }
+
+  claim if result is none {
+    every departure: Minute { not is_clear_run(leg, crew, departure) }
+  }
+
   var candidate = from
   loop {
     // Each time around skips a closure, and the last of them has to end.

@@ -4,7 +4,7 @@ import io
 import json
 import system
 import ./clock { Span }
-import ./crew { Crew, CrewDay }
+import ./crew { Crew, CrewDay, Worked, WorkedMinutes }
 import ./hours { UpToADay }
 import ./report
 import ./route { Length, Route }
@@ -21,10 +21,11 @@ type DayText = PeriodText
 
 // Times a barge's voyage through locks and bridges.
 data Options {
-  length: Length,   // the barge's length
-  limit: UpToADay,  // the most that the crew sails and locks in a day
-  ready: TimeText,  // when the barge can leave, as in 2027-05-03T07:00
-  day: DayText?,    // the crew's day of up to 18 hours, if it isn't 06:00-22:00
+  length: Length,             // the barge's length
+  limit: UpToADay,            // the most that the crew sails and locks in a day
+  ready: TimeText,            // when the barge can leave, as in 2027-05-03T07:00
+  day: DayText?,              // the crew's day of up to 18 hours, if it isn't 06:00-22:00
+  worked: WorkedMinutes = 0,  // what the crew has already sailed and locked that day
   command: Command,
 }
 
@@ -47,6 +48,7 @@ Options is cli.Cli {
   limit as "--limit MINUTES"
   ready as "--ready TIME"
   day as "--day HOURS"
+  worked as "--worked MINUTES"
   command as "COMMAND"
 }
 
@@ -78,10 +80,14 @@ claim before departure_windows(_, crew, period) {
 }
 
 spec fn is_given_crew(crew: Crew, options: Options) -> Bool {
-  crew.daily_limit == options.limit and match options.day {
-    some(text) => hours.parse_period(text) == crew.day
-    none => crew.day.start == 6 * 60 and crew.day.start + crew.day.minutes == 22 * 60
-  }
+  crew.daily_limit == options.limit
+    and crew.worked is some(worked)
+    and worked.minutes == options.worked
+    and clock.parse(options.ready) == worked.as_of
+    and match options.day {
+      some(text) => hours.parse_period(text) == crew.day
+      none => crew.day.start == 6 * 60 and crew.day.start + crew.day.minutes == 22 * 60
+    }
 }
 
 fn parse_day(text: Str) -> CrewDay? { CrewDay.of(try hours.parse_period(text)) }
@@ -89,8 +95,13 @@ fn parse_day(text: Str) -> CrewDay? { CrewDay.of(try hours.parse_period(text)) }
 fn Options.crew(self) -> Crew {
   claim is_given_crew(result, self)
 
-  day = @day else return Crew { daily_limit: @limit }
-  Crew { daily_limit: @limit, day: parse_day(day) else panic("a DayText is a crew's day") }
+  day = match @day {
+    some(text) => parse_day(text) else panic("a DayText is a crew's day")
+    none => crew.usual_day
+  }
+
+  worked = Worked { minutes: @worked, as_of: route_file.read_time(@ready) }
+  Crew { daily_limit: @limit, day, worked }
 }
 
 fn read_route(file: cli.File) -> Route { route_file.parse(io.read(file.path())) }

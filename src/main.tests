@@ -211,6 +211,87 @@ test "a day of 18 hours leaves six for the night" with scenarios {
   })
 }
 
+const from_grain_basin = `
+  {"from": {"name": "Grain Basin", "max_length": 80},
+   "via": [{"type": "reach", "name": "Deep Cutting", "minutes": 150,
+            "closures": [{"from": "2027-05-04T00:00", "until": "2027-05-04T08:00"}]},
+           {"type": "lock", "name": "Harbour Lock", "minutes": 30, "hours": ["07:00-19:00"]},
+           {"type": "reach", "minutes": 15}],
+   "to": {"name": "Old Harbour", "max_length": 110}}
+  `
+
+test "planning again on the way counts the minutes already worked" with scenarios {
+  expected = """
+    Earliest arrival: 2027-05-04 11:15
+    Latest departure with that arrival: 2027-05-04 08:00
+
+    2027-05-04 08:00  leave Grain Basin
+    2027-05-04 10:30  pass Harbour Lock (30 min)
+    2027-05-04 11:15  arrive at Old Harbour
+
+    165 sailing + 30 locking + 0 waiting = 195 min
+
+    """
+  with_canal(() => {
+    expect on_route(from_grain_basin, "plan", "--ready 2027-05-03T14:55 --worked 360")
+      == CommandResult { stdout: expected }
+  })
+}
+
+test "a latest departure on a later day starts with a fresh crew" with scenarios {
+  expected = """
+    Earliest arrival: 2027-05-05 09:15
+    Latest departure with that arrival: 2027-05-04 12:35
+
+    2027-05-04 12:35  leave Town Quay
+    2027-05-04 13:35  pass Mill Lock (25 min)
+    2027-05-04 16:40  pass Station Bridge (5 min)
+    2027-05-04 18:35  rest overnight at Grain Basin until 2027-05-05 06:00
+    2027-05-05 08:30  pass Harbour Lock (30 min)
+    2027-05-05 09:15  arrive at Old Harbour
+
+    500 sailing + 55 locking + 685 waiting = 1240 min
+
+    """
+  with_canal(() => {
+    expect run_command("plan {usual} --worked 121 --leave-late")
+      == CommandResult { stdout: expected }
+  })
+}
+
+test "a leg only has windows that day if it fits in what's left of the limit" with scenarios {
+  expected = """
+    Town Quay to Mill Wharf (50 min)
+      2027-05-03 09:00 to 2027-05-03 21:10
+      2027-05-04 06:00 to 2027-05-04 21:10
+      2027-05-05 06:00 to 2027-05-05 08:59
+    Mill Wharf to Grain Basin (310 min)
+      2027-05-04 09:45 to 2027-05-04 09:55
+      2027-05-04 13:15 to 2027-05-04 13:25
+    Grain Basin to Old Harbour (195 min)
+      2027-05-03 09:00 to 2027-05-03 16:00
+      2027-05-04 08:00 to 2027-05-04 16:00
+      2027-05-05 06:00 to 2027-05-05 08:59
+
+    """
+  with_canal(() => {
+    expect run_command("windows {usual.replace("07:00", "09:00")} --worked 285 --days 2")
+      == CommandResult { stdout: expected }
+  })
+}
+
+test "the minutes worked are a whole number from 0 to 1440" with scenarios {
+  command = "{each("plan", "windows")} {usual}"
+  with_canal(() => {
+    expect run_command("{command} --worked 0") == run_command(command)
+    expect run_command("{command} --worked 1440") == run_command("{command} --worked 480")
+    for wrong in ["-1", "1441", "1.5", "an-hour", "''"] {
+      refused = run_command("{command} --worked {wrong}")
+      expect refused.exit_code == 2 and refused.stdout == "" and refused.stderr.contains("--worked")
+    }
+  })
+}
+
 test "a name can't add a line to the timetable" with scenarios {
   with_canal(() => {
     write_file("canal.json", canal.replace("Mill ", `Mill\n`))

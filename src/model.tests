@@ -2,7 +2,7 @@
 // call nothing of the library's.
 import random
 import ./clock { Span }
-import ./crew { Crew }
+import ./crew { Crew, Worked }
 import ./hours { Period }
 import ./route { Kind, Length, Place, Route, Section }
 import ./samples
@@ -13,7 +13,14 @@ pub data Obstacle { kind: Kind, minutes: Int, shifts: List<Shift>, closures: Lis
 pub type Part = berth(metres: Int) | obstacle(Obstacle)
 
 // The first part and the last are berths that fit.
-pub data World { parts: List<Part>, barge: Int, limit: Int, crew_shift: Shift, ready: Int }
+pub data World {
+  parts: List<Part>,
+  barge: Int,
+  limit: Int,
+  crew_shift: Shift,
+  ready: Int,
+  worked: Int,
+}
 
 const every_day: List<Int> = [0, 1, 2, 3, 4, 5, 6]
 const longest_day = 18 * 60
@@ -47,6 +54,11 @@ pub fn World.has_morning_after(self, from: Int, until: Int) -> Bool {
   any minute in from + 1..=until { @is_morning(minute) }
 }
 
+// What the crew had worked before the voyage, on the day of a minute from `ready` on.
+pub fn World.worked_before(self, minute: Int) -> Int {
+  if @has_morning_after(@ready, minute) { 0 } else { min(@worked, @limit) }
+}
+
 fn World.minutes_between(self, from: Int, to: Int) -> Int {
   @parts[from..to].sum(part => if part is :obstacle(each) { each.minutes } else { 0 })
 }
@@ -76,7 +88,7 @@ pub fn World.first_arrival(self, start: Int, horizon: Int) -> Int? {
   // For each berth, the least that the crew can have worked today with the barge lying there.
   var least_worked: List<Int?> = List.filled(berths.size, none)
   var arrivals = Map<(Int, Int), List<Int>>()
-  least_worked[0] = 0
+  least_worked[0] = @worked_before(start)
   for now in start..=horizon {
     for berth in 0..berths.size {
       for worked in arrivals.swap_remove((now, berth)) else [] {
@@ -85,7 +97,7 @@ pub fn World.first_arrival(self, start: Int, horizon: Int) -> Int? {
 
       if least_worked[berth] is none { break }
       if berth == berths.size - 1 { return now }
-      if @is_morning(now) { least_worked[berth] = 0 }
+      if @is_morning(now) { least_worked[berth] = @worked_before(now) }
       arrival = @run(berths[berth], berths[berth + 1], now) else continue
       worked = (least_worked[berth] else panic("the barge can be there")) + arrival - now
       if worked <= @limit {
@@ -101,9 +113,9 @@ pub fn World.first_arrival(self, start: Int, horizon: Int) -> Int? {
 // ends. Every leg has to be one that can be sailed.
 pub fn World.prompt_legs(self, start: Int) -> List<(Int, Int)> {
   berths = @berths()
-  var legs = List<(Int, Int)>(), now = start, worked = 0
+  var legs = List<(Int, Int)>(), now = start, worked = @worked_before(start)
   while legs.size < berths.size - 1 {
-    if @is_morning(now) { worked = 0 }
+    if @is_morning(now) { worked = @worked_before(now) }
     arrival = @run(berths[legs.size], berths[legs.size + 1], now)
     if arrival is some(end) and worked + end - now <= @limit {
       legs.push((now, end))
@@ -121,7 +133,8 @@ pub fn World.prompt_legs(self, start: Int) -> List<(Int, Int)> {
 pub fn World.windows(self, from: Int, to: Int, period: Span) -> List<Span> {
   var windows = List<Span>()
   for minute in period.from..period.until {
-    if @run(from, to, minute) is none { continue }
+    arrival = @run(from, to, minute) else continue
+    if @worked_before(minute) + arrival - minute > @limit { continue }
     if windows.last()?.until == minute {
       windows[windows.size - 1].until = minute + 1
     } else {
@@ -181,7 +194,9 @@ pub fn random_world(seed: u64) -> World {
   }
 
   crew_shift = random_crew_shift(edit rng)
-  World { parts, barge: 40, limit: about(edit rng, 240, 600), crew_shift, ready }
+  limit = about(edit rng, 240, 600)
+  worked = if rng.below(3) == 0 { 0 } else { about(edit rng, 30, 660) }
+  World { parts, barge: 40, limit, crew_shift, ready, worked }
 }
 
 // The crew's day is about as long as the longest leg, which often can't be fitted into it.
@@ -233,7 +248,7 @@ pub fn World.route(self) -> Route {
 
 pub fn World.crew(self) -> Crew {
   day: Period = hours.parse_period(@crew_shift.times()) else panic("that's a period")
-  Crew { daily_limit: @limit, day }
+  Crew { daily_limit: @limit, day, worked: Worked { minutes: @worked, as_of: @ready } }
 }
 
 // And this puts it in the command's.
@@ -283,6 +298,7 @@ pub fn World.route_json(self) -> Text {
 
 pub fn World.options(self) -> Text {
   "--length {@barge} --limit {@limit} --ready '{time(@ready)}' --day {@crew_shift.times()}"
+    + " --worked {@worked}"
 }
 
 // Sails from `start` on, and writes out the timetable and its totals as README.md shows them.

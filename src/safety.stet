@@ -29,6 +29,18 @@ pub spec fn nightfall(crew: Crew, minute: Int) -> Int {
   sailing_day(crew, minute) * minutes_per_day + crew.day.start + crew.day.minutes
 }
 
+// The crew may add these minutes to what it had already worked on that sailing day. Once it has
+// reached its limit or gone past it, it may add none.
+pub spec fn is_within_limit(crew: Crew, day: Int, minutes: Int) -> Bool {
+  earlier = if crew.worked is some(worked) and sailing_day(crew, worked.as_of) == day {
+    worked.minutes
+  } else {
+    0
+  }
+
+  minutes <= 0 or earlier + minutes <= crew.daily_limit
+}
+
 pub spec fn ends_before_night(leg: Leg, crew: Crew, departure: Int) -> Bool {
   departure + duration(leg.sections) <= nightfall(crew, departure)
 }
@@ -46,9 +58,9 @@ pub spec fn meets_no_closure(leg: Leg, departure: Int) -> Bool {
   }
 }
 
-// A crew that hasn't yet worked that day can leave then, and reach the next mooring.
+// A crew that has sailed no other leg that day can leave then, and reach the next mooring.
 pub spec fn is_safe_departure(leg: Leg, crew: Crew, departure: Int) -> Bool {
-  duration(leg.sections) <= crew.daily_limit
+  is_within_limit(crew, sailing_day(crew, departure), duration(leg.sections))
     and keeps_hours(leg, crew, departure)
     and meets_no_closure(leg, departure)
 }
@@ -81,7 +93,7 @@ pub spec fn is_safe_schedule(legs: [Leg], crew: Crew, ready: Int, departures: [I
         and is_safe_departure(legs[index], crew, departure)
     })
     and every day: Int {
-      minutes_worked(legs, crew, departures, day) <= crew.daily_limit
+      is_within_limit(crew, day, minutes_worked(legs, crew, departures, day))
     }
 }
 

@@ -4,7 +4,8 @@ import ./crew { Crew }
 import ./departures { next_departure }
 import ./route { Leg, duration }
 import ./safety {
-  arrival_by, is_safe_departure, is_safe_schedule, minutes_worked, moored_at, sailing_day,
+  arrival_by, is_safe_departure, is_safe_schedule, is_within_limit, minutes_worked, moored_at,
+  sailing_day,
 }
 
 part proofs/schedule
@@ -36,14 +37,15 @@ pub fn earliest(legs: [Leg], crew: Crew, ready: Minute) -> List<Minute> {
     invariant today <= sailing_day(crew, now)
       and worked == minutes_worked(legs, crew, chosen, today)
     invariant every day: Int {
-      minutes_worked(legs, crew, chosen, day) <= if day > today { 0 } else { crew.daily_limit }
+      minutes = minutes_worked(legs, crew, chosen, day)
+      if day > today { minutes == 0 } else { is_within_limit(crew, day, minutes) }
     }
 
     // Each leg so far starts at its first chance, which is why no other schedule gets ahead.
     invariant is_prompt(legs, crew, ready, chosen)
 
     var departure = next_departure(leg, crew, now) else fail Impassable { leg }
-    if crew.day_number(departure) == today and worked + leg.minutes() > crew.daily_limit {
+    if crew.day_number(departure) == today and worked + leg.minutes() > crew.limit_on(today) {
       departure = next_departure(leg, crew, crew.next_morning(departure))
         else fail Impassable { leg }
     }

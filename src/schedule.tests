@@ -31,6 +31,37 @@ test "midnight doesn't give a night crew a new limit" {
   expect earliest(legs, crew, may("03 20:00")) == [may("03 20:00"), may("04 20:00")]
 }
 
+fn having_worked(minutes: crew.WorkedMinutes, ready: Minute) -> Crew {
+  Crew { ..eight_hours, worked: crew.Worked { minutes, as_of: ready } }
+}
+
+test "minutes already worked count toward that day's limit and no other's" {
+  legs = through([reach(100), mooring("A"), reach(80), mooring("B"), reach(400)]).legs(40)
+  ready = may("03 12:00")
+  expect earliest(legs, having_worked(300, ready), ready)
+    == [ready, may("03 13:40"), may("04 06:00")]
+  expect earliest(legs, having_worked(301, ready), ready)
+    == [ready, may("04 06:00"), may("04 07:20")]
+}
+
+test "at night, minutes already worked change nothing" {
+  ready = may(each("03 22:00", "03 23:59", "04 00:00", "04 05:59"))
+  expect earliest(through([reach(480)]).legs(40), having_worked(480, ready), ready)
+    == [may("04 06:00")]
+}
+
+test "work on some other day changes nothing, however far off it is" {
+  crew = having_worked(480, each(Int.min_value(), may("03 05:59"), Int.max_value()))
+  expect earliest(through([reach(480)]).legs(40), crew, may("03 06:00")) == [may("03 06:00")]
+}
+
+test "more than the limit is the same as exactly the limit" {
+  legs = through([mooring("A"), reach(1)]).legs(40)
+  ready = may("03 06:00")
+  expect earliest(legs, having_worked(each(480, 481, 1440), ready), ready)
+    == [ready, may("04 06:00")]
+}
+
 test "the leg that can't be sailed is named" {
   legs = through([reach(60), mooring("A"), reach(481)]).legs(40)
   expect earliest(legs, eight_hours, may("03 06:00")) fails Impassable {

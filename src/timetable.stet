@@ -3,8 +3,8 @@ import ./clock { Minute }
 import ./crew { Crew }
 import ./route { Kind, Leg, Place, as_places, duration, places_along }
 import ./safety {
-  arrival_by, entry_time, is_open_throughout, is_safe_departure, is_safe_schedule, minutes_worked,
-  misses_closures, moored_at, nightfall, sailing_day,
+  arrival_by, entry_time, is_open_throughout, is_safe_departure, is_safe_schedule, is_within_limit,
+  minutes_worked, misses_closures, moored_at, nightfall, sailing_day,
 }
 
 part proofs/timetable
@@ -43,7 +43,9 @@ pub spec fn minutes_under_way(visits: [Visit], crew: Crew, day: Int) -> Int {
 pub spec fn is_safe_timetable(visits: [Visit], crew: Crew, start: Int, end: Int) -> Bool {
   runs_between(visits, start, end)
     and (every visit in visits { is_safe_visit(visit, crew) })
-    and every day: Int { minutes_under_way(visits, crew, day) <= crew.daily_limit }
+    and every day: Int {
+      is_within_limit(crew, day, minutes_under_way(visits, crew, day))
+    }
 }
 
 // When the barge leaves each mooring that it visits.

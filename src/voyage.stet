@@ -87,8 +87,8 @@ pub spec fn is_no_later(times: [Int], others: [Int]) -> Bool {
   times.size == others.size and every index, time in times { time <= others[index] }
 }
 
-// Plans for a barge that's ready to leave at `ready`, with a crew that hasn't yet worked that day.
-// It fails with `MooringTooShort` or `Impassable` if there's no safe voyage.
+// Plans for a barge that's ready to leave at `ready`. It fails with `MooringTooShort` or
+// `Impassable` if there's no safe voyage.
 pub fn plan(route: Route, barge: Length, crew: Crew, ready: Minute) -> Plan {
   claim terminates
   claim if succeeds {

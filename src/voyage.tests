@@ -70,13 +70,13 @@ test "the model can sail both voyages, stopping only where they say" (seed: u64)
 
   berths = world.berths()
   for voyage in [planned.soonest, planned.latest] {
-    var stops = copy voyage.stops, now = voyage.departure, worked = 0, waited = 0
+    var stops = copy voyage.stops, now = voyage.departure, waited = 0
+    var worked = world.worked_before(now)
     for leg in 1..berths.size {
       arrival = world.run(berths[leg - 1], berths[leg], now) else panic("the model can't sail it")
       worked += arrival - now
       expect worked <= world.limit
       now = arrival
-      if world.is_morning(now) { worked = 0 }
 
       // A mooring is named by its position.
       if stops.first()?.mooring.name != "{berths[leg]}" { continue }

@@ -10,8 +10,8 @@ pub spec fn covers(windows: [Span], minute: Int) -> Bool {
   any window in windows { window.from <= minute < window.until }
 }
 
-// Returns the leg's safe departures during `period`, in order, for a crew that hasn't yet worked
-// on the day.
+// Returns the leg's safe departures during `period`, in order, for a crew that has sailed no other
+// leg on the day.
 pub fn departure_windows(leg: Leg, crew: Crew, period: Span) -> List<Span> {
   claim terminates
   claim every window in result { period.from <= window.from and window.until <= period.until }

@@ -2,11 +2,14 @@ part of schedule
 
 // After the departures in `before`, the next leg could safely start at `departure`.
 spec fn may_follow(legs: [Leg], crew: Crew, before: [Int], departure: Int) -> Bool {
+  day = sailing_day(crew, departure)
   before.size < legs.size
     and is_safe_departure(legs[before.size], crew, departure)
-    and minutes_worked(legs, crew, before, sailing_day(crew, departure))
-        + duration(legs[before.size].sections)
-      <= crew.daily_limit
+    and is_within_limit(
+      crew,
+      day,
+      minutes_worked(legs, crew, before, day) + duration(legs[before.size].sections),
+    )
 }
 
 spec fn is_first_chance(
@@ -55,7 +58,7 @@ proof fn prompt_stays_ahead(
       == minutes_worked(legs, crew, other[..last], day) + duration(legs[last].sections)
 
     // The other schedule keeps to the limit on that day, so the prompt one has room for this leg.
-    prove minutes_worked(legs, crew, other, day) <= crew.daily_limit
+    prove is_within_limit(crew, day, minutes_worked(legs, crew, other, day))
   }
 }
 
