@@ -5,6 +5,7 @@ pub module
 import json
 import ./src/clock
 import ./src/crew
+import ./src/departures
 import ./src/hours
 import ./src/route
 import ./src/route_file
@@ -70,6 +71,15 @@ pub fn plan(route: Route, length: Length, crew: Crew, ready: Minute) -> Plan
   }
 
   voyage.plan(route, length, crew, ready)
+}
+
+// Returns the places on an `Impassable`'s leg that are closed until further notice, or nothing if
+// the leg couldn't be sailed even without its closures.
+pub fn closed_places_to_blame(leg: Leg, crew: Crew) -> List<Section> {
+  claim terminates
+  claim departures.closed_places_to_blame(leg, crew) returned result
+
+  departures.closed_places_to_blame(leg, crew)
 }
 
 // Lists the safe departures during `period` for one of `route.legs(length)`, for a crew that has

@@ -4,12 +4,11 @@ import ./crew { Crew }
 import ./hours { is_open }
 import ./route { Leg, Section, duration }
 import ./safety {
-  ends_before_night, entry_time, is_open_throughout, is_safe_departure, keeps_hours,
-  meets_no_closure, misses_closures,
+  ends_before_night, entry_time, has_endless_closure, is_closed_for_good_before, is_open_throughout,
+  is_passable_unless_closed, is_safe_departure, keeps_hours, meets_no_closure, misses_closures,
 }
 
-// Returns the first safe departure from `from` on, however far off it is, or none if the leg can
-// never be sailed.
+// Returns the first safe departure from `from` on, however far off it is, or none if there's none.
 pub fn next_departure(leg: Leg, crew: Crew, from: Minute) -> Minute? {
   claim if result is some(departure) {
     from <= departure
@@ -18,8 +17,12 @@ pub fn next_departure(leg: Leg, crew: Crew, from: Minute) -> Minute? {
   }
 
   claim if result is none {
-    every departure: Minute { not is_safe_departure(leg, crew, departure) }
+    every departure: Minute {
+      departure < from or not is_safe_departure(leg, crew, departure)
+    }
   }
+
+  claim if result is none and is_passable_unless_closed(leg, crew) { has_endless_closure(leg) }
 
   if leg.minutes() > crew.daily_limit { return none }
 
@@ -28,6 +31,21 @@ pub fn next_departure(leg: Leg, crew: Crew, from: Minute) -> Minute? {
 
   // The crew has only worked on that one day, so any later one has room for the leg.
   next_clear_run(leg, crew, crew.next_morning(departure))
+}
+
+// Explains a leg that has run out of departures. Returns its places that are closed for good, or
+// nothing if it couldn't be sailed even without its closures.
+pub fn closed_places_to_blame(leg: Leg, crew: Crew) -> List<Section> {
+  claim result
+    == if is_passable_unless_closed(leg, crew) {
+      leg.sections.filter(section => section.closed_from is not none)
+    } else {
+      []
+    }
+
+  // Any week will do, since the hours repeat.
+  if leg.minutes() > crew.daily_limit or next_within_hours(leg, crew, 0) is none { return [] }
+  leg.sections.filter(section => section.closed_from is not none)
 }
 
 spec fn is_clear_run(leg: Leg, crew: Crew, departure: Int) -> Bool {
@@ -43,16 +61,18 @@ fn next_clear_run(leg: Leg, crew: Crew, from: Minute) -> Minute? {
   }
 
   claim if result is none {
-    every departure: Minute { not is_clear_run(leg, crew, departure) }
+    every departure: Minute { departure < from or not is_clear_run(leg, crew, departure) }
   }
+
+  claim if result is none and is_passable_unless_closed(leg, crew) { has_endless_closure(leg) }
 
   var candidate = from
   loop {
-    // Each time around skips a closure, and the last of them has to end.
+    // Each time around skips a dated closure, and the last of them has to end.
     decreases max(last_reopening(leg.sections) - candidate, 0)
 
     within_hours = try next_within_hours(leg, crew, candidate)
-    candidate = skip_closures(leg, within_hours)
+    candidate = try skip_closures(leg, within_hours)
     if candidate == within_hours { return candidate }
   }
 }
@@ -119,16 +139,29 @@ fn skip_shut_section(section: Section, entry: Minute) -> Minute {
   hours.shut_until(section.hours, shuts)
 }
 
-// Returns `departure` if it meets no closure, and otherwise the next time that's worth trying.
-fn skip_closures(leg: Leg, departure: Minute) -> Minute {
-  claim departure <= result
-  claim if result == departure { meets_no_closure(leg, departure) }
-  claim every skipped in departure..result { not meets_no_closure(leg, skipped) }
-  claim result == departure or result <= last_reopening(leg.sections)
+// Returns `departure` if it meets no closure, and otherwise the next time that's worth trying, or
+// none if it's already too late to get past a place that closes for good.
+fn skip_closures(leg: Leg, departure: Minute) -> Minute? {
+  claim if result is some(next) {
+    departure <= next
+      and (if next == departure {
+        meets_no_closure(leg, departure)
+      } else {
+        next <= last_reopening(leg.sections)
+      })
+      and every skipped in departure..next { not meets_no_closure(leg, skipped) }
+  }
+
+  claim if result is none {
+    has_endless_closure(leg)
+      and every later: Minute { later < departure or not meets_no_closure(leg, later) }
+  }
 
   var offset = 0
   for section in leg.sections {
-    later = skip_closed_section(section, departure + offset) - offset
+    entry = departure + offset
+    if section.closed_from is some(from) and from < entry + section.minutes { return none }
+    later = skip_closed_section(section, entry) - offset
     if later > departure { return later }
     offset += section.minutes
   }
@@ -137,6 +170,8 @@ fn skip_closures(leg: Leg, departure: Minute) -> Minute {
 }
 
 fn skip_closed_section(section: Section, entry: Minute) -> Minute {
+  proved require not is_closed_for_good_before(section, entry + section.minutes)
+
   claim entry <= result
   claim if result == entry { misses_closures(section, entry) }
   claim every skipped in entry..result { not misses_closures(section, skipped) }
@@ -147,7 +182,7 @@ fn skip_closed_section(section: Section, entry: Minute) -> Minute {
   closure.until
 }
 
-// No closure of any of these sections goes on past this time.
+// No dated closure of any of these sections goes on past this time.
 spec fn last_reopening(sections: [Section]) -> Int {
   claim every section in sections { last_end(section.closures) <= result }
 

@@ -1,5 +1,5 @@
 import ./route { Place }
-import ./samples { bridge, closed, lock, may, only_leg, reach }
+import ./samples { bridge, closed, closed_for_good, lock, may, only_leg, reach }
 
 const eight_hours = Crew { daily_limit: 480 }
 
@@ -46,6 +46,18 @@ test "a closure of many years is waited out" {
     closed(lock(20, ["tue 09:00-12:00"]), may("01 00:00"), may("03 00:00") + years_later),
   ])
   expect next_departure(leg, eight_hours, may("03 07:00")) == may("04 09:00") + years_later
+}
+
+test "a passage may end as a place closes for good, but no later" {
+  leg = only_leg([reach(10), closed_for_good(reach(30), may("03 10:00")), reach(60)])
+  expect next_departure(leg, eight_hours, may("03 09:20")) == may("03 09:20")
+  expect next_departure(leg, eight_hours, may("03 09:21")) is none
+}
+
+test "a place that's closed for good is only blamed if the leg could otherwise be sailed" {
+  shut = closed_for_good(reach(30), may("01 00:00"))
+  expect closed_places_to_blame(only_leg([shut, reach(450)]), eight_hours).size == 1
+  expect closed_places_to_blame(only_leg([shut, each(reach(451), lock(20, []))]), eight_hours) == []
 }
 
 test "some legs can never be sailed" {

@@ -1,5 +1,5 @@
 // What the navigation service says about a waterway, and the legs that it makes for one barge.
-import ./clock { Span }
+import ./clock { Minute, Span }
 import ./hours { Opening }
 
 pub type Metres = Decimal(2)
@@ -18,6 +18,7 @@ pub data Section {
   minutes: TravelMinutes,
   hours: List<Opening>,
   closures: List<Span> = [],
+  closed_from: Minute? = none,  // From then on it's closed for good, until further notice.
 }
 
 pub type Place = mooring(Mooring) | section(Section)

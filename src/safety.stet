@@ -1,6 +1,6 @@
 // What "safe" means. The claims of the other modules are stated in these terms, and none of this
 // runs.
-import ./clock { minutes_per_day }
+import ./clock { Minute, minutes_per_day }
 import ./crew { Crew }
 import ./hours { is_open }
 import ./route { Leg, Section, duration }
@@ -9,10 +9,14 @@ pub spec fn is_open_throughout(section: Section, entry: Int) -> Bool {
   every minute in entry..entry + section.minutes { is_open(section.hours, minute) }
 }
 
+pub spec fn is_closed_for_good_before(section: Section, minute: Int) -> Bool {
+  section.closed_from is some(from) and from < minute
+}
+
 pub spec fn misses_closures(section: Section, entry: Int) -> Bool {
-  every closure in section.closures {
-    closure.until <= entry or entry + section.minutes <= closure.from
-  }
+  exit = entry + section.minutes
+  (every closure in section.closures { closure.until <= entry or exit <= closure.from })
+    and not is_closed_for_good_before(section, exit)
 }
 
 // A barge can't stop or slow down on a leg, so its departure settles when it reaches each section.
@@ -65,6 +69,16 @@ pub spec fn is_safe_departure(leg: Leg, crew: Crew, departure: Int) -> Bool {
     and meets_no_closure(leg, departure)
 }
 
+// A fresh crew could sail the leg at some time, if it had no closures.
+pub spec fn is_passable_unless_closed(leg: Leg, crew: Crew) -> Bool {
+  duration(leg.sections) <= crew.daily_limit
+    and any departure: Minute { keeps_hours(leg, crew, departure) }
+}
+
+pub spec fn has_endless_closure(leg: Leg) -> Bool {
+  any section in leg.sections { section.closed_from is not none }
+}
+
 // A schedule has a departure for each leg. This is when the barge has sailed all of those given.
 pub spec fn moored_at(legs: [Leg], ready: Int, departures: [Int]) -> Int {
   done = departures.size
@@ -86,8 +100,9 @@ pub spec fn minutes_worked(legs: [Leg], crew: Crew, departures: [Int], day: Int)
     + if is_on_day { duration(legs[last].sections) } else { 0 }
 }
 
-pub spec fn is_safe_schedule(legs: [Leg], crew: Crew, ready: Int, departures: [Int]) -> Bool {
-  departures.size == legs.size
+// The departures are safe for as many of the legs as they cover.
+pub spec fn is_safe_so_far(legs: [Leg], crew: Crew, ready: Int, departures: [Int]) -> Bool {
+  departures.size <= legs.size
     and (every index, departure in departures {
       moored_at(legs, ready, departures[..index]) <= departure
         and is_safe_departure(legs[index], crew, departure)
@@ -95,6 +110,10 @@ pub spec fn is_safe_schedule(legs: [Leg], crew: Crew, ready: Int, departures: [I
     and every day: Int {
       is_within_limit(crew, day, minutes_worked(legs, crew, departures, day))
     }
+}
+
+pub spec fn is_safe_schedule(legs: [Leg], crew: Crew, ready: Int, departures: [Int]) -> Bool {
+  departures.size == legs.size and is_safe_so_far(legs, crew, ready, departures)
 }
 
 pub spec fn arrival_by(legs: [Leg], departures: [Int]) -> Int { moored_at(legs, 0, departures) }

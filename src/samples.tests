@@ -42,4 +42,9 @@ pub fn closed(place: Place, from: Minute, until: Minute) -> Place {
   :section(Section { ..section, closures: section.closures + [Span { from, until }] })
 }
 
+pub fn closed_for_good(place: Place, from: Minute) -> Place {
+  :section(section) = place else panic("only a section can be closed")
+  :section(Section { ..section, closed_from: from })
+}
+
 pub fn only_leg(via: List<Place>) -> Leg { through(via).legs(40)[0] }

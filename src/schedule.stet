@@ -4,14 +4,29 @@ import ./crew { Crew }
 import ./departures { next_departure }
 import ./route { Leg, duration }
 import ./safety {
-  arrival_by, is_safe_departure, is_safe_schedule, is_within_limit, minutes_worked, moored_at,
-  sailing_day,
+  arrival_by, has_endless_closure, is_passable_unless_closed, is_safe_departure, is_safe_schedule,
+  is_safe_so_far, is_within_limit, minutes_worked, moored_at, sailing_day,
 }
 
 part proofs/schedule
 
-// The leg has no safe departure on any date.
+// This is the first leg that the barge can't sail, however soon it gets there.
 pub data Impassable { leg: Leg }
+
+// Some safe way of sailing from `ready` on gets through at least the first `count` legs.
+pub spec fn can_sail(legs: [Leg], crew: Crew, ready: Int, count: Int) -> Bool {
+  any departures: List<Minute> {
+    departures.size >= count and is_safe_so_far(legs, crew, ready, departures)
+  }
+}
+
+pub spec fn is_first_impassable(legs: [Leg], crew: Crew, ready: Int, leg: Leg) -> Bool {
+  any index in 0..legs.size {
+    legs[index] == leg
+      and can_sail(legs, crew, ready, index)
+      and not can_sail(legs, crew, ready, index + 1)
+  }
+}
 
 // No safe schedule that starts from `ready` on leaves any mooring sooner.
 pub spec fn is_never_behind(legs: [Leg], crew: Crew, ready: Int, departures: [Int]) -> Bool {
@@ -27,8 +42,9 @@ pub spec fn is_never_behind(legs: [Leg], crew: Crew, ready: Int, departures: [In
 pub fn earliest(legs: [Leg], crew: Crew, ready: Minute) -> List<Minute> {
   claim if succeeds { is_safe_schedule(legs, crew, ready, result) }
   claim if succeeds { is_never_behind(legs, crew, ready, result) }
+  claim if fails Impassable { leg } { is_first_impassable(legs, crew, ready, leg) }
   claim if fails Impassable { leg } {
-    legs.has(leg) and every departure: Minute { not is_safe_departure(leg, crew, departure) }
+    has_endless_closure(leg) or not is_passable_unless_closed(leg, crew)
   }
 
   var chosen = List<Minute>(), now = ready, today = crew.day_number(ready), worked = 0
@@ -44,10 +60,16 @@ pub fn earliest(legs: [Leg], crew: Crew, ready: Minute) -> List<Minute> {
     // Each leg so far starts at its first chance, which is why no other schedule gets ahead.
     invariant is_prompt(legs, crew, ready, chosen)
 
-    var departure = next_departure(leg, crew, now) else fail Impassable { leg }
-    if crew.day_number(departure) == today and worked + leg.minutes() > crew.limit_on(today) {
-      departure = next_departure(leg, crew, crew.next_morning(departure))
-        else fail Impassable { leg }
+    var next = next_departure(leg, crew, now)
+    if next is some(soonest)
+        and crew.day_number(soonest) == today
+        and worked + leg.minutes() > crew.limit_on(today) {
+      next = next_departure(leg, crew, crew.next_morning(soonest))
+    }
+
+    departure = next else {
+      proof prompt_gets_furthest(legs, crew, ready, chosen)
+      fail Impassable { leg }
     }
 
     if crew.day_number(departure) > today {
@@ -126,9 +148,11 @@ pub fn latest(legs: [Leg], crew: Crew, ready: Minute, known: [Minute]) -> List<M
     decreases too_late - best[0]
 
     middle = best[0] + (too_late - best[0]) / 2
-    tried = earliest(legs, crew, middle)
-    if arrival(legs, tried) <= deadline {
-      best = tried
+
+    // A later start may be too late to get past a place that closes for good.
+    tried: List<Minute>? = earliest(legs, crew, middle) catch _ { none }
+    if tried is some(departures) and arrival(legs, departures) <= deadline {
+      best = departures
     } else {
       prove every other: List<Minute> {
         if is_safe_schedule(legs, crew, ready, other) and middle <= other[0] {

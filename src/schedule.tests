@@ -1,6 +1,6 @@
 import ./hours
 import ./model
-import ./samples { lock, may, mooring, reach, through }
+import ./samples { closed_for_good, lock, may, mooring, reach, through }
 
 const eight_hours = Crew { daily_limit: 480 }
 
@@ -69,6 +69,13 @@ test "the leg that can't be sailed is named" {
   }
 }
 
+test "a leg that's reached too late is named, and not a later one that can never be sailed" {
+  closing = closed_for_good(reach(60), may("03 08:00"))
+  legs = through([reach(60), mooring("A"), closing, mooring("B"), reach(481)]).legs(40)
+  (ready, leg) = each((may("03 06:00"), legs[2]), (may("03 06:01"), legs[1]))
+  expect earliest(legs, eight_hours, ready) fails Impassable { leg: named } and named == leg
+}
+
 fn latest_start(via: List<route.Place>, ready: Minute) -> Minute {
   legs = through(via).legs(40)
   latest(legs, eight_hours, ready, earliest(legs, eight_hours, ready))[0]
@@ -85,6 +92,12 @@ test "a wait for a lock can be spent at the start instead" {
 
 test "the latest start leaves room for the crew's night" {
   expect latest_start([reach(400), mooring("A"), reach(400)], may("03 08:00")) == may("03 15:20")
+}
+
+test "the latest start gets past a place before it closes for good" {
+  closing = closed_for_good(reach(60), may("03 12:00"))
+  expect latest_start([closing, mooring("A"), lock(20, ["wed 10:00-12:00"])], may("03 08:00"))
+    == may("03 11:00")
 }
 
 test "the earliest arrival and the latest start are the model's" (seed: u64) {

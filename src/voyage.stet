@@ -2,7 +2,10 @@
 import ./clock { Minute }
 import ./crew { Crew }
 import ./route { Leg, Length, Mooring, MooringTooShort, Place, Route, is_of_use, places_along }
-import ./safety { arrival_by, is_safe_departure, is_safe_schedule, nightfall, sailing_day }
+import ./safety {
+  arrival_by, has_endless_closure, is_passable_unless_closed, is_safe_schedule, nightfall,
+  sailing_day,
+}
 import ./schedule { Impassable }
 import ./timetable { Totals, Visit, is_safe_timetable, schedule_of }
 
@@ -88,7 +91,7 @@ pub spec fn is_no_later(times: [Int], others: [Int]) -> Bool {
 }
 
 // Plans for a barge that's ready to leave at `ready`. It fails with `MooringTooShort` or
-// `Impassable` if there's no safe voyage.
+// `Impassable` if there's no safe voyage from then on.
 pub fn plan(route: Route, barge: Length, crew: Crew, ready: Minute) -> Plan {
   claim terminates
   claim if succeeds {
@@ -115,9 +118,11 @@ pub fn plan(route: Route, barge: Length, crew: Crew, ready: Minute) -> Plan {
       and result.latest.arrival == result.soonest.arrival
   }
 
-  // A refusal means that there's no safe voyage on any date.
+  // A refusal means that there's no safe voyage from `ready` on.
   claim if fails {
-    every other: Voyage { not is_safe_voyage(other, route, barge, crew) }
+    every other: Voyage {
+      other.departure < ready or not is_safe_voyage(other, route, barge, crew)
+    }
   }
 
   // And what it names is at fault.
@@ -126,8 +131,8 @@ pub fn plan(route: Route, barge: Length, crew: Crew, ready: Minute) -> Plan {
   }
 
   claim if fails Impassable { leg } {
-    route.legs(barge).has(leg)
-      and every departure: Minute { not is_safe_departure(leg, crew, departure) }
+    schedule.is_first_impassable(route.legs(barge), crew, ready, leg)
+      and (has_endless_closure(leg) or not is_passable_unless_closed(leg, crew))
   }
 
   // No safe voyage arrives sooner, or leaves later and arrives as soon.

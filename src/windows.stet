@@ -4,7 +4,9 @@ import ./crew { Crew }
 import ./departures
 import ./hours
 import ./route { Leg, Section }
-import ./safety { entry_time, is_open_throughout, is_safe_departure, misses_closures }
+import ./safety {
+  entry_time, is_closed_for_good_before, is_open_throughout, is_safe_departure, misses_closures,
+}
 
 pub spec fn covers(windows: [Span], minute: Int) -> Bool {
   any window in windows { window.from <= minute < window.until }
@@ -66,7 +68,8 @@ fn slack(leg: Leg, crew: Crew, departure: Minute) -> Int {
 spec fn stays_passable(section: Section, entry: Int, spare: Int) -> Bool {
   until = entry + section.minutes + spare
   (every minute in entry..until { hours.is_open(section.hours, minute) })
-    and every closure in section.closures { closure.until <= entry or until <= closure.from }
+    and (every closure in section.closures { closure.until <= entry or until <= closure.from })
+    and not is_closed_for_good_before(section, until)
 }
 
 fn section_slack(section: Section, entry: Minute, at_most: Int) -> Int {
@@ -84,5 +87,6 @@ fn section_slack(section: Section, entry: Minute, at_most: Int) -> Int {
     if closure.from >= exit { until = min(until, closure.from) }
   }
 
+  if section.closed_from is some(from) { until = min(until, from) }
   until - exit
 }

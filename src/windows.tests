@@ -1,5 +1,5 @@
 import ./model
-import ./samples { bridge, closed, lock, may, only_leg, reach }
+import ./samples { bridge, closed, closed_for_good, lock, may, only_leg, reach }
 
 const eight_hours = Crew { daily_limit: 480 }
 
@@ -25,6 +25,12 @@ test "a window may be a single minute, and is cut to the period that's asked for
     window("04 09:00", "04 09:00"),
     window("04 10:00", "04 10:10"),
   ]
+}
+
+test "the last window ends in time to get past a place that closes for good" {
+  leg = only_leg([reach(10), closed_for_good(reach(30), may("04 10:00"))])
+  expect departure_windows(leg, eight_hours, window("03 12:00", "30 00:00"))
+    == [window("03 12:00", "03 21:20"), window("04 06:00", "04 09:20")]
 }
 
 test "a leg that's longer than the daily limit has no windows" {

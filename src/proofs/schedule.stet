@@ -40,30 +40,58 @@ proof fn prompt_stays_ahead(
   other: [Minute],
   count: Int,
 ) {
-  require prompt.size == legs.size and is_prompt(legs, crew, ready, prompt)
-  require is_safe_schedule(legs, crew, ready, other), 0 <= count <= legs.size
+  require prompt.size <= legs.size and is_prompt(legs, crew, ready, prompt)
+  require is_safe_so_far(legs, crew, ready, other), 0 <= count <= min(prompt.size, other.size)
 
   claim every index in 0..count { prompt[index] <= other[index] }
 
   if count > 0 {
-    last = count - 1
-    prompt_stays_ahead(legs, crew, ready, prompt, other, last)
-    day = sailing_day(crew, other[last])
-    departures_rise(legs, crew, ready, other, last)
-    ahead_has_worked_less(legs, crew, prompt[..last], other[..last], day)
-    work_adds_up(legs, crew, other, count, day)
+    prompt_stays_ahead(legs, crew, ready, prompt, other, count - 1)
+    ahead_may_follow(legs, crew, ready, prompt[..count - 1], other)
+  }
+}
 
-    // Naming this saves the prover a long search.
-    prove minutes_worked(legs, crew, other[..count], day)
-      == minutes_worked(legs, crew, other[..last], day) + duration(legs[last].sections)
+// A barge that has been ahead so far could start the next leg when the other does.
+proof fn ahead_may_follow(legs: [Leg], crew: Crew, ready: Int, ahead: [Int], other: [Int]) {
+  require is_safe_so_far(legs, crew, ready, other) and ahead.size < other.size
+  require every index in 0..ahead.size { ahead[index] <= other[index] }
 
-    // The other schedule keeps to the limit on that day, so the prompt one has room for this leg.
-    prove is_within_limit(crew, day, minutes_worked(legs, crew, other, day))
+  claim moored_at(legs, ready, ahead) <= other[ahead.size]
+  claim may_follow(legs, crew, ahead, other[ahead.size])
+
+  next = ahead.size
+  day = sailing_day(crew, other[next])
+  departures_rise(legs, crew, ready, other, next)
+  ahead_has_worked_less(legs, crew, ahead, other[..next], day)
+  work_adds_up(legs, crew, other, next + 1, day)
+
+  // Naming this saves the prover a long search.
+  prove minutes_worked(legs, crew, other[..next + 1], day)
+    == minutes_worked(legs, crew, other[..next], day) + duration(legs[next].sections)
+
+  // The other schedule keeps to the limit on that day, so the one ahead has room for this leg.
+  prove is_within_limit(crew, day, minutes_worked(legs, crew, other, day))
+}
+
+// If a barge that took every first chance can't sail the next leg, no barge can.
+proof fn prompt_gets_furthest(legs: [Leg], crew: Crew, ready: Int, prompt: [Minute]) {
+  require prompt.size < legs.size and is_prompt(legs, crew, ready, prompt)
+  require every departure: Minute {
+    departure < moored_at(legs, ready, prompt) or not may_follow(legs, crew, prompt, departure)
+  }
+
+  claim every other: List<Minute> {
+    if is_safe_so_far(legs, crew, ready, other) { other.size <= prompt.size }
+  } by {
+    if other.size > prompt.size {
+      prompt_stays_ahead(legs, crew, ready, prompt, other, prompt.size)
+      ahead_may_follow(legs, crew, ready, prompt, other)
+    }
   }
 }
 
 proof fn departures_rise(legs: [Leg], crew: Crew, ready: Int, departures: [Int], last: Int) {
-  require is_safe_schedule(legs, crew, ready, departures), 0 <= last < legs.size
+  require is_safe_so_far(legs, crew, ready, departures), 0 <= last < departures.size
 
   claim every index in 0..=last { departures[index] <= departures[last] }
 
