@@ -44,7 +44,8 @@ Grain Basin to Old Harbour (195 min)
 | `--leave-late` | With `plan`, shows the timetable for the latest departure |
 | `--days N` | With `windows`, how many days to list from `--ready`, 1 by default |
 
-It exits with 1 if there's no safe voyage, 2 for bad input and 3 if its output was lost.
+It exits with 1 if there's no safe voyage from `--ready` on, 2 for bad input and 3 if its output was
+lost.
 
 - When you plan again on the way, give `--worked`, or the crew is taken to be fresh.
 - `windows` takes each leg alone, so following one window after another can break the limit.
@@ -66,7 +67,9 @@ moorings, and `via` lists the places between them in order, each with its `type`
 
 - `hours` repeat every week: `["07:00-12:00", "mon-fri,sun 13:00-19:00", "sat 22:00-02:00"]`. One
   that's always open has `["00:00-24:00"]`.
-- `closures` are dated: `[{"from": "2027-05-04T00:00", "until": "2027-05-04T08:00"}]`.
+- `closures` are dated: `[{"from": "2027-05-04T00:00", "until": "2027-05-04T08:00"}]`. Leave out
+  `until` if the place is closed until further notice. If the barge can't get past in time, `plan`
+  says so and names the place.
 
 ## The library
 
@@ -83,7 +86,9 @@ fn nights_on_the_way(route_json: Str) -> Int {
 }
 ```
 
-For the windows, pass each of `route.legs(length)` to `barge.departure_windows`.
+For the windows, pass each of `route.legs(length)` to `barge.departure_windows`. If `plan` fails
+with `Impassable { leg }`, `barge.closed_places_to_blame(leg, crew)` gives the places that are closed
+until further notice, each with its `closed_from`, or nothing if the reason is another.
 
 If the crew has already worked that day, give it `worked: Worked { minutes: 360, as_of: ready }`.
 
@@ -106,8 +111,11 @@ and src/safety.stet.
 - The voyage with the latest departure has the same arrival, and no safe one that leaves later does.
 - Each of the two leaves every mooring as soon as it safely can. No safe voyage leaves one sooner,
   counting from when the barge is ready, or for the second, from the latest departure.
-- A plan is refused only if there's no safe voyage on any date. The failure names an end of the
-  route that's too short, or a leg that can never be sailed.
+- A plan is refused only if there's no safe voyage from when the barge is ready. The failure names an
+  end of the route that's too short, or the first leg that the barge can't sail, however soon it gets
+  there.
+- If that leg could be sailed without its closures, it has a place that's closed for good, and
+  `closed_places_to_blame` gives every such place. Otherwise it gives none.
 - The list of stops has every wait after the barge casts off. An overnight stop takes in the whole of
   a crew's night, and any other stop none of it.
 - Sailing is the minutes on reaches and at bridges, locking those in locks and waiting those at
@@ -123,15 +131,16 @@ of times and hours as right. Which route it passes, and what it does with the an
 
 ## What's only tested
 
-- Reading routes, times, hours and options.
+- Reading routes, times, hours and options. That includes finding the earliest of a place's closures
+  that have no end.
 - All that's printed, and the exit codes. That includes which voyage `--leave-late` shows, the reason
   that's given for a refusal, and that control characters in names are replaced.
 - That the search ends soon. Routes with 40,000 locks or 10,000 closures take under a second. The
   time can grow with the square of one place's closures, and 80,000 took 5 seconds.
 
 The library's answers and both commands' output, with the reason for a refusal, are also compared
-with a minute-by-minute model on random routes, which have 18-hour days, legs of a minute and
-moorings side by side among them.
+with a minute-by-minute model on random routes, which have 18-hour days, minutes already worked,
+closures with no end, legs of a minute and moorings side by side among them.
 
 Overflow is checked at run time, and needs a time far outside the years 0 to 9999 that the command
 accepts.

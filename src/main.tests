@@ -292,6 +292,84 @@ test "the minutes worked are a whole number from 0 to 1440" with scenarios {
   })
 }
 
+// Closes Deep Cutting until further notice.
+fn closing(route: Str, from: Str) -> Text {
+  route.replace(`"2027-05-04T00:00", "until": "2027-05-04T08:00"`, "\"{from}\"")
+}
+
+const last_run = "Grain Basin to Old Harbour takes 195 min with no mooring between that fits"
+
+test "a barge that gets past as a place closes for good has its plan" with scenarios {
+  expected = """
+    Earliest arrival: 2027-05-04 09:15
+    Latest departure with that arrival: 2027-05-03 12:35
+
+    2027-05-03 07:00  leave Town Quay
+    2027-05-03 07:50  wait at Mill Wharf until 2027-05-03 09:45
+    2027-05-03 09:55  pass Mill Lock (25 min)
+    2027-05-03 13:00  pass Station Bridge (5 min)
+    2027-05-03 14:55  rest overnight at Grain Basin until 2027-05-04 06:00
+    2027-05-04 08:30  pass Harbour Lock (30 min)
+    2027-05-04 09:15  arrive at Old Harbour
+
+    500 sailing + 55 locking + 1020 waiting = 1575 min
+
+    """
+  with_canal(() => {
+    write_file("canal.json", closing(canal, "2027-05-04T08:30"))
+    expect run_command("plan {usual}") == CommandResult { stdout: expected }
+  })
+}
+
+test "one that's a minute too late is told which place is closed, and from when" with scenarios {
+  with_canal(() => {
+    write_file("canal.json", closing(canal, "2027-05-04T08:29"))
+    expect run_command("plan {usual}") == refusal(
+      1,
+      "{last_run}, and is closed until further notice at Deep Cutting from 2027-05-04 08:29",
+    )
+
+    listed = run_command("windows {usual} --days 30")
+    expect listed.exit_code == 0
+    expect listed.stdout.ends_with("(195 min)\n  2027-05-03 07:00 to 2027-05-03 16:00\n")
+  })
+}
+
+test "each place on the leg that's closed for good is named, even one with no name" with scenarios {
+  closed_twice = closing(canal, "0000-01-01T00:00")
+    .replace(`"minutes": 15}`, `"minutes": 15, "closures": [{"from": "9999-12-31T23:59"}]}`)
+  places = "at Deep Cutting from 0000-01-01 00:00, and at a reach from 9999-12-31 23:59"
+  with_canal(() => {
+    write_file("canal.json", closed_twice)
+    expect run_command("plan {usual}")
+      == refusal(1, "{last_run}, and is closed until further notice {places}")
+  })
+}
+
+test "a leg that couldn't be sailed even without its closures keeps its reason" with scenarios {
+  closed = closing(from_grain_basin, "2027-05-01T00:00")
+  options = each("--limit 194", "--limit 480 --day 08:00-11:14", "--limit 480 --day 19:00-06:00")
+  command = "plan canal.json --length 38.5 --ready 2027-05-03T07:00 {options}"
+  with_canal(() => {
+    write_file("canal.json", from_grain_basin)
+    refused = run_command(command)
+    write_file("canal.json", closed)
+    expect refused.exit_code == 1 and run_command(command) == refused
+  })
+}
+
+test "the closure is the reason if the minutes worked keep the barge from getting past"
+    with scenarios {
+  closed = closing(from_grain_basin, "2027-05-04T00:00")
+  with_canal(() => {
+    expect on_route(closed, "plan", "--ready 2027-05-03T07:00 --worked 285").exit_code == 0
+    expect on_route(closed, "plan", "--ready 2027-05-03T07:00 --worked 286") == refusal(
+      1,
+      "{last_run}, and is closed until further notice at Deep Cutting from 2027-05-04 00:00",
+    )
+  })
+}
+
 test "a name can't add a line to the timetable" with scenarios {
   with_canal(() => {
     write_file("canal.json", canal.replace("Mill ", `Mill\n`))
@@ -299,7 +377,9 @@ test "a name can't add a line to the timetable" with scenarios {
   })
 }
 
-fn with_names_after(prefix: Str) -> Text { canal.replace(`"name": "`, `"name": "` + prefix) }
+fn with_names_after(prefix: Str) -> Text {
+  closing(canal, "2027-06-01T00:00").replace(`"name": "`, `"name": "` + prefix)
+}
 
 test "control characters are replaced in every name that's printed" with scenarios {
   command = each(
@@ -307,6 +387,7 @@ test "control characters are replaced in every name that's printed" with scenari
     "windows {usual}",
     "plan {usual.replace("38.5", "61")}",
     "plan {usual.replace("480", "309")}",
+    "plan {usual.replace("05-03", "06-03")}",
   )
   with_canal(() => {
     write_file("canal.json", with_names_after(`\ufffd`.repeat(4)))

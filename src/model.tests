@@ -9,7 +9,8 @@ import ./samples
 
 // These are minutes of the day, and `until` is the smaller if the hours run past midnight.
 pub data Shift { weekdays: List<Int>, from: Int, until: Int }
-pub data Obstacle { kind: Kind, minutes: Int, shifts: List<Shift>, closures: List<Span> }
+pub data Closure { from: Int, until: Int? }
+pub data Obstacle { kind: Kind, minutes: Int, shifts: List<Shift>, closures: List<Closure> }
 pub type Part = berth(metres: Int) | obstacle(Obstacle)
 
 // The first part and the last are berths that fit.
@@ -32,9 +33,15 @@ fn Shift.includes(self, minute: Int) -> Bool {
   (time >= @from and @weekdays.has(day % 7)) or (time < @until and @weekdays.has((day - 1) % 7))
 }
 
+fn closed_for_good(closures: [Closure]) -> Int? {
+  closures.filter(closure => closure.until is none).map(closure => closure.from).min()
+}
+
 fn Obstacle.is_usable(self, minute: Int) -> Bool {
   (@kind is :reach or @shifts.any(shift => shift.includes(minute)))
-    and not @closures.any(closure => closure.from <= minute < closure.until)
+    and not @closures.any(
+      closure => closure.from <= minute and (closure.until is not some(end) or minute < end)
+    )
 }
 
 // Returns the positions of the parts where the barge may lie.
@@ -110,11 +117,15 @@ pub fn World.first_arrival(self, start: Int, horizon: Int) -> Int? {
 }
 
 // Leaves each berth at the first minute that nothing forbids, and returns when each leg starts and
-// ends. Every leg has to be one that can be sailed.
+// ends. It gives up at a leg that it will never be able to sail.
 pub fn World.prompt_legs(self, start: Int) -> List<(Int, Int)> {
   berths = @berths()
   var legs = List<(Int, Int)>(), now = start, worked = @worked_before(start)
-  while legs.size < berths.size - 1 {
+
+  // Every dated closure is over within a week of `ready`, and after that each week is like the
+  // last.
+  while legs.size < berths.size - 1
+      and now < max(legs.last()?.1 else start, @ready + 7 * 1440) + 8 * 1440 {
     if @is_morning(now) { worked = @worked_before(now) }
     arrival = @run(berths[legs.size], berths[legs.size + 1], now)
     if arrival is some(end) and worked + end - now <= @limit {
@@ -171,11 +182,15 @@ fn random_crew_shift(edit rng: random.Rng) -> Shift {
 
 fn random_obstacle(edit rng: random.Rng, ready: Int) -> Part {
   kind = Kind.all[rng.below(3)]
-  var shifts = List<Shift>(), closures = List<Span>()
+  var shifts = List<Shift>(), closures = List<Closure>()
   for _ in 0..=rng.below(3) { shifts.push(random_shift(edit rng)) }
   for _ in 0..rng.below(3) {
     from = ready + about(edit rng, -600, 3000)
-    closures.push(Span { from, until: from + about(edit rng, 30, 1500) })
+    closures.push(Closure { from, until: from + about(edit rng, 30, 1500) })
+  }
+
+  for _ in 0..if rng.below(6) == 0 { 1 + rng.below(2) } else { 0 } {
+    closures.push(Closure { from: ready + about(edit rng, -600, 6000), until: none })
   }
 
   longest = if kind is :reach { 180 } else { 60 }
@@ -235,7 +250,8 @@ fn Part.place(self, name: Str) -> Place {
         name,
         minutes,
         hours: samples.weekly(lines.map(line => line[..])),
-        closures,
+        closures: closures.filter_map(each => Span { from: each.from, until: try each.until }),
+        closed_from: closed_for_good(closures),
       })
     }
   }
@@ -263,19 +279,21 @@ fn json_list(items: [Text]) -> Text { "[{items.join(", ")}]" }
 
 fn quoted(text: Str) -> Text { "\"{text}\"" }
 
+fn Closure.json(self) -> Text {
+  var members: List<(Str, Text)> = [("from", quoted(time(@from)))]
+  if @until is some(end) { members.push(("until", quoted(time(end)))) }
+  json_object(members)
+}
+
 fn Part.json(self, name: Str) -> Text {
   var members: List<(Str, Text)> = [("name", quoted(name))]
   match self {
     :berth(metres) => members.append([("type", quoted("mooring")), ("max_length", "{metres}")])
     :obstacle(Obstacle { kind, minutes, shifts, closures }) => {
-      spans = closures.map(span => json_object([
-        ("from", quoted(time(span.from))),
-        ("until", quoted(time(span.until))),
-      ]))
       members.append([
         ("type", quoted(kind.name)),
         ("minutes", "{minutes}"),
-        ("closures", json_list(spans)),
+        ("closures", json_list(closures.map(closure => closure.json()))),
       ])
       if kind is not :reach {
         members.push(("hours", json_list(shifts.map(shift => quoted(shift.line())))))
@@ -345,23 +363,40 @@ pub fn World.printed_windows(self, days: Int) -> Text {
   text
 }
 
-// Returns each true sentence that says why the first leg that can never be sailed can't be, and
+// Returns each true sentence that says why the first leg that the barge can't sail can't be, and
 // nothing if there's no such leg.
 pub fn World.true_refusals(self) -> List<Text> {
-  // Every closure is over by then.
-  week = Span { from: @ready + 7 * 1440, until: @ready + 14 * 1440 }
   berths = @berths()
-  for leg in 1..berths.size {
-    (from, to) = (berths[leg - 1], berths[leg])
-    if any minute in week.from..week.until { @run(from, to, minute) is not none } { continue }
-    run = "{from} to {to} takes {@minutes_between(from, to)} min with no mooring between that fits"
-    return @true_reasons(from, to).map(reason => "{run}, and {reason}")
+  sailed = @prompt_legs(@ready).size
+  if sailed == berths.size - 1 { return [] }
+
+  (from, to) = (berths[sailed], berths[sailed + 1])
+  run = "{from} to {to} takes {@minutes_between(from, to)} min with no mooring between that fits"
+  @true_reasons(from, to).map(reason => "{run}, and {reason}")
+}
+
+fn World.without_closures(self) -> World {
+  var open = self
+  for edit part in open.parts {
+    if edit part is :obstacle(obstacle) { obstacle.closures = [] }
   }
 
-  []
+  open
 }
 
 fn World.true_reasons(self, from: Int, to: Int) -> List<Text> {
+  open = @without_closures()
+  if any minute in @ready..@ready + 7 * 1440 { open.run(from, to, minute) is not none } {
+    var places = List<Text>()
+    for at in from..to {
+      if @parts[at] is :obstacle(each) and closed_for_good(each.closures) is some(start) {
+        places.push("at {at} from {time(start)}")
+      }
+    }
+
+    return ["is closed until further notice {places.join(", and ")}"]
+  }
+
   minutes = @minutes_between(from, to)
   day_minutes = (@crew_shift.until - @crew_shift.from - 1).floor_mod(1440) + 1
   var reasons = List<Text>()

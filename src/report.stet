@@ -2,7 +2,8 @@
 import printf { replace_control_chars }
 import ./clock { Minute, Span }
 import ./crew { Crew }
-import ./route { Leg, Mooring, Route }
+import ./departures
+import ./route { Leg, Mooring, Route, Section }
 import ./voyage { Plan, Voyage }
 
 // A time after the year 9999 can't be written.
@@ -74,5 +75,21 @@ pub fn describe_impassable(leg: Leg, crew: Crew) -> Text {
     return "{run}, and the crew's day is {crew.day.minutes} min"
   }
 
+  closed = departures.closed_places_to_blame(leg, crew)
+  if not closed.is_empty() {
+    return "{run}, and is closed until further notice at {closed.map(describe_closed).join(", and at ")}"
+  }
+
   "{run}, and no run that starts and ends within one crew's day finds each lock and bridge open"
+}
+
+fn describe_closed(section: Section) -> Text {
+  from = section.closed_from else panic("the place is closed for good")
+  place = if section.name.is_empty() {
+    "a {section.kind.name}"
+  } else {
+    replace_control_chars(section.name)
+  }
+
+  "{place} from {clock.format(from) else panic("a route file's times are in the calendar")}"
 }

@@ -22,12 +22,13 @@ data GateEntry {
   closures: List<ClosureEntry> = [],
 }
 
-data ClosureEntry { from: TimeText, until: TimeText }
-  where (clock.parse(from), clock.parse(until)) is (some(start), some(end)) and start < end,
-    "must end after it starts"
+// With no `until`, the place is closed until further notice.
+data ClosureEntry { from: TimeText, until: TimeText? = none }
+  where until is not some(end) or read_time(from) < read_time(end), "must end after it starts"
 
 RouteEntry is Json
 PlaceEntry is Json { tag = :member("type") }
+ClosureEntry is Json { null_is_none = false }
 
 // An unknown field is refused, so that a misspelled "closures" can't send a barge into one.
 pub fn parse(source: [u8]) -> Route {
@@ -59,15 +60,30 @@ fn ReachEntry.section(self) -> Section {
     minutes: @minutes,
     hours: [hours.always_open],
     closures: spans(@closures),
+    closed_from: closed_from(@closures),
   }
 }
 
 fn GateEntry.section(self, kind: Kind) -> Section {
   openings: List<Opening> =
     @hours.flat_map(line => hours.parse(line) else panic("an HoursText is hours"))
-  Section { kind, name: @name, minutes: @minutes, hours: openings, closures: spans(@closures) }
+  Section {
+    kind,
+    name: @name,
+    minutes: @minutes,
+    hours: openings,
+    closures: spans(@closures),
+    closed_from: closed_from(@closures),
+  }
 }
 
 fn spans(closures: [ClosureEntry]) -> List<Span> {
-  closures.map(closure => Span { from: read_time(closure.from), until: read_time(closure.until) })
+  closures.filter_map(closure => Span {
+    from: read_time(closure.from),
+    until: read_time(try closure.until),
+  })
+}
+
+fn closed_from(closures: [ClosureEntry]) -> Minute? {
+  closures.filter(closure => closure.until is none).map(closure => read_time(closure.from)).min()
 }

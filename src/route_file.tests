@@ -1,4 +1,4 @@
-import ./samples { bridge, closed, lock, may, mooring, reach, through }
+import ./samples { bridge, closed, closed_for_good, lock, may, mooring, reach, through }
 
 const source = `
   {
@@ -24,6 +24,19 @@ test "each kind of place is read" {
   ])
 }
 
+test "a place is closed for good from the earliest of its closures that have no end" {
+  endless =
+    `{"from": "2027-05-09 00:00"}, {"from": "2027-05-07 00:00"}, {"from": "2027-05-08 00:00"}`
+  dated = parse(source).via
+  read = parse(source.replace(`"closures": [`, `"closures": [` + endless + ", ")).via
+  expect read == [
+    closed_for_good(dated[0], may("07 00:00")),
+    dated[1],
+    closed_for_good(dated[2], may("07 00:00")),
+    dated[3],
+  ]
+}
+
 fn complaint(right: Str, wrong: Str) -> Text {
   _ = parse(source.replace(right, wrong)) catch e { return "{e}" }
   "none"
@@ -38,6 +51,11 @@ test "a mistake is refused, with where it is" {
   expect complaint("05-04T08", "05-32T08")
     == `"via[0].closures[0].from": must be a time like 2027-05-03T08:30`
   expect complaint("05-04T09", "05-04T08") == `"via[0].closures[0]": must end after it starts`
+  expect complaint("05-04T09", "05-32T09")
+    == `"via[0].closures[0].until": must be a time like 2027-05-03T08:30`
+  expect complaint(`"2027-05-04T09:00"`, "null").starts_with(`"via[0].closures[0].until": `)
+  expect complaint(`"until"`, `"untill"`).contains("untill isn't allowed here")
+  expect complaint(`"from": "2027-05-04T08:00", `, "") == `"via[0].closures[0].from": is needed`
   expect complaint(`"minutes": 30`, `"minutes": 0`) == `"via[0].minutes": must be 1 to 5259492000`
   expect complaint("38.5", "0") == `"via[1].max_length": must be more than 0`
   expect complaint("38.5", "38.499")
