@@ -30,3 +30,14 @@ test "a crew's day is at most 18 hours" {
   expect CrewDay.of(Period { start: 0, minutes: 18 * 60 }) is not none
   expect CrewDay.of(Period { start: 0, minutes: each(18 * 60 + 1, 24 * 60) }) is none
 }
+
+test "a caller can give the minutes worked, and find the place that's closed for good" {
+  waterway = parse_route(canal.replace(`, "until": "2027-05-04T08:00"`, ""))
+  leg = waterway.legs(38.5)[2]
+  last_leg = Route { ..waterway, from: leg.from, via: waterway.via.last_items(3) }
+  expect plan(last_leg, 38.5, eight_hours, at("14:55")).soonest.arrival == at("18:10")
+
+  tired = Crew { daily_limit: 480, worked: Worked { minutes: 360, as_of: at("14:55") } }
+  expect plan(last_leg, 38.5, tired, at("14:55")) fails Impassable { leg }
+  expect closed_places_to_blame(leg, tired).map(place => place.name) == ["Deep Cutting"]
+}

@@ -12,11 +12,11 @@ def at(days, hours=0, minutes=0):
     return f"{MONDAY + timedelta(days=days, hours=hours, minutes=minutes):%Y-%m-%d %H:%M}"
 
 
-def run(command, via, *options):
+def run(command, via, *options, ready=at(0)):
     quay = {"name": "Quay", "max_length": 40}
     with open("route.json", "w") as file:
         json.dump({"from": quay, "via": via, "to": quay}, file)
-    skipper = ["--length", "40", "--limit", "480", "--ready", at(0)]
+    skipper = ["--length", "40", "--limit", "480", "--ready", ready]
     arguments = [os.environ["PROGRAM"], command, "route.json", *skipper, *options]
     done = subprocess.run(arguments, check=True, capture_output=True, text=True, timeout=120)
     return done.stdout.splitlines()
@@ -41,3 +41,17 @@ lines = run("plan", closed_lock)
 assert lines[0] == f"Earliest arrival: {at(10_000, 7, 20)}", lines[0]
 lines = run("windows", closed_lock, "--days", "10001")
 assert lines[1:] == [f"  {at(10_000, 7)} to {at(10_000, 18, 40)}"], lines
+
+# The long route again, for a crew that has used up its first day, with every lock closing for good.
+leg[1] = lock([{"from": at(5_000, 14, 20)}])
+long_route = (leg * 40_000)[:-1]
+lines = run("plan", long_route, "--worked", "480", ready=at(0, 6))
+assert lines[0] == f"Earliest arrival: {at(5_000, 14, 20)}", lines[0]
+assert lines[1] == f"Latest departure with that arrival: {at(1, 11)}", lines[1]
+lines = run("windows", long_route, "--days", "7", "--worked", "480", ready=at(0, 6))
+assert len(lines) == 40_000 * 7, len(lines)
+
+# A lock with 10,000 closures that have no end, of which the earliest is listed last.
+closing_lock = [lock({"from": at(day, 12)} for day in reversed(range(10_000)))]
+lines = run("windows", closing_lock, "--days", "10001")
+assert lines[1:] == [f"  {at(0, 7)} to {at(0, 11, 40)}"], lines
