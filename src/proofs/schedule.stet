@@ -63,6 +63,8 @@ proof fn ahead_may_follow(legs: [Leg], crew: Crew, ready: Int, ahead: [Int], oth
   day = sailing_day(crew, other[next])
   departures_rise(legs, crew, ready, other, next)
   ahead_has_worked_less(legs, crew, ahead, other[..next], day)
+
+  // What the other has worked by the end of this leg is only part of its whole day.
   work_adds_up(legs, crew, other, next + 1, day)
 
   // Naming this saves the prover a long search.

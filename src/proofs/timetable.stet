@@ -100,9 +100,7 @@ proof fn one_leg_is_safe(leg: Leg, crew: Crew, visits: [Visit], start: Int, end:
   }
 
   count = leg.sections.size
-  prove visits.map(visit => visit.place) == as_places(leg.sections) + [Place.mooring(leg.to)]
   prove visits.size == count + 1 and visits[count].place is :mooring(_)
-  prove every index in 0..count { visits[index].place == Place.section(leg.sections[index]) }
   keeps_moving(leg, crew, visits, start, end, count)
   prove visits == visits[..count] + [visits[count]]
   prove minutes_under_way(visits, crew, sailing_day(crew, start)) == duration(leg.sections)
