@@ -8,7 +8,7 @@ import ./safety {
   is_passable_unless_closed, is_safe_departure, keeps_hours, meets_no_closure, misses_closures,
 }
 
-// Returns the first safe departure from `from` on, however far off it is, or none if there's none.
+// Returns the first safe departure from `from` on, however far off it is, if there is one.
 pub fn next_departure(leg: Leg, crew: Crew, from: Minute) -> Minute? {
   claim if result is some(departure) {
     from <= departure
@@ -24,10 +24,11 @@ pub fn next_departure(leg: Leg, crew: Crew, from: Minute) -> Minute? {
 
   claim if result is none and is_passable_unless_closed(leg, crew) { has_endless_closure(leg) }
 
-  if leg.minutes() > crew.daily_limit { return none }
+  minutes = leg.minutes()
+  if minutes > crew.daily_limit { return none }
 
   departure = try next_clear_run(leg, crew, from)
-  if leg.minutes() <= crew.limit_on(crew.day_number(departure)) { return departure }
+  if minutes <= crew.limit_on(crew.day_number(departure)) { return departure }
 
   // The crew has only worked on that one day, so any later one has room for the leg.
   next_clear_run(leg, crew, crew.next_morning(departure))

@@ -77,7 +77,8 @@ pub fn describe_impassable(leg: Leg, crew: Crew) -> Text {
 
   closed = departures.closed_places_to_blame(leg, crew)
   if not closed.is_empty() {
-    return "{run}, and is closed until further notice at {closed.map(describe_closed).join(", and at ")}"
+    places = closed.map(describe_closed).join(", and at ")
+    return "{run}, and is closed until further notice at {places}"
   }
 
   "{run}, and no run that starts and ends within one crew's day finds each lock and bridge open"
