@@ -189,7 +189,9 @@ fn random_obstacle(edit rng: random.Rng, ready: Int) -> Part {
     closures.push(Closure { from, until: from + about(edit rng, 30, 1500) })
   }
 
-  for _ in 0..if rng.below(6) == 0 { 1 + rng.below(2) } else { 0 } {
+  // These are rare, so that most long routes can still be sailed to the end.
+  endless = if rng.below(15) == 0 { 1 + rng.below(2) } else { 0 }
+  for _ in 0..endless {
     closures.push(Closure { from: ready + about(edit rng, -600, 6000), until: none })
   }
 
