@@ -106,7 +106,7 @@ and src/safety.stet.
 - Each lock and bridge is open for the whole of its passage, and no passage meets a closure.
 - The barge is under way only in the crew's day, and for no more than the limit in any one, counting
   what the crew had already worked.
-- Between one day's work and the next, the barge lies at a mooring for at least six hours.
+- Between one day's work and the next on a voyage, the barge lies at a mooring for at least six hours.
 - Neither voyage leaves before the barge is ready, and no safe voyage from then on arrives sooner.
 - The voyage with the latest departure has the same arrival, and no safe one that leaves later does.
 - Each of the two leaves every mooring as soon as it safely can. No safe voyage leaves one sooner,
@@ -115,7 +115,7 @@ and src/safety.stet.
   end of the route that's too short, or the first leg that the barge can't sail, however soon it gets
   there.
 - If that leg could be sailed without its closures, it has a place that's closed for good, and
-  `closed_places_to_blame` gives every such place. Otherwise it gives none.
+  `closed_places_to_blame` gives every such place on the leg. If it couldn't, that gives none.
 - The list of stops has every wait after the barge casts off. An overnight stop takes in the whole of
   a crew's night, and any other stop none of it.
 - Sailing is the minutes on reaches and at bridges, locking those in locks and waiting those at
