@@ -12,9 +12,10 @@ None.
 5. No safe voyage arrives sooner, and I'm only told that there's no voyage if there's none from when
    I'm ready.
 6. If I leave at the latest departure I arrive at the same time, and if I leave any later I don't.
-7. If my crew has only done the work that I gave, every minute of a departure window takes me safely
-   to the next mooring, and no such minute is left out.
+7. If my crew has only done the work that I gave, every minute of a departure window can take me
+   safely to a free mooring, and no such minute is left out.
 8. Between one day's work and the next, my crew rests at a mooring for at least six hours.
+9. I never spend a night where that's barred, overstay a mooring, or lie at one that's closed.
 
 ## Other rules
 - The barge is moored outside the crew's day, and the limit applies to each such day.
@@ -30,7 +31,15 @@ None.
 - A barge can't slow down or hold in midstream, not even for a minute at a bridge. If there's
   somewhere to lie at a lock or a bridge, the route has to list it as a mooring.
 - A mooring fits a barge of exactly its length, and the first and last have to fit too. Moorings are
-  never full or closed.
+  never full.
+- A mooring is limited if it bars nights, has a longest stay or has any closure, even one that's long
+  over. Otherwise it's free. A stretch is the legs from one free mooring to the next.
+- A stay runs from arrival to departure, nights included. It may be exactly `max_stay` long, end at
+  the minute that a closure starts, and begin at the minute that one ends.
+- The barge may sail straight past any mooring. Moorings side by side each have their own limits, and
+  one that's too short doesn't count at all.
+- The route's two ends have no limits. `overnight`, `max_stay` and `closures` are refused there
+  whatever their values, and `null` is refused for them anywhere.
 - A passage may end at the minute that a place shuts or a closure starts, and may begin at the minute
   that it opens or a closure ends. Hours that touch or overlap count as one opening.
 - A move between two moorings side by side takes no time, but is still made in the crew's day or at
@@ -41,14 +50,20 @@ None.
 - A stop is a night's rest if the crew's next day starts during it or as it ends.
 - Passing a bridge counts as sailing, and a night's rest as waiting. A voyage starts when the barge
   casts off, so time at the first mooring isn't a stop and isn't counted.
-- Of the voyages with the earliest arrival, the one shown leaves each mooring as soon as it safely
-  can. The one for the latest departure does the same after its start.
+- Of the voyages with the earliest arrival, the one shown leaves each mooring as soon as any of them
+  does. The one for the latest departure does the same after its start.
+- A minute is in a leg's window if the crew can leave then and reach the end of that leg's stretch,
+  however long after the listed days. The later legs count toward its limit, and the limits of the
+  mooring that it's leaving play no part.
 - An unbroken run of safe departures is one window.
 - A window's first and last minutes are both safe departures. `windows` exits with 0 even if a leg
   has none.
-- `plan` names the first leg that the barge can't sail, however soon it gets there. If the leg could
-  be sailed without its closures, it says "closed until further notice" and names each place on the
-  leg that's closed for good, with the time. A reach without a name is "a reach".
+- With no voyage, `plan` looks at the first stretch that the barge can't get through, however soon it
+  gets there. If lifting that stretch's limits would get it through, it says "mooring limits", and
+  names the stretch's ends and each limited mooring between.
+- Otherwise it names the first leg that the barge can't sail with those limits lifted. If the leg
+  could be sailed without its closures, it says "closed until further notice" and names each place on
+  the leg that's closed for good, with the time. A reach without a name is "a reach".
 - A place is closed for good from the earliest `from` of its closures that have no `until`, even if
   a dated closure runs up to that. `"until": null` is refused.
 - An unknown field in a route is refused, and so is an answer that runs past the year 9999.
