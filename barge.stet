@@ -14,6 +14,8 @@ import ./src/timetable
 import ./src/voyage
 import ./src/windows
 
+pub type StayMinutes = route.StayMinutes
+
 // Times and hours.
 pub type Minute = clock.Minute
 pub type Span = clock.Span

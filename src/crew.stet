@@ -31,6 +31,11 @@ pub fn Crew.limit_on(self, day: Int) -> Int {
   @daily_limit
 }
 
+// Returns when the minute's sailing day started.
+pub fn Crew.morning(self, minute: Minute) -> Minute {
+  @day_number(minute) * minutes_per_day + @day.start
+}
+
 pub fn Crew.next_morning(self, minute: Minute) -> Minute {
   (@day_number(minute) + 1) * minutes_per_day + @day.start
 }

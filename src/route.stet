@@ -5,8 +5,22 @@ import ./hours { Opening }
 pub type Metres = Decimal(2)
 pub type Length = Metres where it > 0
 pub type TravelMinutes = Int where 1 <= it <= clock.minutes_in_calendar
+pub type StayMinutes = Int where 1 <= it <= 365 * clock.minutes_per_day
 
-pub data Mooring { name: Text, max_length: Length }
+// The fields after the length limit a stay, and never keep a barge from sailing straight past.
+pub data Mooring {
+  name: Text,
+  max_length: Length,
+  overnight: Bool = true,
+  max_stay: StayMinutes? = none,
+  closures: List<Span> = [],
+  closed_from: Minute? = none,  // From then on it's closed for good, until further notice.
+}
+
+// A barge may lie at a free mooring as long as it likes. Any other is limited.
+pub fn Mooring.is_free(self) -> Bool {
+  @overnight and @max_stay is none and @closures.is_empty() and @closed_from is none
+}
 
 pub type Kind = reach | lock | bridge
 

@@ -3,7 +3,7 @@
 import ./clock { Minute, minutes_per_day }
 import ./crew { Crew }
 import ./hours { is_open }
-import ./route { Leg, Section, duration }
+import ./route { Leg, Mooring, Section, duration }
 
 pub spec fn is_open_throughout(section: Section, entry: Int) -> Bool {
   every minute in entry..entry + section.minutes { is_open(section.hours, minute) }
@@ -77,6 +77,15 @@ pub spec fn is_passable_unless_closed(leg: Leg, crew: Crew) -> Bool {
 
 pub spec fn has_endless_closure(leg: Leg) -> Bool {
   any section in leg.sections { section.closed_from is not none }
+}
+
+// A barge that sails straight past a mooring makes no stay there.
+pub spec fn is_allowed_stay(mooring: Mooring, crew: Crew, from: Int, until: Int) -> Bool {
+  if until <= from { return true }
+  (mooring.overnight or sailing_day(crew, from) == sailing_day(crew, until))
+    and (mooring.max_stay is not some(longest) or until - from <= longest)
+    and (every closure in mooring.closures { closure.until <= from or until <= closure.from })
+    and (mooring.closed_from is not some(closes) or until <= closes)
 }
 
 // A schedule has a departure for each leg. This is when the barge has sailed all of those given.

@@ -1,7 +1,7 @@
 // Short ways for tests to write times and routes.
 import ./clock { Minute, Span }
 import ./hours { Opening }
-import ./route { Leg, Length, Place, Route, Section, TravelMinutes }
+import ./route { Leg, Length, Place, Route, Section, StayMinutes, TravelMinutes }
 
 // Reads "03 08:30" as a time in May 2027. The 3rd is a Monday.
 pub fn may(day_and_time: Str) -> Minute {
@@ -14,6 +14,15 @@ pub fn weekly(lines: [Str]) -> List<Opening> {
 
 pub fn mooring(name: Str, max_length: Length = 100) -> Place {
   :mooring(route.Mooring { name, max_length })
+}
+
+pub fn landing(name: Str) -> Place {
+  :mooring(route.Mooring { name, max_length: 100, overnight: false })
+}
+
+pub fn at_most(minutes: StayMinutes, place: Place) -> Place {
+  :mooring(quay) = place else panic("only a mooring has a longest stay")
+  :mooring(route.Mooring { ..quay, max_stay: minutes })
 }
 
 pub fn reach(minutes: TravelMinutes) -> Place {
@@ -38,13 +47,18 @@ pub fn bridge(minutes: TravelMinutes, open: [Str]) -> Place {
 }
 
 pub fn closed(place: Place, from: Minute, until: Minute) -> Place {
-  :section(section) = place else panic("only a section can be closed")
-  :section(Section { ..section, closures: section.closures + [Span { from, until }] })
+  closure = Span { from, until }
+  match place {
+    :section(section) => :section(Section { ..section, closures: section.closures + [closure] })
+    :mooring(quay) => :mooring(route.Mooring { ..quay, closures: quay.closures + [closure] })
+  }
 }
 
 pub fn closed_for_good(place: Place, from: Minute) -> Place {
-  :section(section) = place else panic("only a section can be closed")
-  :section(Section { ..section, closed_from: from })
+  match place {
+    :section(section) => :section(Section { ..section, closed_from: from })
+    :mooring(quay) => :mooring(route.Mooring { ..quay, closed_from: from })
+  }
 }
 
 pub fn only_leg(via: List<Place>) -> Leg { through(via).legs(40)[0] }

@@ -1,0 +1,23 @@
+// What a mooring's limits allow.
+import ./clock { Minute }
+import ./crew { Crew }
+import ./route { Mooring }
+import ./safety { is_allowed_stay }
+
+// Returns the first time from `from` on at which a barge may arrive and stay until `departure`.
+pub fn first_arrival(mooring: Mooring, crew: Crew, from: Minute, departure: Minute) -> Minute {
+  claim from <= result <= max(from, departure)
+  claim every arrival: Minute {
+    arrival < from or is_allowed_stay(mooring, crew, arrival, departure) == (result <= arrival)
+  }
+
+  var first = from
+  if not mooring.overnight { first = max(first, crew.morning(departure)) }
+  if mooring.max_stay is some(longest) { first = max(first, departure - longest) }
+  if mooring.closed_from is some(closes) and closes < departure { first = max(first, departure) }
+  for closure in mooring.closures {
+    if closure.from < departure { first = max(first, min(closure.until, departure)) }
+  }
+
+  first
+}
