@@ -41,7 +41,7 @@ pub type CrewDay = crew.CrewDay
 pub type Worked = crew.Worked
 pub type WorkedMinutes = crew.WorkedMinutes
 
-// A plan, and the two reasons that there may be none.
+// A plan, and the three reasons that there may be none.
 pub type Plan = voyage.Plan
 pub type Voyage = voyage.Voyage
 pub type Stop = voyage.Stop
@@ -49,6 +49,7 @@ pub type Visit = timetable.Visit
 pub type Totals = timetable.Totals
 pub type MooringTooShort = route.MooringTooShort
 pub type Impassable = schedule.Impassable
+pub type MooringLimits = schedule.MooringLimits
 
 // Reads "2027-05-03 08:30" or "2027-05-03T08:30".
 pub fn parse_time(text: Str) -> Minute? { clock.parse(text) }
@@ -61,7 +62,7 @@ pub fn parse_route(source: [u8]) -> Route fails json.Error { route_file.parse(so
 
 // Plans for a barge that's ready to leave at `ready`.
 pub fn plan(route: Route, length: Length, crew: Crew, ready: Minute) -> Plan
-    fails MooringTooShort | Impassable {
+    fails MooringTooShort | Impassable | MooringLimits {
   claim terminates
   claim if succeeds { voyage.plan(route, length, crew, ready) returned result }
   claim if fails MooringTooShort { mooring } {
@@ -70,6 +71,10 @@ pub fn plan(route: Route, length: Length, crew: Crew, ready: Minute) -> Plan
 
   claim if fails Impassable { leg } {
     voyage.plan(route, length, crew, ready) failed Impassable { leg }
+  }
+
+  claim if fails MooringLimits { stretch } {
+    voyage.plan(route, length, crew, ready) failed MooringLimits { stretch }
   }
 
   voyage.plan(route, length, crew, ready)

@@ -142,6 +142,8 @@ fn main() -> u8 {
       route.MooringTooShort(short) => stop_with(no_voyage, report.describe_too_short(short.mooring))
       schedule.Impassable(stuck) =>
         stop_with(no_voyage, report.describe_impassable(stuck.leg, options.crew()))
+      schedule.MooringLimits(stuck) =>
+        stop_with(no_voyage, report.describe_mooring_limits(stuck.stretch))
     }
   }
 

@@ -84,6 +84,13 @@ pub fn describe_impassable(leg: Leg, crew: Crew) -> Text {
   "{run}, and no run that starts and ends within one crew's day finds each lock and bridge open"
 }
 
+pub fn describe_mooring_limits(stretch: [Leg]) -> Text {
+  last = stretch.size - 1
+  run = "{name(stretch[0].from)} to {name(stretch[last].to)}"
+  limited = stretch[..last].map(leg => name(leg.to)).join(", ")
+  "{run} can't be sailed within the mooring limits at {limited}"
+}
+
 fn describe_closed(section: Section) -> Text {
   from = section.closed_from else panic("the place is closed for good")
   place = if section.name.is_empty() {

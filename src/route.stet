@@ -39,6 +39,7 @@ pub type Place = mooring(Mooring) | section(Section)
 
 // A route runs one way, since the current makes the times differ on the way back.
 pub data Route { from: Mooring, via: List<Place>, to: Mooring }
+  where from.is_free() and to.is_free(), "must start and end at free moorings"
 
 // The run from one mooring that fits the barge to the next, which is made without stopping.
 pub data Leg { from: Mooring, sections: List<Section>, to: Mooring }

@@ -109,7 +109,8 @@ pub spec fn minutes_worked(legs: [Leg], crew: Crew, departures: [Int], day: Int)
     + if is_on_day { duration(legs[last].sections) } else { 0 }
 }
 
-// The departures are safe for as many of the legs as they cover.
+// The departures are safe for as many of the legs as they cover, if the moorings' limits are
+// lifted.
 pub spec fn is_safe_so_far(legs: [Leg], crew: Crew, ready: Int, departures: [Int]) -> Bool {
   departures.size <= legs.size
     and (every index, departure in departures {
@@ -121,8 +122,18 @@ pub spec fn is_safe_so_far(legs: [Leg], crew: Crew, ready: Int, departures: [Int
     }
 }
 
+// Each stay between two of the departures is allowed.
+pub spec fn keeps_limits(legs: [Leg], crew: Crew, departures: [Int]) -> Bool {
+  departures.size <= legs.size and every index in 1..departures.size {
+    arrival = departures[index - 1] + duration(legs[index - 1].sections)
+    is_allowed_stay(legs[index - 1].to, crew, arrival, departures[index])
+  }
+}
+
 pub spec fn is_safe_schedule(legs: [Leg], crew: Crew, ready: Int, departures: [Int]) -> Bool {
-  departures.size == legs.size and is_safe_so_far(legs, crew, ready, departures)
+  departures.size == legs.size
+    and is_safe_so_far(legs, crew, ready, departures)
+    and keeps_limits(legs, crew, departures)
 }
 
 pub spec fn arrival_by(legs: [Leg], departures: [Int]) -> Int { moored_at(legs, 0, departures) }

@@ -1,17 +1,22 @@
 // Chooses a departure for each leg of a voyage.
 import ./clock { Minute }
 import ./crew { Crew }
-import ./departures { next_departure }
 import ./route { Leg, duration }
 import ./safety {
   arrival_by, has_endless_closure, is_passable_unless_closed, is_safe_departure, is_safe_schedule,
   is_safe_so_far, is_within_limit, minutes_worked, moored_at, sailing_day,
 }
+import ./stretch { Moored }
 
 part proofs/schedule
 
-// This is the first leg that the barge can't sail, however soon it gets there.
+// This is the first leg that the barge can't sail, however soon it gets there, even if the limits
+// on that leg's stretch are lifted.
 pub data Impassable { leg: Leg }
+
+// This is the first stretch that the barge can't get through, and only its moorings' limits stop
+// it.
+pub data MooringLimits { stretch: List<Leg> }
 
 // Some safe way of sailing from `ready` on gets through at least the first `count` legs.
 pub spec fn can_sail(legs: [Leg], crew: Crew, ready: Int, count: Int) -> Bool {
@@ -37,8 +42,9 @@ pub spec fn is_never_behind(legs: [Leg], crew: Crew, ready: Int, departures: [In
   }
 }
 
-// Leaves each mooring as soon as that's safe. Holding back never pays, since a barge that's ahead
-// can always wait, and has no more of the day's work behind it than one that has to catch up.
+// Leaves each mooring as soon as that's safe. Holding back only pays within a stretch, since a
+// barge that's ahead at a free mooring can wait there, and has no more of the day's work behind it
+// than one that has to catch up.
 pub fn earliest(legs: [Leg], crew: Crew, ready: Minute) -> List<Minute> {
   claim if succeeds { is_safe_schedule(legs, crew, ready, result) }
   claim if succeeds { is_never_behind(legs, crew, ready, result) }
@@ -47,39 +53,24 @@ pub fn earliest(legs: [Leg], crew: Crew, ready: Minute) -> List<Minute> {
     has_endless_closure(leg) or not is_passable_unless_closed(leg, crew)
   }
 
-  var chosen = List<Minute>(), now = ready, today = crew.day_number(ready), worked = 0
+  var chosen = List<Minute>(), barge = Moored { since: ready }
+
+  // Where the barge's stretch starts, and how it got there.
+  var first = 0, start = barge
   for index, leg in legs {
-    invariant chosen.size == index and now == moored_at(legs, ready, chosen)
-    invariant today <= sailing_day(crew, now)
-      and worked == minutes_worked(legs, crew, chosen, today)
-    invariant every day: Int {
-      minutes = minutes_worked(legs, crew, chosen, day)
-      if day > today { minutes == 0 } else { is_within_limit(crew, day, minutes) }
-    }
-
-    // Each leg so far starts at its first chance, which is why no other schedule gets ahead.
-    invariant is_prompt(legs, crew, ready, chosen)
-
-    var next = next_departure(leg, crew, now)
-    if next is some(soonest)
-        and crew.day_number(soonest) == today
-        and worked + leg.minutes() > crew.limit_on(today) {
-      next = next_departure(leg, crew, crew.next_morning(soonest))
-    }
-
-    departure = next else {
-      proof prompt_gets_furthest(legs, crew, ready, chosen)
-      fail Impassable { leg }
-    }
-
-    if crew.day_number(departure) > today {
-      today = crew.day_number(departure)
-      worked = 0
-    }
-
+    departure = barge.first_chance(leg, crew, barge.since) else fail Impassable { leg }
     chosen.push(departure)
-    worked += leg.minutes()
-    now = departure + leg.minutes()
+    barge = barge.after(leg, crew, departure)
+    if not leg.to.is_free() and index + 1 < legs.size { continue }
+
+    // So far, the stretch has been sailed with its limits lifted.
+    if first < index {
+      barge = stretch.hold_back(legs[first..=index], crew, start, edit chosen[first..])
+        else fail MooringLimits { stretch: legs[first..=index] }
+    }
+
+    first = index + 1
+    start = barge
   }
 
   prove every other: List<Minute> {

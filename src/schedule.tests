@@ -1,6 +1,6 @@
 import ./hours
 import ./model
-import ./samples { closed_for_good, lock, may, mooring, reach, through }
+import ./samples { closed_for_good, landing, lock, may, mooring, reach, through }
 
 const eight_hours = Crew { daily_limit: 480 }
 
@@ -76,6 +76,36 @@ test "a leg that's reached too late is named, and not a later one that can never
   expect earliest(legs, eight_hours, ready) fails Impassable { leg: named } and named == leg
 }
 
+test "the day ends early, at the last mooring where a night is allowed" {
+  legs = through([reach(200), mooring("A"), reach(200), landing("B"), reach(200)]).legs(40)
+  expect earliest(legs, eight_hours, may("03 06:00"))
+    == [may("03 06:00"), may("04 06:00"), may("04 09:20")]
+}
+
+test "the work on a stretch counts toward the limit after it" {
+  legs = through([reach(200), landing("A"), reach(200), mooring("B"), reach(81)]).legs(40)
+  expect earliest(legs, eight_hours, may("03 18:00"))
+    == [may("04 06:00"), may("04 09:20"), may("05 06:00")]
+}
+
+test "the first stretch that its limits bar is named, and not a later leg" {
+  barred: List<route.Place> = [reach(300), landing("B"), reach(300)]
+  legs = through([reach(1), mooring("A")] + barred + [mooring("C"), reach(481)]).legs(40)
+  expect earliest(legs, eight_hours, may("03 06:00")) fails MooringLimits { stretch: named }
+    and named == legs[1..3]
+}
+
+test "a leg is named if lifting its stretch's limits wouldn't get the barge through" {
+  legs = through([reach(300), landing("A"), reach(300), landing("B"), reach(481)]).legs(40)
+  expect earliest(legs, eight_hours, may("03 06:00")) fails Impassable { leg } and leg == legs[2]
+}
+
+test "the limits on an earlier stretch aren't lifted" {
+  closing = closed_for_good(reach(10), may("04 09:00"))
+  legs = through([reach(200), landing("A"), reach(100), mooring("B"), closing]).legs(40)
+  expect earliest(legs, eight_hours, may("03 18:00")) fails Impassable { leg } and leg == legs[2]
+}
+
 fn latest_start(via: List<route.Place>, ready: Minute) -> Minute {
   legs = through(via).legs(40)
   latest(legs, eight_hours, ready, earliest(legs, eight_hours, ready))[0]
@@ -98,6 +128,13 @@ test "the latest start gets past a place before it closes for good" {
   closing = closed_for_good(reach(60), may("03 12:00"))
   expect latest_start([closing, mooring("A"), lock(20, ["wed 10:00-12:00"])], may("03 08:00"))
     == may("03 11:00")
+}
+
+test "the latest start doesn't leave the barge at a landing for the night" {
+  expect latest_start(
+    [reach(300), landing("A"), reach(100), mooring("B"), lock(20, ["tue 06:00-07:00"])],
+    may("03 08:00"),
+  ) == may("03 15:20")
 }
 
 test "the earliest arrival and the latest start are the model's" (seed: u64) {

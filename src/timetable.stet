@@ -3,8 +3,8 @@ import ./clock { Minute }
 import ./crew { Crew }
 import ./route { Kind, Leg, Place, as_places, duration, places_along }
 import ./safety {
-  arrival_by, entry_time, is_open_throughout, is_safe_departure, is_safe_schedule, is_within_limit,
-  minutes_worked, misses_closures, moored_at, nightfall, sailing_day,
+  arrival_by, entry_time, is_allowed_stay, is_open_throughout, is_safe_departure, is_safe_schedule,
+  is_within_limit, minutes_worked, misses_closures, moored_at, nightfall, sailing_day,
 }
 
 part proofs/timetable
@@ -20,11 +20,13 @@ pub spec fn runs_between(visits: [Visit], start: Int, end: Int) -> Bool {
     and every index in 1..visits.size { visits[index].from == visits[index - 1].until }
 }
 
-// A barge may stay at a mooring that it reaches in the crew's day. Anywhere else it keeps moving,
-// and only in the crew's day.
+// A barge may stay at a mooring that it reaches in the crew's day, within that mooring's limits.
+// Anywhere else it keeps moving, and only in the crew's day.
 pub spec fn is_safe_visit(visit: Visit, crew: Crew) -> Bool {
   match visit.place {
-    :mooring(_) => visit.from <= visit.until and visit.from <= nightfall(crew, visit.from)
+    :mooring(mooring) => visit.from <= visit.until
+      and visit.from <= nightfall(crew, visit.from)
+      and is_allowed_stay(mooring, crew, visit.from, visit.until)
     :section(section) => visit.until == visit.from + section.minutes
       and is_open_throughout(section, visit.from)
       and misses_closures(section, visit.from)

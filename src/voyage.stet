@@ -6,7 +6,7 @@ import ./safety {
   arrival_by, has_endless_closure, is_passable_unless_closed, is_safe_schedule, nightfall,
   sailing_day,
 }
-import ./schedule { Impassable }
+import ./schedule { Impassable, MooringLimits }
 import ./timetable { Totals, Visit, is_safe_timetable, schedule_of }
 
 part proofs/voyage
@@ -90,8 +90,8 @@ pub spec fn is_no_later(times: [Int], others: [Int]) -> Bool {
   times.size == others.size and every index, time in times { time <= others[index] }
 }
 
-// Plans for a barge that's ready to leave at `ready`. It fails with `MooringTooShort` or
-// `Impassable` if there's no safe voyage from then on.
+// Plans for a barge that's ready to leave at `ready`. It fails with `MooringTooShort`, `Impassable`
+// or `MooringLimits` if there's no safe voyage from then on.
 pub fn plan(route: Route, barge: Length, crew: Crew, ready: Minute) -> Plan {
   claim terminates
   claim if succeeds {
