@@ -89,9 +89,19 @@ pub fn closed_places_to_blame(leg: Leg, crew: Crew) -> List<Section> {
   departures.closed_places_to_blame(leg, crew)
 }
 
-// Lists the safe departures during `period` for one of `route.legs(length)`, for a crew that has
-// done no work on the day but its `worked`.
+// Lists, for each of `route.legs(length)`, the departures during `period` from which the barge can
+// safely reach a free mooring, for a crew that has done no work on the day but its `worked`.
+pub fn route_windows(legs: [Leg], crew: Crew, period: Span) -> List<List<Span>> {
+  claim terminates
+  claim windows.route_windows(legs, crew, period) returned result
+
+  windows.route_windows(legs, crew, period)
+}
+
+// Does the same for one leg that ends at a free mooring. Any other's windows depend on later legs.
 pub fn departure_windows(leg: Leg, crew: Crew, period: Span) -> List<Span> {
+  require leg.to.is_free()
+
   claim terminates
   claim windows.departure_windows(leg, crew, period) returned result
 

@@ -11,7 +11,7 @@ import ./route { Length, Route }
 import ./route_file { TimeText }
 import ./schedule
 import ./voyage
-import ./windows { departure_windows }
+import ./windows { route_windows }
 
 type Days = Int where 1 <= it <= clock.minutes_in_calendar / clock.minutes_per_day
 type PeriodText = Text where hours.parse_period(it) is not none, "must be hours like 06:00-22:00"
@@ -70,7 +70,7 @@ claim before Route.legs(_, barge) {
   any cli.read<Options>(_, _, _, _, _) returned options { barge == options.length }
 }
 
-claim before departure_windows(_, crew, period) {
+claim before route_windows(_, crew, period) {
   any cli.read<Options>(_, _, _, _, _) returned options {
     is_given_crew(crew, options)
       and clock.parse(options.ready) == period.from
@@ -121,8 +121,9 @@ fn answer(options: Options) -> Text {
     :windows(file, wanted) => {
       period = Span { from: ready, until: ready + wanted.days * clock.minutes_per_day }
       legs = read_route(file).legs(options.length)
-      legs
-        .map(leg => report.describe_windows(leg, departure_windows(leg, options.crew(), period)))
+      listed = route_windows(legs, options.crew(), period)
+      List
+        .filled_by(legs.size, index => report.describe_windows(legs[index], listed[index]))
         .join("")
     }
   }
