@@ -370,6 +370,202 @@ test "the closure is the reason if the minutes worked keep the barge from gettin
   })
 }
 
+// Both moorings take the extra fields that are given.
+fn to_low_lock(wharf: Str, landing: Str, hours: Str) -> Text {
+  `
+    {"from": {"name": "Top Quay", "max_length": 60},
+     "via": [{"type": "reach", "minutes": 60},
+             {"type": "mooring", "name": "Village Wharf", "max_length": 40 WHARF},
+             {"type": "reach", "minutes": 120},
+             {"type": "mooring", "name": "Lock Landing", "max_length": 40, "overnight": false LANDING},
+             {"type": "lock", "name": "Low Lock", "minutes": 20, "hours": ["HOURS"]},
+             {"type": "reach", "minutes": 40}],
+     "to": {"name": "Bottom Quay", "max_length": 60}}
+    `
+    .replace("WHARF", wharf)
+    .replace("LANDING", landing)
+    .replace("HOURS", hours)
+}
+
+test "the night is spent short of a landing" with scenarios {
+  expected = """
+    Earliest arrival: 2027-05-04 10:00
+    Latest departure with that arrival: 2027-05-04 06:00
+
+    2027-05-03 15:00  leave Top Quay
+    2027-05-03 16:00  rest overnight at Village Wharf until 2027-05-04 06:00
+    2027-05-04 08:00  wait at Lock Landing until 2027-05-04 09:00
+    2027-05-04 09:00  pass Low Lock (20 min)
+    2027-05-04 10:00  arrive at Bottom Quay
+
+    220 sailing + 20 locking + 900 waiting = 1140 min
+
+    """
+  with_canal(() => {
+    expect on_route(to_low_lock("", "", "09:00-17:00"), "plan", "--ready 2027-05-03T15:00")
+      == CommandResult { stdout: expected }
+  })
+}
+
+test "the barge holds back for days so as not to overstay" with scenarios {
+  expected = """
+    Earliest arrival: 2027-05-10 10:00
+    Latest departure with that arrival: 2027-05-10 06:00
+
+    2027-05-09 06:30  leave Top Quay
+    2027-05-09 07:30  rest overnight at Village Wharf until 2027-05-10 06:30
+    2027-05-10 08:30  wait at Lock Landing until 2027-05-10 09:00
+    2027-05-10 09:00  pass Low Lock (20 min)
+    2027-05-10 10:00  arrive at Bottom Quay
+
+    220 sailing + 20 locking + 1410 waiting = 1650 min
+
+    """
+  source = to_low_lock(`, "max_stay": 1380`, `, "max_stay": 30`, "mon-fri 09:00-17:00")
+  with_canal(() => {
+    expect on_route(source, "plan", "--ready 2027-05-07T15:00")
+      == CommandResult { stdout: expected }
+  })
+}
+
+test "the barge sails straight past moorings that are closed" with scenarios {
+  expected = """
+    Earliest arrival: 2027-05-04 10:30
+    Latest departure with that arrival: 2027-05-04 06:30
+
+    2027-05-04 06:30  leave Top Quay
+    2027-05-04 09:30  pass Low Lock (20 min)
+    2027-05-04 10:30  arrive at Bottom Quay
+
+    220 sailing + 20 locking + 0 waiting = 240 min
+
+    """
+  source = to_low_lock(
+    `, "closures": [{"from": "2027-05-03T20:00", "until": "2027-05-04T07:30"}]`,
+    `, "closures": [{"from": "2027-05-04T09:00"}]`,
+    "09:30-17:00",
+  )
+  with_canal(() => {
+    expect on_route(source, "plan", "--ready 2027-05-03T15:00")
+      == CommandResult { stdout: expected }
+  })
+}
+
+const two_landings = `
+  {"from": {"name": "Top Quay", "max_length": 60},
+   "via": [{"type": "reach", "minutes": 100},
+           {"type": "mooring", "name": "Village Wharf", "max_length": 40},
+           {"type": "reach", "minutes": 150},
+           {"type": "mooring", "name": "Upper Landing", "max_length": 40, "overnight": false},
+           {"type": "lock", "name": "High Lock", "minutes": 20, "hours": ["07:00-12:00", "13:00-19:00"]},
+           {"type": "reach", "minutes": 60},
+           {"type": "mooring", "name": "Lock Landing", "max_length": 40, "overnight": false,
+            "max_stay": 45},
+           {"type": "lock", "name": "Low Lock", "minutes": 20, "hours": ["14:00-17:00"]},
+           {"type": "reach", "minutes": 40}],
+   "to": {"name": "Bottom Quay", "max_length": 60}}
+  `
+
+test "the latest departure holds back at one landing for the sake of the next" with scenarios {
+  expected = """
+    Earliest arrival: 2027-05-04 15:20
+    Latest departure with that arrival: 2027-05-03 20:20
+
+    2027-05-03 20:20  leave Top Quay
+    2027-05-03 22:00  rest overnight at Village Wharf until 2027-05-04 06:00
+    2027-05-04 08:30  wait at Upper Landing until 2027-05-04 13:00
+    2027-05-04 13:00  pass High Lock (20 min)
+    2027-05-04 14:20  pass Low Lock (20 min)
+    2027-05-04 15:20  arrive at Bottom Quay
+
+    350 sailing + 40 locking + 750 waiting = 1140 min
+
+    """
+  with_canal(() => {
+    write_file("canal.json", two_landings)
+    expect run_command("plan {usual.replace("480", "389")} --leave-late")
+      == CommandResult { stdout: expected }
+  })
+}
+
+test "a window leaves room in the limit for the rest of its stretch" with scenarios {
+  expected = """
+    Top Quay to Village Wharf (60 min)
+      2027-05-03 07:00 to 2027-05-03 21:00
+      2027-05-04 06:00 to 2027-05-04 21:00
+      2027-05-05 06:00 to 2027-05-05 06:59
+    Village Wharf to Lock Landing (120 min)
+      2027-05-04 06:30 to 2027-05-04 14:40
+      2027-05-05 06:30 to 2027-05-05 06:59
+    Lock Landing to Bottom Quay (60 min)
+      2027-05-03 09:00 to 2027-05-03 16:40
+      2027-05-04 09:00 to 2027-05-04 16:40
+
+    """
+  source = to_low_lock("", `, "max_stay": 30`, "09:00-17:00")
+  with_canal(() => {
+    expect on_route(source, "windows", "--ready 2027-05-03T07:00 --worked 301 --days 2")
+      == CommandResult { stdout: expected }
+  })
+}
+
+// The barge would have to wait 120 minutes at the landing.
+const two_bridges = `
+  {"from": {"name": "Top Quay", "max_length": 60},
+   "via": [{"type": "reach", "minutes": 30},
+           {"type": "mooring", "name": "Village Wharf", "max_length": 40},
+           {"type": "bridge", "name": "Road Bridge", "minutes": 5, "hours": ["10:00-10:15"]},
+           {"type": "reach", "minutes": 45},
+           {"type": "mooring", "name": "Bridge Landing", "max_length": 40, "max_stay": 114},
+           {"type": "bridge", "name": "Rail Bridge", "minutes": 5, "hours": ["13:00-13:15"]},
+           {"type": "reach", "minutes": 30}],
+   "to": {"name": "Bottom Quay", "max_length": 60}}
+  `
+
+test "a stretch that its limits bar is named, with each limited mooring that fits" with scenarios {
+  barred = "can't be sailed within the mooring limits at"
+  both_limited = two_bridges.replace(`"max_length": 40}`, `"max_length": 40, "overnight": false}`)
+  with_canal(() => {
+    expect on_route(two_bridges.replace("114", "120"), "plan", "--ready 2027-05-03T07:00").exit_code
+      == 0
+    expect on_route(two_bridges, "plan", "--ready 2027-05-03T07:00")
+      == refusal(1, "Village Wharf to Bottom Quay {barred} Bridge Landing")
+    expect on_route(both_limited, "plan", "--ready 2027-05-03T07:00")
+      == refusal(1, "Top Quay to Bottom Quay {barred} Village Wharf, Bridge Landing")
+    expect on_route(
+      both_limited.replace("40, \"over", "38, \"over"),
+      "plan",
+      "--ready 2027-05-03T07:00",
+    ) == refusal(1, "Top Quay to Bottom Quay {barred} Bridge Landing")
+  })
+}
+
+test "the limits aren't blamed if lifting them wouldn't help" with scenarios {
+  source = two_bridges.replace(`13:15"]`, `13:15"], "closures": [{"from": "2027-05-03T13:04"}]`)
+  run = "Bridge Landing to Bottom Quay takes 35 min with no mooring between that fits"
+  with_canal(() => {
+    expect on_route(source, "plan", "--ready 2027-05-03T07:00") == refusal(
+      1,
+      "{run}, and is closed until further notice at Rail Bridge from 2027-05-03 13:04",
+    )
+  })
+}
+
+test "a limit on the route's end is bad input" with scenarios {
+  source = to_low_lock("", "", "09:00-17:00").replace(`60}}`, `60, "max_stay": 1440}}`)
+  with_canal(() => {
+    expect on_route(source, "plan", "--ready 2027-05-03T15:00")
+      == refusal(2, `the route is invalid: "to": can't have overnight, max_stay or closures`)
+  })
+}
+
+test "control characters are replaced in the names of a stretch" with scenarios {
+  source = two_bridges.replace(`"name": "`, `"name": "\n`)
+  with_canal(() => {
+    expect on_route(source, "plan", "--ready 2027-05-03T07:00").stderr.count("\u{fffd}") == 3
+  })
+}
+
 test "a name can't add a line to the timetable" with scenarios {
   with_canal(() => {
     write_file("canal.json", canal.replace("Mill ", `Mill\n`))

@@ -2,17 +2,28 @@
 import json { Json }
 import ./clock { Minute, Span }
 import ./hours { Opening }
-import ./route { Kind, Length, Mooring, Place, Route, Section, TravelMinutes }
+import ./route { Kind, Length, Mooring, Place, Route, Section, StayMinutes, TravelMinutes }
 
 pub type TimeText = Text where clock.parse(it) is not none, "must be a time like 2027-05-03T08:30"
 
 type HoursText = Text
   where hours.parse(it) is not none, "must be hours like 07:00-19:00 or mon-fri,sun 07:00-19:00"
 
-data RouteEntry { from: MooringEntry, via: List<PlaceEntry>, to: MooringEntry }
+data RouteEntry { from: EndEntry, via: List<PlaceEntry>, to: EndEntry }
 type PlaceEntry = mooring(MooringEntry) | reach(ReachEntry) | lock(GateEntry) | bridge(GateEntry)
-data MooringEntry { name: Text, max_length: Length }
 data ReachEntry { name: Text = "", minutes: TravelMinutes, closures: List<ClosureEntry> = [] }
+
+data MooringEntry {
+  name: Text,
+  max_length: Length,
+  overnight: Bool? = none,
+  max_stay: StayMinutes? = none,
+  closures: List<ClosureEntry>? = none,
+}
+
+type EndEntry = MooringEntry
+  where it.overnight is none and it.max_stay is none and it.closures is none,
+    "can't have overnight, max_stay or closures"
 
 // `hours` has no default, since a lock whose hours were forgotten mustn't pass for always open.
 data GateEntry {
@@ -28,6 +39,7 @@ data ClosureEntry { from: TimeText, until: TimeText? = none }
 
 RouteEntry is Json
 PlaceEntry is Json { tag = :member("type") }
+MooringEntry is Json { null_is_none = false }
 ClosureEntry is Json { null_is_none = false }
 
 // An unknown field is refused, so that a misspelled "closures" can't send a barge into one.
@@ -51,7 +63,17 @@ fn PlaceEntry.place(self) -> Place {
   }
 }
 
-fn MooringEntry.mooring(self) -> Mooring { Mooring { name: @name, max_length: @max_length } }
+fn MooringEntry.mooring(self) -> Mooring {
+  closures = @closures else []
+  Mooring {
+    name: @name,
+    max_length: @max_length,
+    overnight: @overnight else true,
+    max_stay: @max_stay,
+    closures: spans(closures),
+    closed_from: closed_from(closures),
+  }
+}
 
 fn ReachEntry.section(self) -> Section {
   Section {

@@ -1,4 +1,6 @@
-import ./samples { bridge, closed, closed_for_good, lock, may, mooring, reach, through }
+import ./samples {
+  at_most, bridge, closed, closed_for_good, landing, lock, may, mooring, reach, through,
+}
 
 const source = `
   {
@@ -62,6 +64,34 @@ test "a mistake is refused, with where it is" {
     == `"via[1].max_length": must have at most 2 digits after the point`
   expect complaint(`"bridge"`, `"tunnel"`)
     == `"via[3].type": must be mooring, reach, lock or bridge`
+}
+
+fn quay_with(fields: Str) -> Place { parse(source.replace("38.5", "100, {fields}")).via[1] }
+
+test "a mooring's limits are read" {
+  expect quay_with(`"overnight": true, "closures": []`) == mooring("Quay")
+  expect quay_with(`"overnight": false, "max_stay": 1`) == at_most(1, landing("Quay"))
+  expect quay_with(`"max_stay": 525600`) == at_most(525_600, mooring("Quay"))
+
+  closures =
+    `{"from": "2027-05-09 00:00"}, {"from": "2027-05-04 08:00", "until": "2027-05-05 08:00"}`
+  expect quay_with(`"closures": [` + closures + "]")
+    == closed_for_good(closed(mooring("Quay"), may("04 08:00"), may("05 08:00")), may("09 00:00"))
+}
+
+test "any other value for a limit is refused" {
+  (field, value) = each(
+    ("overnight", each("null", "0", `"false"`)),
+    ("max_stay", each("null", "0", "-1", "525601", "1.5", `"30"`)),
+    ("closures", each("null", `[{}]`, `[{"from": "2027-05-04 08:00", "until": null}]`)),
+  )
+  expect complaint("38.5", "38.5, \"{field}\": {value}").starts_with("\"via[1].{field}")
+}
+
+test "the route's ends can't have limits, even ones that allow everything" {
+  end = each(`"Start"`, `"End"`)
+  field = each(`"overnight": true`, `"max_stay": 525600`, `"closures": []`)
+  expect complaint(end, "{end}, {field}").ends_with("can't have overnight, max_stay or closures")
 }
 
 test "a damaged file is read or refused, without a panic" (position: u16, new_byte: u8?) {
