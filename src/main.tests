@@ -600,7 +600,7 @@ fn in_world(world: World, scene: fn()) {
 }
 
 test "plan prints the model's timetable" (seed: u64, leave_late: Bool) with scenarios {
-  world = model.random_world(seed)
+  world = model.random_world(seed).limited_if(each(false, true), seed)
   command = "plan route.json {world.options()}" + if leave_late { " --leave-late" } else { "" }
 
   // The schedule's tests compare the library's refusals and latest departures with the model's.
@@ -621,16 +621,17 @@ test "plan prints the model's timetable" (seed: u64, leave_late: Bool) with scen
   })
 }
 
-test "a refusal names the first leg that can't be sailed, and a true reason" (
+test "a refusal names the first stretch or leg that can't be sailed, and a true reason" (
   seed: u64,
   is_day_short: Bool,
 ) with scenarios {
-  world = if is_day_short {
+  drawn = if is_day_short {
     model.random_world_with_short_day(seed)
   } else {
     model.random_world(seed)
   }
 
+  world = drawn.limited_if(each(false, true), seed)
   truths = world.true_refusals().map(truth => refusal(1, truth))
   in_world(world, () => {
     answered = run_command("plan route.json {world.options()}")
@@ -639,7 +640,7 @@ test "a refusal names the first leg that can't be sailed, and a true reason" (
 }
 
 test "windows prints the model's windows" (seed: u64, is_two_days: Bool) with scenarios {
-  world = model.random_world(seed)
+  world = model.random_world(seed).limited_if(each(false, true), seed)
   days = if is_two_days { 2 } else { 1 }
   in_world(world, () => {
     expect run_command("windows route.json {world.options()} --days {days}")

@@ -4,16 +4,17 @@ import random
 import ./clock { Span }
 import ./crew { Crew, Worked }
 import ./hours { Period }
-import ./route { Kind, Length, Place, Route, Section }
+import ./route { Kind, Length, Mooring, Place, Route, Section }
 import ./samples
 
 // These are minutes of the day, and `until` is the smaller if the hours run past midnight.
 pub data Shift { weekdays: List<Int>, from: Int, until: Int }
 pub data Closure { from: Int, until: Int? }
 pub data Obstacle { kind: Kind, minutes: Int, shifts: List<Shift>, closures: List<Closure> }
-pub type Part = berth(metres: Int) | obstacle(Obstacle)
+pub data Limits { overnight: Bool = true, max_stay: Int? = none, closures: List<Closure> = [] }
+pub type Part = berth(metres: Int, Limits) | obstacle(Obstacle)
 
-// The first part and the last are berths that fit.
+// The first part and the last are berths that fit, and have no limits.
 pub data World {
   parts: List<Part>,
   barge: Int,
@@ -37,18 +38,22 @@ fn closed_for_good(closures: [Closure]) -> Int? {
   closures.filter(closure => closure.until is none).map(closure => closure.from).min()
 }
 
+fn is_closed(closures: [Closure], minute: Int) -> Bool {
+  closures.any(
+    closure => closure.from <= minute and (closure.until is not some(end) or minute < end)
+  )
+}
+
 fn Obstacle.is_usable(self, minute: Int) -> Bool {
   (@kind is :reach or @shifts.any(shift => shift.includes(minute)))
-    and not @closures.any(
-      closure => closure.from <= minute and (closure.until is not some(end) or minute < end)
-    )
+    and not is_closed(@closures, minute)
 }
 
 // Returns the positions of the parts where the barge may lie.
 pub fn World.berths(self) -> List<Int> {
   var berths = List<Int>()
   for at, part in @parts {
-    if part is :berth(metres) and metres >= @barge { berths.push(at) }
+    if part is :berth(metres, _) and metres >= @barge { berths.push(at) }
   }
 
   berths
@@ -64,6 +69,25 @@ pub fn World.has_morning_after(self, from: Int, until: Int) -> Bool {
 // What the crew had worked before the voyage, on the day of a minute from `ready` on.
 pub fn World.worked_before(self, minute: Int) -> Int {
   if @has_morning_after(@ready, minute) { 0 } else { min(@worked, @limit) }
+}
+
+fn World.is_free(self, at: Int) -> Bool { @parts[at] is :berth(_, limits) and limits == Limits {} }
+
+// A barge may lie at the berth through this minute, as one of a stay that's at least `stay` long.
+pub fn World.may_lie(self, at: Int, minute: Int, stay: Int) -> Bool {
+  :berth(_, limits) = @parts[at] else panic("that's a berth")
+  (limits.overnight or not @is_morning(minute + 1))
+    and stay <= (limits.max_stay else stay)
+    and not is_closed(limits.closures, minute)
+}
+
+// Returns the berths from the start of a leg's stretch to its end.
+fn World.stretch(self, leg: Int) -> List<Int> {
+  berths = @berths()
+  var first = leg, last = leg + 1
+  while not @is_free(berths[first]) { first -= 1 }
+  while not @is_free(berths[last]) { last += 1 }
+  berths[first..=last]
 }
 
 fn World.minutes_between(self, from: Int, to: Int) -> Int {
@@ -87,48 +111,100 @@ pub fn World.run(self, from: Int, to: Int, departure: Int) -> Int? {
   if now - departure <= @limit { now } else { none }
 }
 
-// Tries every way of waiting and sailing from `start` on, and returns the first arrival that's no
-// later than `horizon`.
-pub fn World.first_arrival(self, start: Int, horizon: Int) -> Int? {
+// One way of lying at a berth, with the minutes worked on one side of the stay, and the time at
+// that end of it.
+data Stay { work: Int, end: Int }
+
+// With the same work, a shorter stay is allowed whenever a longer one is.
+fn add_shorter(edit stays: List<Stay>, stay: Stay) {
+  stays.retain(each => each.work < stay.work)
+  stays.push(stay)
+}
+
+// Tries every way of waiting and sailing from `start` on, and returns the first arrival at each
+// berth that's reached by `horizon`.
+fn World.first_arrivals(self, start: Int, horizon: Int) -> List<Int> {
   berths = @berths()
-
-  // For each berth, the least that the crew can have worked today with the barge lying there.
-  var least_worked: List<Int?> = List.filled(berths.size, none)
-  var arrivals = Map<(Int, Int), List<Int>>()
-  least_worked[0] = @worked_before(start)
+  var lying = List.filled(berths.size, List<Stay>()), firsts = List<Int>()
+  var arrivals = Map<(Int, Int), Int>()
+  arrivals[(start, 0)] = @worked_before(start)
   for now in start..=horizon {
-    for berth in 0..berths.size {
-      for worked in arrivals.swap_remove((now, berth)) else [] {
-        least_worked[berth] = min(worked, least_worked[berth] else worked)
+    if now > @last_hope(start, firsts.size) { break }
+    for berth, at in berths {
+      edit stays = lying[berth]
+      stays.retain(stay => @may_lie(at, now - 1, now - stay.end))
+      if @is_morning(now) {
+        for edit stay in stays { stay.work = @worked_before(now) }
       }
 
-      if least_worked[berth] is none { break }
-      if berth == berths.size - 1 { return now }
-      if @is_morning(now) { least_worked[berth] = @worked_before(now) }
-      arrival = @run(berths[berth], berths[berth + 1], now) else continue
-      worked = (least_worked[berth] else panic("the barge can be there")) + arrival - now
-      if worked <= @limit {
-        arrivals.get_or_insert((arrival, berth + 1), []).push(worked)
+      if arrivals.swap_remove((now, berth)) is some(work) {
+        add_shorter(edit stays, Stay { work, end: now })
+        if berth == firsts.size { firsts.push(now) }
+        if firsts.size == berths.size { return firsts }
       }
+
+      least = stays.min_by(stay => stay.work) else continue
+      arrival = @run(at, berths[berth + 1], now) else continue
+      worked = least.work + arrival - now
+      if worked <= @limit { arrivals[(arrival, berth + 1)] = worked }
     }
   }
 
-  none
+  firsts
 }
 
-// Leaves each berth at the first minute that nothing forbids, and returns when each leg starts and
-// ends. It gives up at a leg that it will never be able to sail.
+// Every dated closure is over within a week of `ready`, and after that each week is like the last.
+// So if some legs can be sailed at all from `start` on, they can be by this time.
+fn World.last_hope(self, start: Int, legs: Int) -> Int {
+  max(start, @ready + 7 * 1440) + 8 * legs * 1440
+}
+
+pub fn World.first_arrival(self, start: Int, horizon: Int) -> Int? {
+  @first_arrivals(start, horizon).get(@berths().size - 1)
+}
+
+// Goes back a minute at a time from `horizon`. For each leg between the berths, and each minute
+// from `start` on, it returns the least that a crew which leaves then has to work that day to get
+// to the last berth in time, or none if it can't.
+fn World.work_needed(self, berths: [Int], start: Int, horizon: Int) -> List<List<Int?>> {
+  var needed = List<List<Int?>>(), on_arrival: List<Int?> = List.filled(horizon + 1 - start, 0)
+  for leg in reverse 0..berths.size - 1 {
+    var on_leaving: List<Int?> = List.filled(on_arrival.size, none)
+    for now in start..=horizon {
+      arrival = @run(berths[leg], berths[leg + 1], now) else continue
+      if arrival > horizon { break }
+      work = arrival - now + (on_arrival[arrival - start] else continue)
+      if work <= @limit { on_leaving[now - start] = work }
+    }
+
+    var stays = List<Stay>()
+    for now in reverse start..=horizon {
+      stays.retain(stay => @may_lie(berths[leg], now, stay.end - now))
+      if @is_morning(now + 1) {
+        for edit stay in stays { stay.work = 0 }
+      }
+
+      if on_leaving[now - start] is some(work) { add_shorter(edit stays, Stay { work, end: now }) }
+      on_arrival[now - start] = stays.min_by(stay => stay.work)?.work
+    }
+
+    needed.insert(0, on_leaving)
+  }
+
+  needed
+}
+
+// Leaves each berth at the first minute that still allows the earliest arrival, and returns when
+// each leg starts and ends.
 pub fn World.prompt_legs(self, start: Int) -> List<(Int, Int)> {
   berths = @berths()
+  arrival = @first_arrival(start, Int.max_value()) else panic("there's a voyage")
+  needed = @work_needed(berths, start, arrival)
   var legs = List<(Int, Int)>(), now = start, worked = @worked_before(start)
-
-  // Every dated closure is over within a week of `ready`, and after that each week is like the
-  // last.
-  while legs.size < berths.size - 1
-      and now < max(legs.last()?.1 else start, @ready + 7 * 1440) + 8 * 1440 {
+  while legs.size < berths.size - 1 {
     if @is_morning(now) { worked = @worked_before(now) }
-    arrival = @run(berths[legs.size], berths[legs.size + 1], now)
-    if arrival is some(end) and worked + end - now <= @limit {
+    if needed[legs.size][now - start] is some(work) and worked + work <= @limit {
+      end = now + @minutes_between(berths[legs.size], berths[legs.size + 1])
       legs.push((now, end))
       worked += end - now
       now = end
@@ -140,20 +216,35 @@ pub fn World.prompt_legs(self, start: Int) -> List<(Int, Int)> {
   legs
 }
 
-// Returns the runs of minutes in `period` at which the barge can sail from one berth to the next.
-pub fn World.windows(self, from: Int, to: Int, period: Span) -> List<Span> {
-  var windows = List<Span>()
-  for minute in period.from..period.until {
-    arrival = @run(from, to, minute) else continue
-    if @worked_before(minute) + arrival - minute > @limit { continue }
-    if windows.last()?.until == minute {
-      windows[windows.size - 1].until = minute + 1
+// Returns, for each leg, the runs of minutes in `period` at which the barge can leave and get to
+// the end of that leg's stretch.
+pub fn World.windows(self, period: Span) -> List<List<Span>> {
+  var listed = List<List<Span>>()
+  while listed.size < @berths().size - 1 {
+    stretch = @stretch(listed.size)
+    horizon = if stretch.size == 2 {
+      period.until + 1440
     } else {
-      windows.push(Span { from: minute, until: minute + 1 })
+      @last_hope(period.until, stretch.size - 2)
+    }
+
+    for needed in @work_needed(stretch, period.from, horizon) {
+      var windows = List<Span>()
+      for minute in period.from..period.until {
+        work = needed[minute - period.from] else continue
+        if @worked_before(minute) + work > @limit { continue }
+        if windows.last()?.until == minute {
+          windows[windows.size - 1].until = minute + 1
+        } else {
+          windows.push(Span { from: minute, until: minute + 1 })
+        }
+      }
+
+      listed.push(windows)
     }
   }
 
-  windows
+  listed
 }
 
 // Most times are round, so that they often tie, and some are a minute off.
@@ -203,11 +294,12 @@ fn random_obstacle(edit rng: random.Rng, ready: Int) -> Part {
 pub fn random_world(seed: u64) -> World {
   var rng = random.new(seed)
   ready = samples.may("03 00:00") + about(edit rng, 0, 10_080)
-  var parts: List<Part> = [:berth(40)]
+  var parts: List<Part> = [:berth(40, Limits {})]
   for berths_left in reverse 0..=rng.below(8) {
     obstacles = if rng.below(6) == 0 { 0 } else { 1 + rng.below(2) }
     for _ in 0..obstacles { parts.push(random_obstacle(edit rng, ready)) }
-    parts.push(:berth(if berths_left > 0 and rng.below(5) == 0 { 39 } else { 40 + rng.below(2) }))
+    metres = if berths_left > 0 and rng.below(5) == 0 { 39 } else { 40 + rng.below(2) }
+    parts.push(:berth(metres, Limits {}))
   }
 
   crew_shift = random_crew_shift(edit rng)
@@ -231,6 +323,33 @@ pub fn random_world_with_short_day(seed: u64) -> World {
   World { ..world, crew_shift: Shift { weekdays: every_day, from, until } }
 }
 
+fn random_limits(edit rng: random.Rng, ready: Int) -> Limits {
+  var limits = Limits { overnight: rng.below(3) > 0 }
+  if rng.below(2) == 0 {
+    limits.max_stay = about(edit rng, 30, if rng.below(2) == 0 { 180 } else { 2880 })
+  }
+
+  for _ in 0..rng.below(3) * rng.below(2) {
+    from = ready + about(edit rng, -600, 6000)
+    until = from + about(edit rng, 30, 3000)
+    limits.closures.push(Closure { from, until: if rng.below(5) == 0 { none } else { until } })
+  }
+
+  limits
+}
+
+// Returns the world as it is, or with limits at most of its berths.
+pub fn World.limited_if(self, has_limits: Bool, seed: u64) -> World {
+  var limited = self, rng = random.new(seed +% 1)
+  for at in 1..@parts.size - 1 {
+    if has_limits and edit limited.parts[at] is :berth(_, limits) {
+      limits = random_limits(edit rng, @ready)
+    }
+  }
+
+  limited
+}
+
 // The rest puts a world in the library's terms.
 
 fn Shift.times(self) -> Text {
@@ -242,9 +361,20 @@ fn Shift.line(self) -> Text {
   "{@weekdays.map(day => names[day]).join(",")} {@times()}"
 }
 
+fn dated(closures: [Closure]) -> List<Span> {
+  closures.filter_map(each => Span { from: each.from, until: try each.until })
+}
+
 fn Part.place(self, name: Str) -> Place {
   match self {
-    :berth(metres) => samples.mooring(name, Length.units(metres * 100))
+    :berth(metres, Limits { overnight, max_stay, closures }) => :mooring(Mooring {
+      name,
+      max_length: Length.units(metres * 100),
+      overnight,
+      max_stay,
+      closures: dated(closures),
+      closed_from: closed_for_good(closures),
+    })
     :obstacle(Obstacle { kind, minutes, shifts, closures }) => {
       lines = if kind is :reach { ["00:00-24:00"] } else { shifts.map(shift => shift.line()) }
       :section(Section {
@@ -252,7 +382,7 @@ fn Part.place(self, name: Str) -> Place {
         name,
         minutes,
         hours: samples.weekly(lines.map(line => line[..])),
-        closures: closures.filter_map(each => Span { from: each.from, until: try each.until }),
+        closures: dated(closures),
         closed_from: closed_for_good(closures),
       })
     }
@@ -290,7 +420,14 @@ fn Closure.json(self) -> Text {
 fn Part.json(self, name: Str) -> Text {
   var members: List<(Str, Text)> = [("name", quoted(name))]
   match self {
-    :berth(metres) => members.append([("type", quoted("mooring")), ("max_length", "{metres}")])
+    :berth(metres, Limits { overnight, max_stay, closures }) => {
+      members.append([("type", quoted("mooring")), ("max_length", "{metres}")])
+      if not overnight { members.push(("overnight", "false")) }
+      if max_stay is some(minutes) { members.push(("max_stay", "{minutes}")) }
+      if not closures.is_empty() {
+        members.push(("closures", json_list(closures.map(closure => closure.json()))))
+      }
+    }
     :obstacle(Obstacle { kind, minutes, shifts, closures }) => {
       members.append([
         ("type", quoted(kind.name)),
@@ -350,11 +487,9 @@ pub fn World.printed_timetable(self, start: Int) -> Text {
 pub fn World.printed_windows(self, days: Int) -> Text {
   berths = @berths()
   var text = ""
-  for leg in 1..berths.size {
-    (from, to) = (berths[leg - 1], berths[leg])
+  for leg, windows in @windows(Span { from: @ready, until: @ready + days * 1440 }) {
+    (from, to) = (berths[leg], berths[leg + 1])
     text.add("{from} to {to} ({@minutes_between(from, to)} min)\n")
-
-    windows = @windows(from, to, Span { from: @ready, until: @ready + days * 1440 })
     for window in windows {
       text.add("  {time(window.from)} to {time(window.until - 1)}\n")
     }
@@ -365,12 +500,26 @@ pub fn World.printed_windows(self, days: Int) -> Text {
   text
 }
 
-// Returns each true sentence that says why the first leg that the barge can't sail can't be, and
-// nothing if there's no such leg.
+fn World.legs_sailed(self) -> Int { @first_arrivals(@ready, Int.max_value()).size - 1 }
+
+// Returns each true sentence that says why the barge can't get through the first stretch that it
+// can't, and nothing if there's no such stretch.
 pub fn World.true_refusals(self) -> List<Text> {
   berths = @berths()
-  sailed = @prompt_legs(@ready).size
+  var sailed = @legs_sailed()
   if sailed == berths.size - 1 { return [] }
+
+  stretch = @stretch(sailed)
+  if stretch.size > 2 {
+    (between, end) = (stretch[1..stretch.size - 1], stretch[stretch.size - 1])
+    var lifted = World { ..self, parts: @parts[..=end] }
+    for at in between { lifted.parts[at] = :berth(@barge, Limits {}) }
+    sailed = lifted.legs_sailed()
+    if berths[sailed] == end {
+      names = between.map(at => "{at}").join(", ")
+      return ["{stretch[0]} to {end} can't be sailed within the mooring limits at {names}"]
+    }
+  }
 
   (from, to) = (berths[sailed], berths[sailed + 1])
   run = "{from} to {to} takes {@minutes_between(from, to)} min with no mooring between that fits"

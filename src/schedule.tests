@@ -138,10 +138,10 @@ test "the latest start doesn't leave the barge at a landing for the night" {
 }
 
 test "the earliest arrival and the latest start are the model's" (seed: u64) {
-  world = model.random_world(seed)
+  world = model.random_world(seed).limited_if(each(false, true), seed)
   legs = world.route().legs(40)
   soonest = earliest(legs, world.crew(), world.ready) catch _ {
-    expect world.first_arrival(world.ready, world.ready + 21 * 1440) is none
+    expect world.first_arrival(world.ready, Int.max_value()) is none
     return
   }
 

@@ -65,7 +65,7 @@ test "a move between moorings side by side isn't made in the night" {
 }
 
 test "the model can sail both voyages, stopping only where they say" (seed: u64) {
-  world = model.random_world(seed)
+  world = model.random_world(seed).limited_if(each(false, true), seed)
   planned = plan(world.route(), 40, world.crew(), world.ready) catch _ { return }
 
   berths = world.berths()
@@ -83,6 +83,10 @@ test "the model can sail both voyages, stopping only where they say" (seed: u64)
       stop = stops.remove(0)
       expect stop.from == now < stop.until
       expect stop.is_overnight == world.has_morning_after(stop.from, stop.until)
+      expect every minute in stop.from..stop.until {
+        world.may_lie(berths[leg], minute, stop.until - stop.from)
+      }
+
       if stop.is_overnight { worked = 0 }
       waited += stop.until - stop.from
       now = stop.until
@@ -111,7 +115,7 @@ fn leg_times(voyage: Voyage) -> List<(Minute, Minute)> {
 }
 
 test "both voyages leave each mooring as soon as the model can" (seed: u64) {
-  world = model.random_world(seed)
+  world = model.random_world(seed).limited_if(each(false, true), seed)
   planned = plan(world.route(), 40, world.crew(), world.ready) catch _ { return }
   expect leg_times(planned.soonest) == world.prompt_legs(world.ready)
   expect leg_times(planned.latest) == world.prompt_legs(planned.latest.departure)
@@ -119,7 +123,7 @@ test "both voyages leave each mooring as soon as the model can" (seed: u64) {
 
 // This knows nothing of the crew's days, and is tried on every crew that a caller can make.
 test "only six hours at a mooring let the crew work past its limit" (seed: u64, any_crew: Crew) {
-  world = model.random_world(seed)
+  world = model.random_world(seed).limited_if(each(false, true), seed)
   crew = Crew { ..any_crew, daily_limit: world.limit }
   planned = plan(world.route(), 40, crew, world.ready) catch _ { return }
   for voyage in [planned.soonest, planned.latest] {

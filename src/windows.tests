@@ -91,9 +91,7 @@ test "a leg that can't be sailed only takes the windows of earlier legs in its o
 }
 
 test "each leg's windows are the model's" (seed: u64) {
-  world = model.random_world(seed)
-  berths = world.berths()
+  world = model.random_world(seed).limited_if(each(false, true), seed)
   period = Span { from: world.ready, until: world.ready + 2 * 1440 }
-  expect world.route().legs(40).map(leg => departure_windows(leg, world.crew(), period))
-    == List.filled_by(berths.size - 1, leg => world.windows(berths[leg], berths[leg + 1], period))
+  expect route_windows(world.route().legs(40), world.crew(), period) == world.windows(period)
 }
