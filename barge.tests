@@ -41,3 +41,16 @@ test "a caller can give the minutes worked, and find the place that's closed for
   expect plan(last_leg, 38.5, tired, at("14:55")) fails Impassable { leg }
   expect closed_places_to_blame(leg, tired).map(place => place.name) == ["Deep Cutting"]
 }
+
+test "a caller can give a mooring limits, and tell when they bar the voyage" {
+  var waterway = parse_route(canal)
+  waterway.via[9] = :mooring(Mooring { name: "Grain Basin", max_length: 80, overnight: false })
+  legs = waterway.legs(38.5)
+  expect plan(waterway, 38.5, eight_hours, at("07:00")) fails MooringLimits { stretch }
+    and stretch == legs[1..]
+
+  morning = Span { from: at("07:00"), until: at("12:00") }
+  expect route_windows(legs, eight_hours, morning) == [[morning], [], [morning]]
+  expect route_windows(legs, Crew { daily_limit: 505 }, morning)[1]
+    == [Span { from: at("09:45"), until: at("09:56") }]
+}

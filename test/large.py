@@ -12,14 +12,25 @@ def at(days, hours=0, minutes=0):
     return f"{MONDAY + timedelta(days=days, hours=hours, minutes=minutes):%Y-%m-%d %H:%M}"
 
 
-def run(command, via, *options, ready=at(0)):
+def finished(command, via, *options, ready=at(0)):
     quay = {"name": "Quay", "max_length": 40}
     with open("route.json", "w") as file:
         json.dump({"from": quay, "via": via, "to": quay}, file)
     skipper = ["--length", "40", "--limit", "480", "--ready", ready]
     arguments = [os.environ["PROGRAM"], command, "route.json", *skipper, *options]
-    done = subprocess.run(arguments, check=True, capture_output=True, text=True, timeout=120)
+    return subprocess.run(arguments, capture_output=True, text=True, timeout=120)
+
+
+def run(*arguments, **options):
+    done = finished(*arguments, **options)
+    done.check_returncode()
     return done.stdout.splitlines()
+
+
+def refusal(via):
+    done = finished("plan", via)
+    assert done.returncode == 1, done.returncode
+    return done.stderr
 
 
 def lock(closures=()):
@@ -55,3 +66,41 @@ assert len(lines) == 40_000 * 7, len(lines)
 closing_lock = [lock({"from": at(day, 12)} for day in reversed(range(10_000)))]
 lines = run("windows", closing_lock, "--days", "10001")
 assert lines[1:] == [f"  {at(0, 7)} to {at(0, 11, 40)}"], lines
+
+
+def landed(count, **limits):
+    """Legs of an hour, each to a lock's landing but the last."""
+    landing = {"type": "mooring", "name": "Landing", "max_length": 40, **limits}
+    return ([{"type": "reach", "minutes": 40}, lock(), landing] * count)[:-1]
+
+
+# One stretch of 1,000 locks. The barge may lie for a day, which is all that it needs.
+stretch = landed(1_000, max_stay=1440)
+lines = run("plan", stretch)
+assert lines[0] == f"Earliest arrival: {at(124, 14, 20)}", lines[0]
+assert lines[1] == f"Latest departure with that arrival: {at(0, 11)}", lines[1]
+assert len(run("windows", stretch, "--days", "7")) == 1_000 * 8
+
+# With its last lock closed for years, the barge holds back at the start and at every landing. No
+# leg can be sailed on the first day, since each takes at most 25 hours with its stay.
+stretch[-1] = lock([{"from": at(0), "until": at(3_000)}])
+lines = run("plan", stretch)
+assert lines[0] == f"Earliest arrival: {at(3_000, 7, 20)}", lines[0]
+assert run("windows", stretch).count("  no safe departure") == 1_000
+
+# With no nights at the landings, only the last eight legs fit in a day.
+stretch = landed(1_000, overnight=False)
+assert "mooring limits" in refusal(stretch)
+assert run("windows", stretch).count("  no safe departure") == 992
+
+# The last two locks can never be passed together, though the barge may lie for a year elsewhere.
+short_stay = {"type": "mooring", "name": "Short", "max_length": 40, "max_stay": 30}
+stretch = landed(1_000, max_stay=525_600) + [short_stay, {**lock(), "hours": ["20:00-21:00"]}]
+assert "mooring limits" in refusal(stretch)
+assert run("windows", stretch).count("  no safe departure") == 1_000
+
+# 40,000 locks in stretches of two legs.
+pair = landed(2, overnight=False) + [{"type": "mooring", "name": "M", "max_length": 40}]
+lines = run("plan", (pair * 20_000)[:-1])
+assert lines[0] == f"Earliest arrival: {at(4_999, 14, 20)}", lines[0]
+assert len(run("windows", (pair * 20_000)[:-1], "--days", "7")) == 40_000 * 8
