@@ -198,7 +198,7 @@ spec fn last_end(closures: [Span]) -> Int {
   max(last_end(closures[..closures.size - 1]), last.until)
 }
 
-proof fn hours_repeat(leg: Leg, crew: Crew, departure: Int, weeks: Int) {
+pub proof fn hours_repeat(leg: Leg, crew: Crew, departure: Int, weeks: Int) {
   claim if keeps_hours(leg, crew, departure) {
     keeps_hours(leg, crew, departure + weeks * minutes_per_week)
   }

@@ -74,6 +74,20 @@ pub spec fn is_joined(legs: [Leg]) -> Bool {
   every index in 1..legs.size { legs[index].from == legs[index - 1].to }
 }
 
+// A stretch is the legs from one free mooring to the next.
+pub spec fn starts_stretch(legs: [Leg], index: Int) -> Bool {
+  index == 0 or (0 < index < legs.size and legs[index - 1].to.is_free())
+}
+
+// The position after the last leg of this leg's stretch.
+pub spec fn stretch_end(legs: [Leg], index: Int) -> Int {
+  claim if 0 <= index < legs.size { index < result <= legs.size }
+  decreases legs.size - index
+
+  is_last = not 0 <= index < legs.size - 1 or legs[index].to.is_free()
+  if is_last { index + 1 } else { stretch_end(legs, index + 1) }
+}
+
 // Cuts the route at each mooring that fits the barge.
 pub fn Route.legs(self, barge: Length) -> List<Leg> fails MooringTooShort {
   claim fails == (barge > @from.max_length or barge > @to.max_length)

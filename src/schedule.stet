@@ -1,12 +1,12 @@
 // Chooses a departure for each leg of a voyage.
 import ./clock { Minute }
 import ./crew { Crew }
-import ./route { Leg, duration }
+import ./route { Leg, duration, starts_stretch, stretch_end }
 import ./safety {
   arrival_by, has_endless_closure, is_passable_unless_closed, is_safe_departure, is_safe_schedule,
-  is_safe_so_far, is_within_limit, minutes_worked, moored_at, sailing_day,
+  is_safe_so_far, is_within_limit, keeps_limits, minutes_worked, moored_at, sailing_day,
 }
-import ./stretch { Moored }
+import ./stretch { Moored, carried, fits_in_list, is_lower_bound, is_way, may_leave }
 
 part proofs/schedule
 
@@ -18,18 +18,34 @@ pub data Impassable { leg: Leg }
 // it.
 pub data MooringLimits { stretch: List<Leg> }
 
-// Some safe way of sailing from `ready` on gets through at least the first `count` legs.
-pub spec fn can_sail(legs: [Leg], crew: Crew, ready: Int, count: Int) -> Bool {
+// Some safe way of sailing from `ready` on gets through at least the first `count` legs, if the
+// moorings' limits are lifted after the first `limited` legs.
+pub spec fn can_sail(legs: [Leg], crew: Crew, ready: Int, count: Int, limited: Int) -> Bool {
   any departures: List<Minute> {
-    departures.size >= count and is_safe_so_far(legs, crew, ready, departures)
+    departures.size >= count
+      and is_safe_so_far(legs, crew, ready, departures)
+      and keeps_limits(legs, crew, departures, limited)
   }
 }
 
 pub spec fn is_first_impassable(legs: [Leg], crew: Crew, ready: Int, leg: Leg) -> Bool {
   any index in 0..legs.size {
-    legs[index] == leg
-      and can_sail(legs, crew, ready, index)
-      and not can_sail(legs, crew, ready, index + 1)
+    legs[index] == leg and any first in 0..=index {
+      starts_stretch(legs, first)
+        and index < stretch_end(legs, first)
+        and can_sail(legs, crew, ready, index, first)
+        and not can_sail(legs, crew, ready, index + 1, first)
+    }
+  }
+}
+
+pub spec fn is_first_barred(legs: [Leg], crew: Crew, ready: Int, barred: [Leg]) -> Bool {
+  any first in 0..legs.size {
+    end = stretch_end(legs, first)
+    starts_stretch(legs, first)
+      and barred == legs[first..end]
+      and can_sail(legs, crew, ready, end, first)
+      and not can_sail(legs, crew, ready, end, end)
   }
 }
 
@@ -48,6 +64,8 @@ pub spec fn is_never_behind(legs: [Leg], crew: Crew, ready: Int, departures: [In
 pub fn earliest(legs: [Leg], crew: Crew, ready: Minute) -> List<Minute> {
   claim if succeeds { is_safe_schedule(legs, crew, ready, result) }
   claim if succeeds { is_never_behind(legs, crew, ready, result) }
+  claim if fails { not can_sail(legs, crew, ready, legs.size, legs.size) }
+  claim if fails MooringLimits { stretch: barred } { is_first_barred(legs, crew, ready, barred) }
   claim if fails Impassable { leg } { is_first_impassable(legs, crew, ready, leg) }
   claim if fails Impassable { leg } {
     has_endless_closure(leg) or not is_passable_unless_closed(leg, crew)
@@ -58,27 +76,52 @@ pub fn earliest(legs: [Leg], crew: Crew, ready: Minute) -> List<Minute> {
   // Where the barge's stretch starts, and how it got there.
   var first = 0, start = barge
   for index, leg in legs {
-    departure = barge.first_chance(leg, crew, barge.since) else fail Impassable { leg }
+    invariant chosen.size == index and 0 <= first <= index
+    invariant first == legs.size
+      or (index < legs.size
+        and starts_stretch(legs, first)
+        and stretch_end(legs, first) == stretch_end(legs, index))
+    invariant has_sailed(legs, crew, ready, chosen, barge.since, barge.worked)
+    invariant has_sailed(legs, crew, ready, chosen[..first], start.since, start.worked)
+    invariant keeps_limits(legs, crew, chosen, first) and is_ahead(legs, crew, ready, chosen, first)
+
+    departure = barge.first_chance(leg, crew, barge.since) else {
+      proof ahead_gets_furthest(legs, crew, ready, chosen, first, barge)
+      fail Impassable { leg }
+    }
+
+    proof first_chance_stays_ahead(legs, crew, ready, chosen, first, barge, departure)
+    proof sails_one_more(legs, crew, ready, chosen, barge.since, barge.worked, departure)
     chosen.push(departure)
     barge = barge.after(leg, crew, departure)
     if not leg.to.is_free() and index + 1 < legs.size { continue }
 
     // So far, the stretch has been sailed with its limits lifted.
     if first < index {
-      barge = stretch.hold_back(legs[first..=index], crew, start, edit chosen[first..])
-        else fail MooringLimits { stretch: legs[first..=index] }
+      spec lifted = chosen
+      proof lifted_is_lower_bound(legs, crew, ready, lifted, first, start)
+      barge = stretch.hold_back(legs[first..=index], crew, start, edit chosen[first..]) else {
+        proof no_way_is_final(legs, crew, ready, lifted, first, start)
+        fail MooringLimits { stretch: legs[first..=index] }
+      }
+
+      prove chosen == lifted[..first] + chosen[first..]
+      proof held_back_stays_ahead(legs, crew, ready, lifted, first, start, chosen[first..])
+      proof way_carries_on(
+        legs,
+        crew,
+        ready,
+        lifted[..first],
+        start.since,
+        start.worked,
+        chosen[first..],
+      )
     }
 
+    prove keeps_limits(legs, crew, chosen, index + 1)
+    prove is_ahead(legs, crew, ready, chosen, index + 1)
     first = index + 1
     start = barge
-  }
-
-  prove every other: List<Minute> {
-    if is_safe_schedule(legs, crew, ready, other) {
-      every index in 0..legs.size { chosen[index] <= other[index] }
-    }
-  } by {
-    prompt_stays_ahead(legs, crew, ready, chosen, other, legs.size)
   }
 
   chosen

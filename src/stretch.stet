@@ -2,12 +2,67 @@
 import ./clock { Minute, Span, minutes_per_day }
 import ./crew { Crew }
 import ./departures { next_departure }
-import ./route { Leg }
+import ./route { Leg, Mooring, duration }
+import ./safety {
+  has_endless_closure, is_allowed_stay, is_passable_unless_closed, is_safe_departure,
+  is_within_limit, sailing_day,
+}
 import ./stays
+
+part proofs/stretch
 
 // The barge has lain at a mooring `since` then, and its voyage has taken `worked` minutes of that
 // sailing day's limit.
-pub data Moored { since: Minute, worked: Int = 0 }
+pub data Moored { since: Minute, worked: Int = 0 } where worked >= 0
+
+// What a barge that's moored like that has worked on the day that it leaves.
+pub spec fn carried(crew: Crew, since: Int, worked: Int, departure: Int) -> Int {
+  if sailing_day(crew, since) == sailing_day(crew, departure) { worked } else { 0 }
+}
+
+pub spec fn may_leave(leg: Leg, crew: Crew, since: Int, worked: Int, departure: Int) -> Bool {
+  work = carried(crew, since, worked, departure) + duration(leg.sections)
+  since <= departure
+    and is_safe_departure(leg, crew, departure)
+    and is_within_limit(crew, sailing_day(crew, departure), work)
+}
+
+// The departures take such a barge safely through the legs, whatever its first mooring's limits.
+pub spec fn is_way(legs: [Leg], crew: Crew, since: Int, worked: Int, departures: [Int]) -> Bool {
+  if legs.size == 0 or departures.size != legs.size { return departures.size == legs.size }
+  arrival = departures[0] + duration(legs[0].sections)
+  work = carried(crew, since, worked, departures[0]) + duration(legs[0].sections)
+  may_leave(legs[0], crew, since, worked, departures[0])
+    and (legs.size == 1 or is_allowed_stay(legs[0].to, crew, arrival, departures[1]))
+    and is_way(legs[1..], crew, arrival, work, departures[1..])
+}
+
+// What it has then worked on its last day.
+pub spec fn worked_after(
+  legs: [Leg],
+  crew: Crew,
+  since: Int,
+  worked: Int,
+  departures: [Int],
+) -> Int {
+  if legs.size == 0 or departures.size != legs.size { return worked }
+  arrival = departures[0] + duration(legs[0].sections)
+  work = carried(crew, since, worked, departures[0]) + duration(legs[0].sections)
+  worked_after(legs[1..], crew, arrival, work, departures[1..])
+}
+
+// No way through the legs leaves any mooring sooner than these times.
+pub spec fn is_lower_bound(legs: [Leg], crew: Crew, since: Int, worked: Int, times: [Int]) -> Bool {
+  times.size == legs.size and every other: List<Minute> {
+    if is_way(legs, crew, since, worked, other) {
+      other.size == times.size and every index, time in times { time <= other[index] }
+    }
+  }
+}
+
+pub spec fn has_way(legs: [Leg], crew: Crew, since: Int, worked: Int) -> Bool {
+  any departures: List<Minute> { is_way(legs, crew, since, worked, departures) }
+}
 
 fn Moored.worked_on(self, crew: Crew, day: Int) -> Int {
   if crew.day_number(@since) == day { @worked } else { 0 }
@@ -15,6 +70,22 @@ fn Moored.worked_on(self, crew: Crew, day: Int) -> Int {
 
 // Returns the first departure from `from` on that's safe and keeps the crew within its limit.
 pub fn Moored.first_chance(self, leg: Leg, crew: Crew, from: Minute) -> Minute? {
+  proved require @since <= from
+
+  claim if result is some(departure) {
+    from <= departure
+      and may_leave(leg, crew, @since, @worked, departure)
+      and every earlier in from..departure { not may_leave(leg, crew, @since, @worked, earlier) }
+  }
+
+  claim if result is none {
+    every departure: Minute {
+      departure < from or not may_leave(leg, crew, @since, @worked, departure)
+    }
+  }
+
+  claim if result is none and is_passable_unless_closed(leg, crew) { has_endless_closure(leg) }
+
   soonest = try next_departure(leg, crew, from)
   day = crew.day_number(soonest)
   if @worked_on(crew, day) + leg.minutes() <= crew.limit_on(day) { return soonest }
@@ -22,6 +93,9 @@ pub fn Moored.first_chance(self, leg: Leg, crew: Crew, from: Minute) -> Minute? 
 }
 
 pub fn Moored.after(self, leg: Leg, crew: Crew, departure: Minute) -> Moored {
+  claim result.since == departure + duration(leg.sections)
+  claim result.worked == carried(crew, @since, @worked, departure) + duration(leg.sections)
+
   minutes = leg.minutes()
   Moored {
     since: departure + minutes,
@@ -29,15 +103,38 @@ pub fn Moored.after(self, leg: Leg, crew: Crew, departure: Minute) -> Moored {
   }
 }
 
+pub spec fn leads_to(
+  legs: [Leg],
+  crew: Crew,
+  start: Moored,
+  departures: [Int],
+  end: Moored,
+) -> Bool {
+  departures.size == legs.size > 0
+    and is_way(legs, crew, start.since, start.worked, departures)
+    and end.since == departures[legs.size - 1] + duration(legs[legs.size - 1].sections)
+    and end.worked == worked_after(legs, crew, start.since, start.worked, departures)
+}
+
 // Puts off each of `departures` by as little as gets the barge through the legs within the limits
 // of the moorings between them. Returns how it ends up, or none if there's no way through.
 pub fn hold_back(legs: [Leg], crew: Crew, start: Moored, edit departures: [Minute]) -> Moored? {
+  proved require legs.size > 0 and is_lower_bound(legs, crew, start.since, start.worked, departures)
+
+  claim terminates
+  claim is_lower_bound(legs, crew, start.since, start.worked, departures)
+  claim if result is some(end) { leads_to(legs, crew, start, departures, end) }
+  claim if result is none { not has_way(legs, crew, start.since, start.worked) }
+
   calm = calm_from(legs, crew, start.since)
 
   // Trying short runs of legs first finds a few that can never be sailed together, without dragging
   // all the legs before them through each day that's tried.
   var depth = 1
   loop {
+    invariant depth >= 1 and is_lower_bound(legs, crew, start.since, start.worked, departures)
+    decreases max(legs.size - depth, 0)
+
     swept = try sweep(legs, crew, start, calm, depth, edit departures)
     if swept.keeps_limits { return swept.end }
     depth *= 4
@@ -56,17 +153,56 @@ fn sweep(
   depth: Int,
   edit departures: [Minute],
 ) -> Sweep? {
+  proved require legs.size > 0 and is_lower_bound(legs, crew, start.since, start.worked, departures)
+  proved require start.since <= calm and is_calm(legs, crew, calm, calm + legs.size * longest_leg)
+
+  claim terminates
+  claim is_lower_bound(legs, crew, start.since, start.worked, departures)
+  claim if result is some(swept) {
+    if swept.keeps_limits {
+      leads_to(legs, crew, start, departures, swept.end)
+    } else {
+      depth < legs.size
+    }
+  }
+
+  claim if result is none { not has_way(legs, crew, start.since, start.worked) }
+
+  spec horizon = calm + legs.size * longest_leg
   var moored = List.filled(legs.size + 1, start), index = 0, furthest = 0, keeps_limits = true
   while index < legs.size {
+    invariant is_trail(legs, crew, moored, departures, index) and moored[0] == start
+    invariant is_lower_bound(legs, crew, start.since, start.worked, departures)
+    invariant if keeps_limits {
+      has_allowed_stays(legs, crew, moored, departures, index)
+    } else {
+      depth < legs.size
+    }
+
+    invariant furthest < legs.size and every sailed in 0..index { departures[sailed] < horizon }
+
+    // It only goes back to put off a leg, and no leg is put off for ever.
+    decreases (departures.sum(time => max(horizon - time, 0)), legs.size - index)
+
     barge = moored[index]
-    departure = try barge.first_chance(legs[index], crew, max(barge.since, departures[index]))
-    if departure >= calm + (index + 1) * longest_leg { return none }
+    departure = barge.first_chance(legs[index], crew, max(barge.since, departures[index])) else {
+      proof no_chance_is_final(legs, crew, moored, departures, index)
+      return none
+    }
+
+    proof first_chance_is_bound(legs, crew, moored, departures, index, departure)
     departures[index] = departure
+    if departure >= calm + (index + 1) * longest_leg {
+      proof late_bound_is_final(legs, crew, start.since, start.worked, departures, calm, index)
+      return none
+    }
+
     furthest = max(furthest, index)
 
     if index > 0 {
       arrival = stays.first_arrival(legs[index - 1].to, crew, barge.since, departure)
       if arrival > barge.since and furthest - index < depth {
+        proof first_arrival_is_bound(legs, crew, moored, departures, index, arrival)
         index -= 1
         departures[index] += arrival - barge.since
         continue
@@ -79,6 +215,10 @@ fn sweep(
     index += 1
   }
 
+  prove if keeps_limits { leads_to(legs, crew, start, departures, moored[legs.size]) } by {
+    trail_is_way(legs, crew, moored, departures, 0)
+  }
+
   Sweep { end: moored[legs.size], keeps_limits }
 }
 
@@ -89,6 +229,8 @@ const longest_leg = 9 * minutes_per_day
 // Returns the start of a calm, which is a time after `now` with no dated closure and no earlier
 // work, long enough for all the legs. If they can be sailed at all, they can be by its end.
 fn calm_from(legs: [Leg], crew: Crew, now: Minute) -> Minute {
+  claim now <= result and is_calm(legs, crew, result, result + legs.size * longest_leg)
+
   var closures = dated_closures(legs)
   closures.sort_by_int(closure => closure.from)
 
@@ -103,6 +245,8 @@ fn calm_from(legs: [Leg], crew: Crew, now: Minute) -> Minute {
 }
 
 fn dated_closures(legs: [Leg]) -> List<Span> {
+  claim every leg in legs { has_closures_of(result, leg) }
+
   var closures = List<Span>()
   for leg in legs {
     for section in leg.sections { closures.extend(section.closures) }
@@ -114,6 +258,12 @@ fn dated_closures(legs: [Leg]) -> List<Span> {
 
 // The closures are in the order in which they start.
 fn first_gap(closures: [Span], from: Minute, length: Int) -> Minute {
+  proved require every later in 0..closures.size {
+    every earlier in 0..later { closures[earlier].from <= closures[later].from }
+  }
+
+  claim from <= result and are_outside(closures, result, result + length)
+
   var start = from
   for closure in closures {
     if closure.from >= start + length { break }

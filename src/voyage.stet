@@ -65,6 +65,19 @@ pub spec fn fit_the_night(stops: [Stop], crew: Crew) -> Bool {
   }
 }
 
+// No stop is a night where that's barred, is too long, or has a minute when its mooring is closed.
+pub spec fn are_welcome(stops: [Stop]) -> Bool {
+  every stop in stops {
+    mooring = stop.mooring
+    (mooring.overnight or not stop.is_overnight)
+      and (mooring.max_stay is not some(longest) or stop.until <= stop.from + longest)
+      and every minute in stop.from..stop.until {
+        not (any closure in mooring.closures { closure.from <= minute < closure.until })
+          and not (mooring.closed_from is some(from) and from <= minute)
+      }
+  }
+}
+
 // The crew's next day, with its new limit, only ever starts in a stay of six hours at a mooring.
 pub spec fn rests_between_days(visits: [Visit], crew: Crew) -> Bool {
   every visit in visits {
@@ -114,6 +127,10 @@ pub fn plan(route: Route, barge: Length, crew: Crew, ready: Minute) -> Plan {
   }
 
   claim if succeeds {
+    are_welcome(result.soonest.stops) and are_welcome(result.latest.stops)
+  }
+
+  claim if succeeds {
     ready <= result.soonest.departure <= result.latest.departure
       and result.latest.arrival == result.soonest.arrival
   }
@@ -133,6 +150,10 @@ pub fn plan(route: Route, barge: Length, crew: Crew, ready: Minute) -> Plan {
   claim if fails Impassable { leg } {
     schedule.is_first_impassable(route.legs(barge), crew, ready, leg)
       and (has_endless_closure(leg) or not is_passable_unless_closed(leg, crew))
+  }
+
+  claim if fails MooringLimits { stretch } {
+    schedule.is_first_barred(route.legs(barge), crew, ready, stretch)
   }
 
   // No safe voyage arrives sooner, or leaves later and arrives as soon.
@@ -189,6 +210,7 @@ fn stops_in(visits: [Visit], crew: Crew) -> List<Stop> {
   claim are_the_waits(result, visits)
   claim every stop in result { is_rightly_marked(stop, crew) }
   claim if timetable.moves_by_day(visits, crew) { fit_the_night(result, crew) }
+  claim if (every visit in visits { timetable.is_safe_visit(visit, crew) }) { are_welcome(result) }
 
   var stops = List<Stop>()
   for visit in visits {

@@ -3,26 +3,65 @@ import ./clock { Minute, Span }
 import ./crew { Crew }
 import ./departures
 import ./hours
-import ./route { Leg, Section }
+import ./route { Leg, Section, duration, stretch_end }
 import ./safety {
-  entry_time, is_closed_for_good_before, is_open_throughout, is_safe_departure, misses_closures,
+  entry_time, is_allowed_stay, is_closed_for_good_before, is_open_throughout, is_safe_departure,
+  is_safe_schedule, misses_closures, nightfall, sailing_day,
 }
+import ./schedule
 import ./stays
-import ./stretch { Moored }
+import ./stretch { Moored, carried, fits_in_list, has_way, is_lower_bound, is_way, may_leave }
+
+part proofs/windows
 
 pub spec fn covers(windows: [Span], minute: Int) -> Bool {
   any window in windows { window.from <= minute < window.until }
 }
 
+// A crew that has sailed no other leg that day can leave then, and safely sail all the legs.
+pub spec fn can_set_out(legs: [Leg], crew: Crew, minute: Int) -> Bool {
+  any times: List<Minute> {
+    times.size > 0 and times[0] == minute and is_safe_schedule(legs, crew, minute, times)
+  }
+}
+
+// With a gap between each window and the next, only one list covers those minutes.
+pub spec fn are_the_windows(windows: [Span], legs: [Leg], crew: Crew, period: Span) -> Bool {
+  (every window in windows { period.from <= window.from and window.until <= period.until })
+    and (every index in 1..windows.size { windows[index - 1].until < windows[index].from })
+    and every minute in period.from..period.until {
+      covers(windows, minute) == can_set_out(legs, crew, minute)
+    }
+}
+
 // Returns each leg's departures during `period` from which the barge can reach the end of that
 // leg's stretch, for a crew that has sailed no earlier leg on the day.
 pub fn route_windows(legs: [Leg], crew: Crew, period: Span) -> List<List<Span>> {
+  claim terminates
+  claim result.size == legs.size and every index, windows in result {
+    are_the_windows(windows, legs[index..stretch_end(legs, index)], crew, period)
+  }
+
   var listed = List<List<Span>>(), first = 0
   for index, leg in legs {
+    invariant listed.size == first <= index and (first == index or index < legs.size)
+    invariant every earlier in first..index {
+      stretch_end(legs, earlier) == stretch_end(legs, index)
+    }
+
+    invariant every done, windows in listed {
+      are_the_windows(windows, legs[done..stretch_end(legs, done)], crew, period)
+    }
+
     if not leg.to.is_free() and index + 1 < legs.size { continue }
     if first == index {
+      proof one_leg_sets_out(legs[index..=index], crew)
       listed.push(departure_windows(leg, crew, period))
     } else {
+      prove every each in first..=index {
+        legs[first..=index][each - first..] == legs[each..stretch_end(legs, each)]
+      }
+
       listed.append(stretch_windows(legs[first..=index], crew, period))
     }
 
@@ -34,45 +73,93 @@ pub fn route_windows(legs: [Leg], crew: Crew, period: Span) -> List<List<Span>> 
 
 // Leaving at any of these minutes gets the barge to the end of its stretch. It takes `work` minutes
 // of that day's limit, if the crew stops for the night as soon as it can.
-data Chance { from: Minute, until: Minute, work: Int }
+data Chance { from: Minute, until: Minute, work: Int } where from < until
 
 // Works back from the last leg, since each leg's chances follow from those of the next.
 fn stretch_windows(legs: [Leg], crew: Crew, period: Span) -> List<List<Span>> {
+  proved require legs.size > 0
+
+  claim result.size == legs.size
+  claim every index, windows in result { are_the_windows(windows, legs[index..], crew, period) }
+
   days = Span { from: period.from, until: crew.next_morning(period.until - 1) }
   last = legs.size - 1
-  var chances = departure_windows(legs[last], crew, days)
-    .map(window => Chance { from: window.from, until: window.until, work: legs[last].minutes() })
+  var chances = last_chances(legs[last], crew, days)
+  prove legs[last..] == [legs[last]]
   var listed = List.filled(legs.size, List<Span>())
   listed[last] = joined(chances, period.until)
+  proof joined_are_the_windows(legs[last..], crew, period, days, chances, listed[last])
 
   // Of the chances after those days, only a leg's first matters. Each search for it carries on from
   // the one before, since an extra leg at the start can't bring any other forward.
   var later = List.filled(legs.size, days.until), has_later = true
   for next in reverse 1..legs.size {
+    invariant listed.size == legs.size and later.size == legs.size
+    invariant are_the_chances(chances, legs[next - 1..], crew, days.from, days.until)
+    invariant every index in next - 1..legs.size {
+      are_the_windows(listed[index], legs[index..], crew, period)
+    }
+
+    invariant every index in 0..next { later[index] == days.until }
+    invariant is_lower_bound(legs[next..], crew, days.until, 0, later[next..])
+    invariant has_later or (next < legs.size and not has_way(legs[next..], crew, days.until, 0))
+
+    prove legs[next..][1..] == legs[next + 1..] and later[next..][1..] == later[next + 1..]
+    proof extra_leg_is_no_help(legs[next..], crew, days.until, later[next..])
     has_later = has_later
       and stretch.hold_back(legs[next..], crew, Moored { since: days.until }, edit later[next..])
         is not none
     if has_later {
-      chances.push(Chance { from: later[next], until: later[next] + 1, work: 0 })
+      first = Chance { from: later[next], until: later[next] + 1, work: 0 }
+      proof first_later_is_enough(legs[next..], crew, days, chances, later[next..], first)
+      chances.push(first)
+    } else {
+      proof no_later_is_needed(legs[next..], crew, days, chances)
     }
 
-    chances = chances_before(legs[next - 1], crew, days, chances)
+    prove legs[next - 1..][1..] == legs[next..]
+    chances = chances_before(legs[next - 1..], crew, days, chances)
     listed[next - 1] = joined(chances, period.until)
+    proof joined_are_the_windows(legs[next - 1..], crew, period, days, chances, listed[next - 1])
   }
 
   listed
 }
 
-// Returns a leg's chances during `days`, given those of the next leg.
-fn chances_before(leg: Leg, crew: Crew, days: Span, onward: [Chance]) -> List<Chance> {
+fn last_chances(leg: Leg, crew: Crew, days: Span) -> List<Chance> {
+  claim are_the_chances(result, [leg], crew, days.from, days.until)
+
+  windows = departure_windows(leg, crew, days)
+  chances =
+    windows.map(window => Chance { from: window.from, until: window.until, work: leg.minutes() })
+  prove every chance in chances {
+    every minute in chance.from..chance.until {
+      covers(windows, minute) and needs([leg], crew, minute, chance.work)
+    }
+  }
+
+  chances
+}
+
+// Returns the first leg's chances during `days`, given those of the next.
+fn chances_before(legs: [Leg], crew: Crew, days: Span, onward: [Chance]) -> List<Chance> {
+  proved require legs.size > 1 and is_onward(onward, legs[1..], crew, days)
+
+  claim are_the_chances(result, legs, crew, days.from, days.until)
+
   // When the barge can first arrive and wait for each of them.
-  arrivals = onward.map(chance => stays.first_arrival(leg.to, crew, days.from, chance.from))
+  arrivals = onward.map(chance => stays.first_arrival(legs[0].to, crew, days.from, chance.from))
 
   var chances = List<Chance>(), searched = days.from
   while searched < days.until {
-    from = departures.next_departure(leg, crew, searched) else break
+    invariant days.from <= searched <= days.until
+    invariant are_the_chances(chances, legs, crew, days.from, searched)
+    decreases days.until - searched
+
+    from = departures.next_departure(legs[0], crew, searched) else break
     if from >= days.until { break }
-    (until, needed) = outlook(leg, crew, onward, arrivals, from)
+    (until, needed) = outlook(legs, crew, days, onward, arrivals, from)
+    prove are_the_chances(chances, legs, crew, days.from, from)
     searched = until
 
     work = needed else continue
@@ -89,31 +176,77 @@ fn chances_before(leg: Leg, crew: Crew, days: Span, onward: [Chance]) -> List<Ch
 // Returns the day's work that a safe departure leads to, or none if it strands the barge, and a
 // time until which the same holds for later ones.
 fn outlook(
-  leg: Leg,
+  legs: [Leg],
   crew: Crew,
+  days: Span,
   onward: [Chance],
   arrivals: [Minute],
   departure: Minute,
 ) -> (Minute, Int?) {
-  minutes = leg.minutes()
+  proved require legs.size > 1 and is_onward(onward, legs[1..], crew, days)
+  proved require are_first_arrivals(arrivals, onward, legs[0], crew, days.from)
+  proved require days.from <= departure < days.until and is_safe_departure(legs[0], crew, departure)
+
+  claim departure < result.0 <= min(nightfall(crew, departure) + 1, days.until)
+  claim every minute in departure..result.0 {
+    if result.1 is some(work) {
+      needs(legs, crew, minute, work)
+    } else {
+      not can_finish(legs, crew, minute, 0)
+    }
+  }
+
+  minutes = legs[0].minutes()
   arrival = departure + minutes
-  var until = departure + slack(leg, crew, departure) + 1
+  var until = departure + slack(legs[0], crew, departure) + 1
+  proof window_ends_by_night(legs[0], crew, days, departure, until)
 
   // The last chance that the barge may wait for is the one that leaves the least to do that day.
   in_reach = arrivals.partition_point(first => first <= arrival)
   if in_reach < arrivals.size { until = min(until, arrivals[in_reach] - minutes) }
-  if in_reach == 0 or onward[in_reach - 1].until <= arrival { return (until, none) }
+  prove every minute in departure..until { is_in_reach(legs, crew, days, onward, minute, in_reach) }
+
+  if in_reach == 0 or onward[in_reach - 1].until <= arrival {
+    prove every minute in departure..until { not can_finish(legs, crew, minute, 0) } by {
+      none_in_reach_strands(legs, crew, days, onward, minute, in_reach)
+    }
+
+    return (until, none)
+  }
 
   best = onward[in_reach - 1]
+  until = min(until, best.until - minutes)
   day = crew.day_number(departure)
   work = minutes + if crew.day_number(best.from) == day { best.work } else { 0 }
-  (min(until, best.until - minutes), if work <= crew.limit_on(day) { work } else { none })
+  prove crew.limit_on(day) == limit_at(crew, departure)
+  prove work == minutes + carried(crew, departure, best.work, best.from)
+  prove every minute in departure..until {
+    if work <= limit_at(crew, departure) {
+      needs(legs, crew, minute, work)
+    } else {
+      not can_finish(legs, crew, minute, 0)
+    }
+  } by {
+    prove sailing_day(crew, minute) == sailing_day(crew, departure)
+    prove limit_at(crew, minute) == limit_at(crew, departure)
+    last_in_reach_is_best(legs, crew, days, onward, minute, in_reach, work)
+  }
+
+  (until, if work <= crew.limit_on(day) { work } else { none })
 }
 
 // Makes one window of each unbroken run of chances before `end`.
 fn joined(chances: [Chance], end: Minute) -> List<Span> {
+  proved require are_in_order(chances)
+
+  claim is_joined_up(result, chances, end)
+
   var windows = List<Span>()
-  for chance in chances {
+  for index, chance in chances {
+    invariant is_joined_up(windows, chances[..index], end)
+    invariant windows.size == 0
+      or (index > 0 and windows[windows.size - 1].until <= chances[index - 1].until)
+
     if chance.from >= end { break }
     until = min(chance.until, end)
     if windows.last()?.until == chance.from {
@@ -131,6 +264,7 @@ fn joined(chances: [Chance], end: Minute) -> List<Span> {
 pub fn departure_windows(leg: Leg, crew: Crew, period: Span) -> List<Span> {
   claim terminates
   claim every window in result { period.from <= window.from and window.until <= period.until }
+  claim every window in result { window.until - 1 <= nightfall(crew, window.from) }
   claim every minute in period.from..period.until {
     covers(result, minute) == is_safe_departure(leg, crew, minute)
   }

@@ -1,94 +1,427 @@
 part of schedule
 
-// After the departures in `before`, the next leg could safely start at `departure`.
-spec fn may_follow(legs: [Leg], crew: Crew, before: [Int], departure: Int) -> Bool {
-  day = sailing_day(crew, departure)
-  before.size < legs.size
-    and is_safe_departure(legs[before.size], crew, departure)
-    and is_within_limit(
-      crew,
-      day,
-      minutes_worked(legs, crew, before, day) + duration(legs[before.size].sections),
-    )
+// The departures are safe so far, and leave the barge moored `since` then, with that day's work.
+spec fn has_sailed(
+  legs: [Leg],
+  crew: Crew,
+  ready: Int,
+  departures: [Int],
+  since: Int,
+  worked: Int,
+) -> Bool {
+  is_safe_so_far(legs, crew, ready, departures)
+    and since == moored_at(legs, ready, departures)
+    and worked == minutes_worked(legs, crew, departures, sailing_day(crew, since))
+    and every day: Int {
+      day <= sailing_day(crew, since) or minutes_worked(legs, crew, departures, day) == 0
+    }
 }
 
-spec fn is_first_chance(
+// No barge that keeps the limits on the first `limited` legs leaves any mooring sooner.
+spec fn is_ahead(legs: [Leg], crew: Crew, ready: Int, departures: [Int], limited: Int) -> Bool {
+  every other: List<Minute> {
+    if is_safe_so_far(legs, crew, ready, other) and keeps_limits(legs, crew, other, limited) {
+      every index in 0..min(departures.size, other.size) { departures[index] <= other[index] }
+    }
+  }
+}
+
+proof fn sails_one_more(
   legs: [Leg],
   crew: Crew,
   ready: Int,
   before: [Int],
+  since: Int,
+  worked: Int,
   departure: Int,
-) -> Bool {
-  moored_at(legs, ready, before) <= departure
-    and may_follow(legs, crew, before, departure)
-    and every earlier in moored_at(legs, ready, before)..departure {
-      not may_follow(legs, crew, before, earlier)
-    }
-}
+) {
+  require has_sailed(legs, crew, ready, before, since, worked) and before.size < legs.size
+  require may_leave(legs[before.size], crew, since, worked, departure) and fits_in_list([departure])
 
-spec fn is_prompt(legs: [Leg], crew: Crew, ready: Int, departures: [Int]) -> Bool {
-  every index, departure in departures {
-    is_first_chance(legs, crew, ready, departures[..index], departure)
+  spec minutes = duration(legs[before.size].sections)
+  claim has_sailed(
+    legs,
+    crew,
+    ready,
+    before + [departure],
+    departure + minutes,
+    carried(crew, since, worked, departure) + minutes,
+  )
+
+  after = before + [departure]
+  today = sailing_day(crew, departure)
+  prove after[..before.size] == before and sailing_day(crew, departure + minutes) == today
+  prove every day: Int {
+    minutes_worked(legs, crew, after, day)
+      == minutes_worked(legs, crew, before, day) + if day == today { minutes } else { 0 }
   }
+
+  prove minutes_worked(legs, crew, before, today) == carried(crew, since, worked, departure)
 }
 
-proof fn prompt_stays_ahead(
+// A way through the next legs makes a longer schedule.
+proof fn way_carries_on(
   legs: [Leg],
   crew: Crew,
   ready: Int,
-  prompt: [Minute],
-  other: [Minute],
-  count: Int,
+  before: [Int],
+  since: Int,
+  worked: Int,
+  way: [Int],
 ) {
-  require prompt.size <= legs.size and is_prompt(legs, crew, ready, prompt)
-  require is_safe_so_far(legs, crew, ready, other), 0 <= count <= min(prompt.size, other.size)
+  spec end = before.size + way.size
 
-  claim every index in 0..count { prompt[index] <= other[index] }
+  require has_sailed(legs, crew, ready, before, since, worked) and before.size < end <= legs.size
+  require is_way(legs[before.size..end], crew, since, worked, way) and fits_in_list(way)
+  decreases way.size
 
-  if count > 0 {
-    prompt_stays_ahead(legs, crew, ready, prompt, other, count - 1)
-    ahead_may_follow(legs, crew, ready, prompt[..count - 1], other)
+  claim has_sailed(
+    legs,
+    crew,
+    ready,
+    before + way,
+    way[way.size - 1] + duration(legs[end - 1].sections),
+    stretch.worked_after(legs[before.size..end], crew, since, worked, way),
+  )
+  claim every index in 1..way.size {
+    leg = legs[before.size + index - 1]
+    safety.is_allowed_stay(leg.to, crew, way[index - 1] + duration(leg.sections), way[index])
+  }
+
+  minutes = duration(legs[before.size].sections)
+  sails_one_more(legs, crew, ready, before, since, worked, way[0])
+  prove legs[before.size..end][1..] == legs[before.size + 1..end]
+  prove before + [way[0]] + way[1..] == before + way
+  if way.size > 1 {
+    way_carries_on(
+      legs,
+      crew,
+      ready,
+      before + [way[0]],
+      way[0] + minutes,
+      carried(crew, since, worked, way[0]) + minutes,
+      way[1..],
+    )
   }
 }
 
-// A barge that has been ahead so far could start the next leg when the other does.
-proof fn ahead_may_follow(legs: [Leg], crew: Crew, ready: Int, ahead: [Int], other: [Int]) {
-  require is_safe_so_far(legs, crew, ready, other) and ahead.size < other.size
+// A barge that has been ahead so far is there when the other starts the next leg, and is no more
+// tired.
+proof fn ahead_is_ready(
+  legs: [Leg],
+  crew: Crew,
+  ready: Int,
+  ahead: [Int],
+  since: Int,
+  worked: Int,
+  other: [Int],
+) {
+  require has_sailed(legs, crew, ready, ahead, since, worked)
+  require is_safe_so_far(legs, crew, ready, other)
+    and ahead.size < other.size
+    and fits_in_list(other)
   require every index in 0..ahead.size { ahead[index] <= other[index] }
 
-  claim moored_at(legs, ready, ahead) <= other[ahead.size]
-  claim may_follow(legs, crew, ahead, other[ahead.size])
+  claim is_ready_for(legs, crew, since, worked, other, ahead.size)
 
   next = ahead.size
-  day = sailing_day(crew, other[next])
   departures_rise(legs, crew, ready, other, next)
-  ahead_has_worked_less(legs, crew, ahead, other[..next], day)
+  ahead_has_worked_less(legs, crew, ahead, other[..next], sailing_day(crew, other[next]))
+}
+
+spec fn is_ready_for(
+  legs: [Leg],
+  crew: Crew,
+  since: Int,
+  worked: Int,
+  other: [Int],
+  next: Int,
+) -> Bool {
+  0 <= next < other.size
+    and since <= other[next]
+    and carried(crew, since, worked, other[next])
+      <= minutes_worked(legs, crew, other[..next], sailing_day(crew, other[next]))
+}
+
+proof fn ready_may_follow(
+  legs: [Leg],
+  crew: Crew,
+  ready: Int,
+  since: Int,
+  worked: Int,
+  other: [Int],
+  next: Int,
+) {
+  require is_safe_so_far(legs, crew, ready, other) and fits_in_list(other)
+  require is_ready_for(legs, crew, since, worked, other, next)
+
+  spec day = sailing_day(crew, other[next])
+  spec minutes = duration(legs[next].sections)
+  claim may_leave(legs[next], crew, since, worked, other[next])
+  claim if next + 1 < other.size {
+    is_ready_for(
+      legs,
+      crew,
+      other[next] + minutes,
+      carried(crew, since, worked, other[next]) + minutes,
+      other,
+      next + 1,
+    )
+  }
 
   // What the other has worked by the end of this leg is only part of its whole day.
   work_adds_up(legs, crew, other, next + 1, day)
 
   // Naming this saves the prover a long search.
   prove minutes_worked(legs, crew, other[..next + 1], day)
-    == minutes_worked(legs, crew, other[..next], day) + duration(legs[next].sections)
+    == minutes_worked(legs, crew, other[..next], day) + minutes
 
   // The other schedule keeps to the limit on that day, so the one ahead has room for this leg.
   prove is_within_limit(crew, day, minutes_worked(legs, crew, other, day))
+  prove is_safe_departure(legs[next], crew, other[next])
+  prove sailing_day(crew, other[next] + minutes) == day
 }
 
-// If a barge that took every first chance can't sail the next leg, no barge can.
-proof fn prompt_gets_furthest(legs: [Leg], crew: Crew, ready: Int, prompt: [Minute]) {
-  require prompt.size < legs.size and is_prompt(legs, crew, ready, prompt)
-  require every departure: Minute {
-    departure < moored_at(legs, ready, prompt) or not may_follow(legs, crew, prompt, departure)
+proof fn ready_has_way(
+  legs: [Leg],
+  crew: Crew,
+  ready: Int,
+  since: Int,
+  worked: Int,
+  other: [Int],
+  next: Int,
+  end: Int,
+) {
+  require is_safe_so_far(legs, crew, ready, other) and keeps_limits(legs, crew, other, end)
+  require is_ready_for(legs, crew, since, worked, other, next)
+    and next < end
+    and fits_in_list(other)
+  decreases end - next
+
+  claim is_way(legs[next..end], crew, since, worked, other[next..end])
+
+  minutes = duration(legs[next].sections)
+  ready_may_follow(legs, crew, ready, since, worked, other, next)
+  prove legs[next..end][1..] == legs[next + 1..end]
+    and other[next..end][1..] == other[next + 1..end]
+  if next + 1 < end {
+    ready_has_way(
+      legs,
+      crew,
+      ready,
+      other[next] + minutes,
+      carried(crew, since, worked, other[next]) + minutes,
+      other,
+      next + 1,
+      end,
+    )
   }
+}
+
+// For a barge at the start of a voyage, a way is the same as a safe schedule.
+pub proof fn way_is_schedule(legs: [Leg], crew: Crew, ready: Int, departures: [Int]) {
+  require legs.size > 0 and fits_in_list(departures)
+
+  claim is_way(legs, crew, ready, 0, departures) == is_safe_schedule(legs, crew, ready, departures)
+
+  prove legs[0..legs.size] == legs and departures[0..departures.size] == departures
+
+  if is_way(legs, crew, ready, 0, departures) {
+    way_carries_on(legs, crew, ready, [], ready, 0, departures)
+  } else if is_safe_schedule(legs, crew, ready, departures) {
+    ready_has_way(legs, crew, ready, ready, 0, departures, 0, legs.size)
+  }
+}
+
+proof fn ahead_may_follow(
+  legs: [Leg],
+  crew: Crew,
+  ready: Int,
+  ahead: [Int],
+  limited: Int,
+  barge: Moored,
+) {
+  require has_sailed(legs, crew, ready, ahead, barge.since, barge.worked)
+    and is_ahead(legs, crew, ready, ahead, limited)
 
   claim every other: List<Minute> {
-    if is_safe_so_far(legs, crew, ready, other) { other.size <= prompt.size }
-  } by {
-    if other.size > prompt.size {
-      prompt_stays_ahead(legs, crew, ready, prompt, other, prompt.size)
-      ahead_may_follow(legs, crew, ready, prompt, other)
+    if is_safe_so_far(legs, crew, ready, other)
+        and keeps_limits(legs, crew, other, limited)
+        and ahead.size < other.size {
+      may_leave(legs[ahead.size], crew, barge.since, barge.worked, other[ahead.size])
     }
+  } by {
+    ahead_is_ready(legs, crew, ready, ahead, barge.since, barge.worked, other)
+    ready_may_follow(legs, crew, ready, barge.since, barge.worked, other, ahead.size)
+  }
+}
+
+proof fn first_chance_stays_ahead(
+  legs: [Leg],
+  crew: Crew,
+  ready: Int,
+  ahead: [Int],
+  limited: Int,
+  barge: Moored,
+  departure: Int,
+) {
+  require has_sailed(legs, crew, ready, ahead, barge.since, barge.worked)
+    and is_ahead(legs, crew, ready, ahead, limited)
+  require ahead.size < legs.size and every earlier in barge.since..departure {
+    not may_leave(legs[ahead.size], crew, barge.since, barge.worked, earlier)
+  }
+
+  claim is_ahead(legs, crew, ready, ahead + [departure], limited)
+
+  ahead_may_follow(legs, crew, ready, ahead, limited, barge)
+}
+
+// If a barge that's ahead of every other can't sail the next leg, no barge can.
+proof fn ahead_gets_furthest(
+  legs: [Leg],
+  crew: Crew,
+  ready: Int,
+  ahead: [Int],
+  limited: Int,
+  barge: Moored,
+) {
+  require has_sailed(legs, crew, ready, ahead, barge.since, barge.worked)
+    and is_ahead(legs, crew, ready, ahead, limited)
+  require ahead.size < legs.size and every departure: Minute {
+    not may_leave(legs[ahead.size], crew, barge.since, barge.worked, departure)
+  }
+
+  claim not can_sail(legs, crew, ready, ahead.size + 1, limited)
+
+  ahead_may_follow(legs, crew, ready, ahead, limited, barge)
+}
+
+// The departures are ahead of all others, and got the barge to `start` before the leg at `first`.
+spec fn is_lifted(
+  legs: [Leg],
+  crew: Crew,
+  ready: Int,
+  lifted: [Int],
+  first: Int,
+  start: Moored,
+) -> Bool {
+  0 <= first < lifted.size <= legs.size
+    and fits_in_list(lifted)
+    and has_sailed(legs, crew, ready, lifted[..first], start.since, start.worked)
+    and keeps_limits(legs, crew, lifted, first)
+    and is_ahead(legs, crew, ready, lifted, first)
+}
+
+proof fn lifted_is_lower_bound(
+  legs: [Leg],
+  crew: Crew,
+  ready: Int,
+  lifted: [Int],
+  first: Int,
+  start: Moored,
+) {
+  require is_lifted(legs, crew, ready, lifted, first, start)
+
+  claim is_lower_bound(legs[first..lifted.size], crew, start.since, start.worked, lifted[first..])
+
+  prove every way: List<Minute> {
+    if is_way(legs[first..lifted.size], crew, start.since, start.worked, way) {
+      way.size == lifted.size - first and every index, time in way { lifted[first + index] <= time }
+    }
+  } by {
+    way_carries_on(legs, crew, ready, lifted[..first], start.since, start.worked, way)
+    is_no_further(legs, crew, ready, lifted, first, lifted[..first] + way)
+  }
+}
+
+proof fn is_no_further(
+  legs: [Leg],
+  crew: Crew,
+  ready: Int,
+  ahead: [Int],
+  limited: Int,
+  other: [Minute],
+) {
+  require is_ahead(legs, crew, ready, ahead, limited) and fits_in_list(other)
+  require is_safe_so_far(legs, crew, ready, other) and keeps_limits(legs, crew, other, limited)
+
+  claim every index in 0..min(ahead.size, other.size) { ahead[index] <= other[index] }
+}
+
+// A barge that gets through the stretch within its limits shows a way for the one ahead.
+proof fn other_shows_way(
+  legs: [Leg],
+  crew: Crew,
+  ready: Int,
+  lifted: [Int],
+  first: Int,
+  start: Moored,
+  other: [Minute],
+) {
+  require is_lifted(legs, crew, ready, lifted, first, start) and fits_in_list(other)
+  require is_safe_so_far(legs, crew, ready, other) and keeps_limits(legs, crew, other, lifted.size)
+
+  claim every index in 0..first { lifted[index] <= other[index] }
+  claim is_way(legs[first..lifted.size], crew, start.since, start.worked, other[first..lifted.size])
+  claim stretch.has_way(legs[first..lifted.size], crew, start.since, start.worked)
+
+  is_no_further(legs, crew, ready, lifted, first, other)
+  ahead_is_ready(legs, crew, ready, lifted[..first], start.since, start.worked, other)
+  ready_has_way(legs, crew, ready, start.since, start.worked, other, first, lifted.size)
+}
+
+proof fn no_way_is_final(
+  legs: [Leg],
+  crew: Crew,
+  ready: Int,
+  lifted: [Int],
+  first: Int,
+  start: Moored,
+) {
+  require is_lifted(legs, crew, ready, lifted, first, start)
+  require not stretch.has_way(legs[first..lifted.size], crew, start.since, start.worked)
+
+  claim not can_sail(legs, crew, ready, lifted.size, lifted.size)
+
+  prove every other: List<Minute> {
+    if is_safe_so_far(legs, crew, ready, other) and keeps_limits(legs, crew, other, lifted.size) {
+      false
+    }
+  } by {
+    other_shows_way(legs, crew, ready, lifted, first, start, other)
+  }
+}
+
+proof fn held_back_stays_ahead(
+  legs: [Leg],
+  crew: Crew,
+  ready: Int,
+  lifted: [Int],
+  first: Int,
+  start: Moored,
+  way: [Int],
+) {
+  spec end = lifted.size
+
+  require is_lifted(legs, crew, ready, lifted, first, start)
+  require is_lower_bound(legs[first..end], crew, start.since, start.worked, way)
+
+  claim is_ahead(legs, crew, ready, lifted[..first] + way, end)
+
+  prove every other: List<Minute> {
+    if is_safe_so_far(legs, crew, ready, other) and keeps_limits(legs, crew, other, end) {
+      every index in 0..end { (lifted[..first] + way)[index] <= other[index] }
+    }
+  } by {
+    other_shows_way(legs, crew, ready, lifted, first, start, other)
+    stretch.way_is_bounded(
+      legs[first..end],
+      crew,
+      start.since,
+      start.worked,
+      way,
+      other[first..end],
+    )
   }
 }
 

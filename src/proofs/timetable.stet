@@ -38,6 +38,12 @@ spec fn sails_safely(legs: [Leg], crew: Crew, times: [Int], count: Int) -> Bool 
   times.size == count + 1 and 0 <= count <= legs.size and every index in 0..count {
     is_safe_departure(legs[index], crew, times[index])
       and times[index] + duration(legs[index].sections) <= times[index + 1]
+      and is_allowed_stay(
+        legs[index].to,
+        crew,
+        times[index] + duration(legs[index].sections),
+        times[index + 1],
+      )
   }
 }
 
@@ -93,6 +99,7 @@ proof fn one_leg_is_safe(leg: Leg, crew: Crew, visits: [Visit], start: Int, end:
   require is_safe_timetable(visits, crew, start, end)
 
   claim is_safe_departure(leg, crew, start) and start + duration(leg.sections) <= end
+  claim is_allowed_stay(leg.to, crew, start + duration(leg.sections), end)
   claim leaving_times(visits) == [end]
   claim every day: Int {
     minutes_under_way(visits, crew, day)
