@@ -81,8 +81,9 @@ pub fn earliest(legs: [Leg], crew: Crew, ready: Minute) -> List<Minute> {
       or (index < legs.size
         and starts_stretch(legs, first)
         and stretch_end(legs, first) == stretch_end(legs, index))
-    invariant has_sailed(legs, crew, ready, chosen, barge.since, barge.worked)
     invariant has_sailed(legs, crew, ready, chosen[..first], start.since, start.worked)
+
+    // The limits are kept up to this stretch, and no barge that keeps them so far is further on.
     invariant keeps_limits(legs, crew, chosen, first) and is_ahead(legs, crew, ready, chosen, first)
 
     departure = barge.first_chance(leg, crew, barge.since) else {
@@ -105,7 +106,6 @@ pub fn earliest(legs: [Leg], crew: Crew, ready: Minute) -> List<Minute> {
         fail MooringLimits { stretch: legs[first..=index] }
       }
 
-      prove chosen == lifted[..first] + chosen[first..]
       proof held_back_stays_ahead(legs, crew, ready, lifted, first, start, chosen[first..])
       proof way_carries_on(
         legs,
@@ -118,8 +118,6 @@ pub fn earliest(legs: [Leg], crew: Crew, ready: Minute) -> List<Minute> {
       )
     }
 
-    prove keeps_limits(legs, crew, chosen, index + 1)
-    prove is_ahead(legs, crew, ready, chosen, index + 1)
     first = index + 1
     start = barge
   }

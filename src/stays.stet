@@ -21,18 +21,3 @@ pub fn first_arrival(mooring: Mooring, crew: Crew, from: Minute, departure: Minu
 
   first
 }
-
-pub proof fn shorter_stay_is_allowed(
-  mooring: Mooring,
-  crew: Crew,
-  from: Int,
-  until: Int,
-  later_from: Int,
-  sooner_until: Int,
-) {
-  require is_allowed_stay(mooring, crew, from, until)
-    and from <= later_from
-    and sooner_until <= until
-
-  claim is_allowed_stay(mooring, crew, later_from, sooner_until)
-}

@@ -132,7 +132,6 @@ pub fn hold_back(legs: [Leg], crew: Crew, start: Moored, edit departures: [Minut
   // all the legs before them through each day that's tried.
   var depth = 1
   loop {
-    invariant depth >= 1 and is_lower_bound(legs, crew, start.since, start.worked, departures)
     decreases max(legs.size - depth, 0)
 
     swept = try sweep(legs, crew, start, calm, depth, edit departures)
@@ -172,6 +171,8 @@ fn sweep(
   var moored = List.filled(legs.size + 1, start), index = 0, furthest = 0, keeps_limits = true
   while index < legs.size {
     invariant is_trail(legs, crew, moored, departures, index) and moored[0] == start
+
+    // A leg is only put off as far as every way through has to put it off.
     invariant is_lower_bound(legs, crew, start.since, start.worked, departures)
     invariant if keeps_limits {
       has_allowed_stays(legs, crew, moored, departures, index)

@@ -49,19 +49,11 @@ pub fn route_windows(legs: [Leg], crew: Crew, period: Span) -> List<List<Span>> 
       stretch_end(legs, earlier) == stretch_end(legs, index)
     }
 
-    invariant every done, windows in listed {
-      are_the_windows(windows, legs[done..stretch_end(legs, done)], crew, period)
-    }
-
     if not leg.to.is_free() and index + 1 < legs.size { continue }
     if first == index {
       proof one_leg_sets_out(legs[index..=index], crew)
       listed.push(departure_windows(leg, crew, period))
     } else {
-      prove every each in first..=index {
-        legs[first..=index][each - first..] == legs[each..stretch_end(legs, each)]
-      }
-
       listed.append(stretch_windows(legs[first..=index], crew, period))
     }
 
@@ -85,7 +77,6 @@ fn stretch_windows(legs: [Leg], crew: Crew, period: Span) -> List<List<Span>> {
   days = Span { from: period.from, until: crew.next_morning(period.until - 1) }
   last = legs.size - 1
   var chances = last_chances(legs[last], crew, days)
-  prove legs[last..] == [legs[last]]
   var listed = List.filled(legs.size, List<Span>())
   listed[last] = joined(chances, period.until)
   proof joined_are_the_windows(legs[last..], crew, period, days, chances, listed[last])
@@ -94,17 +85,11 @@ fn stretch_windows(legs: [Leg], crew: Crew, period: Span) -> List<List<Span>> {
   // the one before, since an extra leg at the start can't bring any other forward.
   var later = List.filled(legs.size, days.until), has_later = true
   for next in reverse 1..legs.size {
-    invariant listed.size == legs.size and later.size == legs.size
+    // These are the chances of the earliest leg that's done.
     invariant are_the_chances(chances, legs[next - 1..], crew, days.from, days.until)
-    invariant every index in next - 1..legs.size {
-      are_the_windows(listed[index], legs[index..], crew, period)
-    }
-
     invariant every index in 0..next { later[index] == days.until }
-    invariant is_lower_bound(legs[next..], crew, days.until, 0, later[next..])
     invariant has_later or (next < legs.size and not has_way(legs[next..], crew, days.until, 0))
 
-    prove legs[next..][1..] == legs[next + 1..] and later[next..][1..] == later[next + 1..]
     proof extra_leg_is_no_help(legs[next..], crew, days.until, later[next..])
     has_later = has_later
       and stretch.hold_back(legs[next..], crew, Moored { since: days.until }, edit later[next..])
@@ -117,7 +102,6 @@ fn stretch_windows(legs: [Leg], crew: Crew, period: Span) -> List<List<Span>> {
       proof no_later_is_needed(legs[next..], crew, days, chances)
     }
 
-    prove legs[next - 1..][1..] == legs[next..]
     chances = chances_before(legs[next - 1..], crew, days, chances)
     listed[next - 1] = joined(chances, period.until)
     proof joined_are_the_windows(legs[next - 1..], crew, period, days, chances, listed[next - 1])
@@ -129,16 +113,8 @@ fn stretch_windows(legs: [Leg], crew: Crew, period: Span) -> List<List<Span>> {
 fn last_chances(leg: Leg, crew: Crew, days: Span) -> List<Chance> {
   claim are_the_chances(result, [leg], crew, days.from, days.until)
 
-  windows = departure_windows(leg, crew, days)
-  chances =
-    windows.map(window => Chance { from: window.from, until: window.until, work: leg.minutes() })
-  prove every chance in chances {
-    every minute in chance.from..chance.until {
-      covers(windows, minute) and needs([leg], crew, minute, chance.work)
-    }
-  }
-
-  chances
+  departure_windows(leg, crew, days)
+    .map(window => Chance { from: window.from, until: window.until, work: leg.minutes() })
 }
 
 // Returns the first leg's chances during `days`, given those of the next.
@@ -152,14 +128,11 @@ fn chances_before(legs: [Leg], crew: Crew, days: Span, onward: [Chance]) -> List
 
   var chances = List<Chance>(), searched = days.from
   while searched < days.until {
-    invariant days.from <= searched <= days.until
-    invariant are_the_chances(chances, legs, crew, days.from, searched)
     decreases days.until - searched
 
     from = departures.next_departure(legs[0], crew, searched) else break
     if from >= days.until { break }
     (until, needed) = outlook(legs, crew, days, onward, arrivals, from)
-    prove are_the_chances(chances, legs, crew, days.from, from)
     searched = until
 
     work = needed else continue
@@ -204,7 +177,6 @@ fn outlook(
   // The last chance that the barge may wait for is the one that leaves the least to do that day.
   in_reach = arrivals.partition_point(first => first <= arrival)
   if in_reach < arrivals.size { until = min(until, arrivals[in_reach] - minutes) }
-  prove every minute in departure..until { is_in_reach(legs, crew, days, onward, minute, in_reach) }
 
   if in_reach == 0 or onward[in_reach - 1].until <= arrival {
     prove every minute in departure..until { not can_finish(legs, crew, minute, 0) } by {
@@ -227,8 +199,6 @@ fn outlook(
       not can_finish(legs, crew, minute, 0)
     }
   } by {
-    prove sailing_day(crew, minute) == sailing_day(crew, departure)
-    prove limit_at(crew, minute) == limit_at(crew, departure)
     last_in_reach_is_best(legs, crew, days, onward, minute, in_reach, work)
   }
 
@@ -243,7 +213,6 @@ fn joined(chances: [Chance], end: Minute) -> List<Span> {
 
   var windows = List<Span>()
   for index, chance in chances {
-    invariant is_joined_up(windows, chances[..index], end)
     invariant windows.size == 0
       or (index > 0 and windows[windows.size - 1].until <= chances[index - 1].until)
 

@@ -47,16 +47,6 @@ proof fn sails_one_more(
     departure + minutes,
     carried(crew, since, worked, departure) + minutes,
   )
-
-  after = before + [departure]
-  today = sailing_day(crew, departure)
-  prove after[..before.size] == before and sailing_day(crew, departure + minutes) == today
-  prove every day: Int {
-    minutes_worked(legs, crew, after, day)
-      == minutes_worked(legs, crew, before, day) + if day == today { minutes } else { 0 }
-  }
-
-  prove minutes_worked(legs, crew, before, today) == carried(crew, since, worked, departure)
 }
 
 // A way through the next legs makes a longer schedule.
@@ -89,9 +79,6 @@ proof fn way_carries_on(
   }
 
   minutes = duration(legs[before.size].sections)
-  sails_one_more(legs, crew, ready, before, since, worked, way[0])
-  prove legs[before.size..end][1..] == legs[before.size + 1..end]
-  prove before + [way[0]] + way[1..] == before + way
   if way.size > 1 {
     way_carries_on(
       legs,
@@ -178,8 +165,6 @@ proof fn ready_may_follow(
 
   // The other schedule keeps to the limit on that day, so the one ahead has room for this leg.
   prove is_within_limit(crew, day, minutes_worked(legs, crew, other, day))
-  prove is_safe_departure(legs[next], crew, other[next])
-  prove sailing_day(crew, other[next] + minutes) == day
 }
 
 proof fn ready_has_way(
@@ -202,8 +187,6 @@ proof fn ready_has_way(
 
   minutes = duration(legs[next].sections)
   ready_may_follow(legs, crew, ready, since, worked, other, next)
-  prove legs[next..end][1..] == legs[next + 1..end]
-    and other[next..end][1..] == other[next + 1..end]
   if next + 1 < end {
     ready_has_way(
       legs,
@@ -223,8 +206,6 @@ pub proof fn way_is_schedule(legs: [Leg], crew: Crew, ready: Int, departures: [I
   require legs.size > 0 and fits_in_list(departures)
 
   claim is_way(legs, crew, ready, 0, departures) == is_safe_schedule(legs, crew, ready, departures)
-
-  prove legs[0..legs.size] == legs and departures[0..departures.size] == departures
 
   if is_way(legs, crew, ready, 0, departures) {
     way_carries_on(legs, crew, ready, [], ready, 0, departures)
@@ -330,22 +311,7 @@ proof fn lifted_is_lower_bound(
     }
   } by {
     way_carries_on(legs, crew, ready, lifted[..first], start.since, start.worked, way)
-    is_no_further(legs, crew, ready, lifted, first, lifted[..first] + way)
   }
-}
-
-proof fn is_no_further(
-  legs: [Leg],
-  crew: Crew,
-  ready: Int,
-  ahead: [Int],
-  limited: Int,
-  other: [Minute],
-) {
-  require is_ahead(legs, crew, ready, ahead, limited) and fits_in_list(other)
-  require is_safe_so_far(legs, crew, ready, other) and keeps_limits(legs, crew, other, limited)
-
-  claim every index in 0..min(ahead.size, other.size) { ahead[index] <= other[index] }
 }
 
 // A barge that gets through the stretch within its limits shows a way for the one ahead.
@@ -365,7 +331,6 @@ proof fn other_shows_way(
   claim is_way(legs[first..lifted.size], crew, start.since, start.worked, other[first..lifted.size])
   claim stretch.has_way(legs[first..lifted.size], crew, start.since, start.worked)
 
-  is_no_further(legs, crew, ready, lifted, first, other)
   ahead_is_ready(legs, crew, ready, lifted[..first], start.since, start.worked, other)
   ready_has_way(legs, crew, ready, start.since, start.worked, other, first, lifted.size)
 }
@@ -414,14 +379,6 @@ proof fn held_back_stays_ahead(
     }
   } by {
     other_shows_way(legs, crew, ready, lifted, first, start, other)
-    stretch.way_is_bounded(
-      legs[first..end],
-      crew,
-      start.since,
-      start.worked,
-      way,
-      other[first..end],
-    )
   }
 }
 

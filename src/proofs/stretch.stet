@@ -71,11 +71,7 @@ proof fn trail_is_way(legs: [Leg], crew: Crew, moored: [Moored], departures: [In
   claim worked_after(legs[first..], crew, barge.since, barge.worked, departures[first..])
     == moored[legs.size].worked
 
-  if first < legs.size {
-    trail_is_way(legs, crew, moored, departures, first + 1)
-    prove legs[first..][1..] == legs[first + 1..]
-      and departures[first..][1..] == departures[first + 1..]
-  }
+  if first < legs.size { trail_is_way(legs, crew, moored, departures, first + 1) }
 }
 
 // A barge that has been ahead of some way so far can follow it from there.
@@ -201,15 +197,6 @@ proof fn first_arrival_is_bound(
     }
   } by {
     trail_joins_way(legs, crew, moored, departures, index, other)
-    reached = other[index - 1] + minutes
-    stays.shorter_stay_is_allowed(
-      legs[index - 1].to,
-      crew,
-      reached,
-      other[index],
-      reached,
-      departures[index],
-    )
   }
 }
 
@@ -268,13 +255,6 @@ proof fn departure_repeats(
   claim safety.keeps_hours(leg, crew, sooner) and safety.meets_no_closure(leg, sooner)
 
   departures.hours_repeat(leg, crew, departure, -weeks)
-  prove every index, section in leg.sections {
-    safety.misses_closures(section, safety.entry_time(leg, index, sooner))
-  } by {
-    prove 0 <= duration(leg.sections.first_items(index))
-    prove duration(leg.sections.first_items(index)) + section.minutes <= duration(leg.sections)
-    prove safety.misses_closures(section, safety.entry_time(leg, index, departure))
-  }
 }
 
 proof fn may_leave_sooner(
@@ -300,11 +280,6 @@ proof fn may_leave_sooner(
   claim sooner + duration(leg.sections) < max(calm, new_since) + longest_leg
   claim saved >= weeks and (saved == 0 or calm <= sooner)
 
-  prove duration(leg.sections) <= 18 * 60
-  prove carried(crew, new_since, worked, sooner) <= carried(crew, since, worked, departure) by {
-    cases saved == weeks
-  }
-
   if saved > 0 { departure_repeats(leg, crew, calm, until, departure, saved) }
 }
 
@@ -324,7 +299,7 @@ proof fn may_stay_sooner(
     and are_outside(mooring.closures, calm, until)
   require weeks >= 0 and (weeks == 0 or calm <= new_since) and sooner <= until
 
-  claim is_allowed_stay(mooring, crew, new_since, sooner) by { cases weeks == 0 }
+  claim is_allowed_stay(mooring, crew, new_since, sooner)
 }
 
 proof fn hastened_is_way(
@@ -357,7 +332,6 @@ proof fn hastened_is_way(
     new_arrival = arrival - saved * clock.minutes_per_week
     work = carried(crew, since, worked, departures[0]) + minutes
     rest = hastened(legs[1..], calm, new_arrival, saved, departures[1..])
-    prove sooner == [new_arrival - minutes] + rest and sooner[1..] == rest
     may_leave_sooner(legs[0], crew, calm, until, since, worked, weeks, departures[0])
     hastened_is_way(legs[1..], crew, calm, until, arrival, work, saved, departures[1..])
     way_suits_barge_ahead(
@@ -375,28 +349,12 @@ proof fn hastened_is_way(
   }
 }
 
-pub proof fn way_is_bounded(
-  legs: [Leg],
-  crew: Crew,
-  since: Int,
-  worked: Int,
-  times: [Int],
-  other: [Minute],
-) {
-  require is_lower_bound(legs, crew, since, worked, times)
-    and is_way(legs, crew, since, worked, other)
-
-  // `is_lower_bound` only speaks of ways that fit in a List.
-  require fits_in_list(other)
-
-  claim has_way(legs, crew, since, worked)
-  claim other.size == times.size and every index, time in times { time <= other[index] }
-}
-
+// Claims about every way only speak of those that fit in a List.
 pub spec fn fits_in_list(times: [Int]) -> Bool {
   times.size <= 1 << 48 and every time in times { Int.min_value() <= time <= Int.max_value() }
 }
 
+// If there's any way, there's one that's through each leg in time, so no lower bound is later.
 proof fn late_bound_is_final(
   legs: [Leg],
   crew: Crew,
@@ -416,6 +374,5 @@ proof fn late_bound_is_final(
     if is_way(legs, crew, since, worked, other) { false }
   } by {
     hastened_is_way(legs, crew, calm, calm + legs.size * longest_leg, since, worked, 0, other)
-    way_is_bounded(legs, crew, since, worked, times, hastened(legs, calm, since, 0, other))
   }
 }

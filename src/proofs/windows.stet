@@ -21,26 +21,11 @@ spec fn can_go_on(legs: [Leg], crew: Crew, departure: Int, worked: Int, next: In
     and can_finish(legs[1..], crew, next, carried(crew, departure, worked + minutes, next))
 }
 
-proof fn going_on_finishes(legs: [Leg], crew: Crew, departure: Int, worked: Int, next: Minute) {
-  require can_go_on(legs, crew, departure, worked, next) and fits_in_list([next])
-  require may_leave(legs[0], crew, departure, worked, departure)
-
-  claim can_finish(legs, crew, departure, worked)
-}
-
-proof fn finishing_goes_on(legs: [Leg], crew: Crew, departure: Int, worked: Int) {
-  require can_finish(legs, crew, departure, worked)
-
-  claim legs.size > 0 and may_leave(legs[0], crew, departure, worked, departure)
-  claim legs.size == 1 or any next: Minute { can_go_on(legs, crew, departure, worked, next) }
-}
-
 proof fn less_work_is_no_harder(legs: [Leg], crew: Crew, departure: Int, worked: Int, less: Int) {
   require can_finish(legs, crew, departure, worked) and less <= worked
 
   claim can_finish(legs, crew, departure, less)
 
-  finishing_goes_on(legs, crew, departure, worked)
   minutes = duration(legs[0].sections)
   prove every next: Minute {
     if can_go_on(legs, crew, departure, worked, next) { can_finish(legs, crew, departure, less) }
@@ -52,7 +37,6 @@ proof fn less_work_is_no_harder(legs: [Leg], crew: Crew, departure: Int, worked:
       carried(crew, departure, worked + minutes, next),
       carried(crew, departure, less + minutes, next),
     )
-    going_on_finishes(legs, crew, departure, less, next)
   }
 }
 
@@ -71,9 +55,6 @@ proof fn later_is_no_harder(
 
   claim can_finish(legs, crew, later, worked)
 
-  finishing_goes_on(legs, crew, departure, worked)
-  finishing_goes_on(legs, crew, later, later_worked)
-  prove may_leave(legs[0], crew, later, worked, later)
   minutes = duration(legs[0].sections)
   prove every next: Minute {
     if can_go_on(legs, crew, departure, worked, next) {
@@ -87,22 +68,8 @@ proof fn later_is_no_harder(
     prove every other: Minute {
       if can_go_on(legs, crew, later, later_worked, other) { can_finish(legs, crew, later, worked) }
     } by {
-      if other <= next {
-        stays.shorter_stay_is_allowed(
-          legs[0].to,
-          crew,
-          departure + minutes,
-          next,
-          later + minutes,
-          next,
-        )
-        going_on_finishes(legs, crew, later, worked, next)
-      } else {
-        if sailing_day(crew, other) == sailing_day(crew, later) {
-          later_is_no_harder(legs[1..], crew, next, worked + minutes, other, later_worked + minutes)
-        }
-
-        going_on_finishes(legs, crew, later, worked, other)
+      if next < other and sailing_day(crew, other) == sailing_day(crew, later) {
+        later_is_no_harder(legs[1..], crew, next, worked + minutes, other, later_worked + minutes)
       }
     }
   }
@@ -117,10 +84,8 @@ proof fn way_finishes(legs: [Leg], crew: Crew, since: Int, worked: Int, way: [In
 
   minutes = duration(legs[0].sections)
   earlier = carried(crew, since, worked, way[0])
-  prove sailing_day(crew, way[0] + minutes) == sailing_day(crew, way[0])
   if legs.size > 1 {
     way_finishes(legs[1..], crew, way[0] + minutes, earlier + minutes, way[1..])
-    going_on_finishes(legs, crew, way[0], earlier, way[1])
   }
 }
 
@@ -128,12 +93,6 @@ spec fn has_way_from(legs: [Leg], crew: Crew, since: Int, worked: Int, departure
   any way: List<Minute> {
     way.size > 0 and way[0] == departure and is_way(legs, crew, since, worked, way)
   }
-}
-
-proof fn way_is_found(legs: [Leg], crew: Crew, since: Int, worked: Int, way: [Minute]) {
-  require way.size > 0 and is_way(legs, crew, since, worked, way) and fits_in_list(way)
-
-  claim has_way_from(legs, crew, since, worked, way[0])
 }
 
 proof fn finishing_has_way(legs: [Leg], crew: Crew, since: Int, worked: Int, departure: Int) {
@@ -144,10 +103,7 @@ proof fn finishing_has_way(legs: [Leg], crew: Crew, since: Int, worked: Int, dep
 
   claim has_way_from(legs, crew, since, worked, departure)
 
-  finishing_goes_on(legs, crew, departure, earlier)
   minutes = duration(legs[0].sections)
-  prove sailing_day(crew, departure + minutes) == sailing_day(crew, departure)
-  if legs.size == 1 { way_is_found(legs, crew, since, worked, [departure]) }
   prove every next: Minute {
     if can_go_on(legs, crew, departure, earlier, next) {
       has_way_from(legs, crew, since, worked, departure)
@@ -162,7 +118,6 @@ proof fn finishing_has_way(legs: [Leg], crew: Crew, since: Int, worked: Int, dep
       }
     } by {
       prove ([departure] + rest)[1..] == rest
-      way_is_found(legs, crew, since, worked, [departure] + rest)
     }
   }
 }
@@ -292,7 +247,6 @@ proof fn extra_leg_is_no_help(legs: [Leg], crew: Crew, since: Int, times: [Int])
       since,
       0,
     )
-    stretch.way_is_bounded(legs[1..], crew, since, 0, times[1..], other[1..])
   }
 }
 
@@ -316,8 +270,6 @@ proof fn first_later_is_enough(
   } by {
     finishing_has_way(legs, crew, days.until, 0, minute)
   }
-
-  prove (chances + [first])[chances.size] == first
 }
 
 proof fn no_later_is_needed(legs: [Leg], crew: Crew, days: Span, chances: [Chance]) {
@@ -340,7 +292,6 @@ proof fn window_ends_by_night(leg: Leg, crew: Crew, days: Span, from: Int, until
   claim until <= nightfall(crew, from) + 1 <= days.until
   claim every minute in from..until { sailing_day(crew, minute) == sailing_day(crew, from) }
 
-  prove from <= nightfall(crew, from)
   prove not is_safe_departure(leg, crew, nightfall(crew, from) + 1)
 }
 
@@ -394,16 +345,6 @@ proof fn only_in_reach_goes_on(
 
   minutes = duration(legs[0].sections)
   less_work_is_no_harder(legs[1..], crew, next, carried(crew, departure, worked + minutes, next), 0)
-  if count < onward.size and onward[count].from <= next {
-    stays.shorter_stay_is_allowed(
-      legs[0].to,
-      crew,
-      departure + minutes,
-      next,
-      departure + minutes,
-      onward[count].from,
-    )
-  }
 }
 
 proof fn none_in_reach_strands(
@@ -420,14 +361,11 @@ proof fn none_in_reach_strands(
 
   claim not can_finish(legs, crew, departure, 0)
 
-  prove departure + duration(legs[0].sections) < days.until
   prove every next: Minute {
     if can_go_on(legs, crew, departure, 0, next) { false }
   } by {
     only_in_reach_goes_on(legs, crew, days, onward, departure, count, 0, next)
   }
-
-  if can_finish(legs, crew, departure, 0) { finishing_goes_on(legs, crew, departure, 0) }
 }
 
 // The last chance in reach hasn't gone by when the barge arrives, and makes `work` in all that day.
@@ -466,24 +404,15 @@ proof fn best_is_enough(
   best = onward[count - 1]
   minutes = duration(legs[0].sections)
   next = max(departure + minutes, best.from)
-  prove sailing_day(crew, departure + minutes)
-    == sailing_day(crew, departure)
-    < sailing_day(crew, days.until)
-  if best.from < days.until {
-    prove is_chance(best, legs[1..], crew) and needs(legs[1..], crew, next, best.work)
-    prove sailing_day(crew, next) == sailing_day(crew, best.from)
-    if sailing_day(crew, next) == sailing_day(crew, departure) {
-      less_work_is_no_harder(
-        legs[1..],
-        crew,
-        next,
-        limit_at(crew, next) - best.work,
-        worked + minutes,
-      )
-    }
+  if best.from < days.until and sailing_day(crew, next) == sailing_day(crew, departure) {
+    less_work_is_no_harder(
+      legs[1..],
+      crew,
+      next,
+      limit_at(crew, next) - best.work,
+      worked + minutes,
+    )
   }
-
-  going_on_finishes(legs, crew, departure, worked, next)
 }
 
 proof fn best_is_needed(
@@ -501,14 +430,11 @@ proof fn best_is_needed(
 
   claim worked + work <= limit_at(crew, departure)
 
-  finishing_goes_on(legs, crew, departure, worked)
   best = onward[count - 1]
   minutes = duration(legs[0].sections)
   last = best.until - 1
   if sailing_day(crew, best.from) == sailing_day(crew, departure) {
     prove best.from < days.until
-    prove is_chance(best, legs[1..], crew) and needs(legs[1..], crew, last, best.work)
-    prove sailing_day(crew, last) == sailing_day(crew, departure)
     prove every next: Minute {
       if can_go_on(legs, crew, departure, worked, next) {
         can_finish(legs[1..], crew, last, worked + minutes)
@@ -543,15 +469,8 @@ proof fn last_in_reach_is_best(
     not can_finish(legs, crew, departure, 0)
   }
 
-  best = onward[count - 1]
-  if sailing_day(crew, best.from) == sailing_day(crew, departure) {
-    prove best.from < days.until
-    prove needs(legs[1..], crew, best.from, best.work)
-  }
-
   if spare >= 0 {
     best_is_enough(legs, crew, days, onward, departure, count, work, 0)
-    best_is_enough(legs, crew, days, onward, departure, count, work, spare)
   }
 
   too_much = max(spare + 1, 0)
@@ -587,6 +506,5 @@ proof fn joined_are_the_windows(
     covers(windows, minute) == can_set_out(legs, crew, minute)
   } by {
     finishing_is_setting_out(legs, crew, minute)
-    prove has_chance(chances, minute) == can_finish(legs, crew, minute, 0)
   }
 }
