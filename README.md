@@ -1,8 +1,9 @@
 # Barge passage through locks
 
 A library and a small command that time a barge's voyage through locks and bridges, so that every
-wait and every night is spent at a mooring that fits. It gives the earliest arrival, the stops on
-the way, the latest departure with the same arrival, and the safe departure windows at each mooring.
+wait and every night is spent at a mooring that fits and allows it. It gives the earliest arrival,
+the stops on the way, the latest departure with the same arrival, and the safe departure windows at
+each mooring.
 
 ## The command
 
@@ -48,7 +49,9 @@ It exits with 1 if there's no safe voyage from `--ready` on, 2 for bad input and
 lost.
 
 - When you plan again on the way, give `--worked`, or the crew is taken to be fresh.
-- `windows` takes each leg alone, so following one window after another can break the limit.
+- A window gets you to the next free mooring, if you wait in the right places on the way. Each leg's
+  windows leave out the work on earlier legs and the limits of the mooring that you're leaving, so
+  following one window after another can break either.
 - A night's rest is at least six hours, so sailing round the clock in shifts isn't planned. Locks
   and bridges may still be open all day.
 - Routes have no time zone, so a change of the clocks isn't allowed for. If they change during a
@@ -61,7 +64,7 @@ moorings, and `via` lists the places between them in order, each with its `type`
 
 | Type | Fields | Optional |
 |-|-|-|
-| `mooring` | `name`, `max_length` in metres | |
+| `mooring` | `name`, `max_length` in metres | `overnight`, `max_stay`, `closures` |
 | `reach`, a stretch of open water | `minutes` to sail it | `name`, `closures` |
 | `lock`, `bridge` | `name`, `minutes` to pass it, `hours` | `closures` |
 
@@ -70,6 +73,25 @@ moorings, and `via` lists the places between them in order, each with its `type`
 - `closures` are dated: `[{"from": "2027-05-04T00:00", "until": "2027-05-04T08:00"}]`. Leave out
   `until` if the place is closed until further notice. If the barge can't get past in time, `plan`
   says so and names the place.
+
+### A mooring's limits
+
+A mooring in `via` may limit a stay, which runs from the barge's arrival to its departure, nights
+included. The barge may always sail straight past. `from` and `to` can't have these fields.
+
+| Field | Meaning |
+|-|-|
+| `"overnight": false` | No night's rest here, as at a lock's landing |
+| `"max_stay": 1440` | The longest stay, from 1 to 525600 minutes |
+| `"closures": […]` | No stay may overlap one. They're written as for a reach |
+
+A mooring with any such limit is *limited*, and any other is *free*. A *stretch* is the legs from one
+free mooring to the next. A plan may end a day early, or hold back for days, to keep the limits
+further on. If they're all that keeps the barge from getting through a stretch, `plan` says so:
+
+```
+barge: Village Wharf to Bottom Quay can't be sailed within the mooring limits at Bridge Landing
+```
 
 ## The library
 
@@ -86,9 +108,15 @@ fn nights_on_the_way(route_json: Str) -> Int {
 }
 ```
 
-For the windows, pass each of `route.legs(length)` to `barge.departure_windows`. If `plan` fails
-with `Impassable { leg }`, `barge.closed_places_to_blame(leg, crew)` gives the places that are closed
-until further notice, each with its `closed_from`, or nothing if the reason is another.
+If `plan` fails with `Impassable { leg }`, `barge.closed_places_to_blame(leg, crew)` gives the places
+that are closed until further notice, each with its `closed_from`, or nothing if the reason is
+another. `MooringLimits { stretch }` has the legs of a stretch that only its limits bar.
+
+For the windows, pass `route.legs(length)` to `barge.route_windows`. `barge.departure_windows` takes
+one leg, and panics if that ends at a limited mooring, since its windows then depend on later legs.
+
+A `Route` can't be made with a limited mooring at either end, and trying to is a panic too. Check one
+with `mooring.is_free()`.
 
 If the crew has already worked that day, give it `worked: Worked { minutes: 360, as_of: ready }`.
 
@@ -98,11 +126,13 @@ come from a user with `CrewDay.of(period)`, which is none if they're too long.
 ## What's proved
 
 These hold for every route, whenever the library returns an answer or a refusal. A voyage is safe if
-it keeps the first three. `voyage.is_safe_voyage` says so exactly, in the terms of src/timetable.stet
+it keeps the first four. `voyage.is_safe_voyage` says so exactly, in the terms of src/timetable.stet
 and src/safety.stet.
 
 - Both of a plan's voyages pass the whole route in order, and start, stop and end only at moorings
   that fit the barge.
+- No stop is a night where that's barred, is longer than its mooring allows, or has a minute when
+  that mooring is closed.
 - Each lock and bridge is open for the whole of its passage, and no passage meets a closure.
 - The barge is under way only in the crew's day, and for no more than the limit in any one, counting
   what the crew had already worked.
@@ -112,8 +142,9 @@ and src/safety.stet.
 - Each of the two leaves every mooring as soon as it safely can. No safe voyage leaves one sooner,
   counting from when the barge is ready, or for the second, from the latest departure.
 - A plan is refused only if there's no safe voyage from when the barge is ready. The failure names an
-  end of the route that's too short, or the first leg that the barge can't sail, however soon it gets
-  there.
+  end of the route that's too short, or is about the first stretch that the barge can't get through,
+  however soon it gets there. It names that stretch if lifting its limits would get the barge
+  through, and otherwise the first leg that can't be sailed with them lifted.
 - If that leg could be sailed without its closures, it has a place that's closed for good, and
   `closed_places_to_blame` gives every such place on the leg. If it couldn't, that gives none.
 - The list of stops has every wait after the barge casts off. An overnight stop takes in the whole of
@@ -121,8 +152,8 @@ and src/safety.stet.
 - Sailing is the minutes on reaches and at bridges, locking those in locks and waiting those at
   moorings. They add up to the time from departure to arrival.
 - In the period that's asked for, a minute is in a departure window exactly if the crew can leave
-  then and safely reach the next mooring, having done no work but what it had already worked. The
-  windows are in order, with a gap between each and the next.
+  then and safely reach the end of that leg's stretch, having done no work but what it had already
+  worked. The windows are in order, with a gap between each and the next.
 - Planning and listing windows never run forever.
 
 Of the command, it's proved that it only asks the library for a plan or for windows with the
@@ -133,14 +164,20 @@ of times and hours as right. Which route it passes, and what it does with the an
 
 - Reading routes, times, hours and options. That includes finding the earliest of a place's closures
   that have no end.
+- Telling a free mooring from a limited one, which settles where a stretch ends in the refusals and
+  the windows. What's proved of a plan's voyages doesn't rest on it.
 - All that's printed, and the exit codes. That includes which voyage `--leave-late` shows, the reason
   that's given for a refusal, and that control characters in names are replaced.
 - That the search ends soon. Routes with 40,000 locks or 10,000 closures take under a second. The
   time can grow with the square of one place's closures, and 80,000 took 5 seconds.
+- That it ends soon with limits. A stretch of 1,000 locks with a landing each takes about a tenth of a
+  second. The time for `windows` grows with the square of one stretch, and 10,000 took 5 seconds. While
+  a mooring's dated closure lasts, a stretch that can't be sailed is tried a day at a time. Closing one
+  landing until 9999 took half a second, and closing all 1,000 took 6, so leave out `until` instead.
 
 The library's answers and both commands' output, with the reason for a refusal, are also compared
 with a minute-by-minute model on random routes, which have 18-hour days, minutes already worked,
-closures with no end, legs of a minute and moorings side by side among them.
+closures with no end, limited moorings, legs of a minute and moorings side by side among them.
 
 Overflow is checked at run time, and needs a time far outside the years 0 to 9999 that the command
 accepts.
