@@ -170,10 +170,11 @@ of times and hours as right. Which route it passes, and what it does with the an
   that's given for a refusal, and that control characters in names are replaced.
 - That the search ends soon. Routes with 40,000 locks or 10,000 closures take under a second. The
   time can grow with the square of one place's closures, and 80,000 took 5 seconds.
-- That it ends soon with limits. A stretch of 1,000 locks with a landing each takes about a tenth of a
-  second. The time for `windows` grows with the square of one stretch, and 10,000 took 5 seconds. While
-  a mooring's dated closure lasts, a stretch that can't be sailed is tried a day at a time. Closing one
-  landing until 9999 took half a second, and closing all 1,000 took 6, so leave out `until` instead.
+- That it ends soon with limits. A stretch of 1,000 locks with a landing each takes about a tenth of
+  a second. The time for `windows` grows with the square of one stretch, and 10,000 took 5 seconds.
+  While a mooring's dated closure lasts, a stretch that can't be sailed is tried a day at a time.
+  Closing one landing until 9999 took half a second, and closing all 1,000 took 6, so leave out
+  `until` instead.
 
 The library's answers and both commands' output, with the reason for a refusal, are also compared
 with a minute-by-minute model on random routes, which have 18-hour days, minutes already worked,
