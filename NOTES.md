@@ -36,8 +36,8 @@ None.
   over. Otherwise it's free. A stretch is the legs from one free mooring to the next.
 - A stay runs from arrival to departure, nights included. It may be exactly `max_stay` long, end at
   the minute that a closure starts, and begin at the minute that one ends.
-- The barge may sail straight past any mooring. Moorings side by side each have their own limits, and
-  one that's too short doesn't count at all.
+- The barge may sail straight past any mooring, even a closed one, since it isn't then at it.
+- Moorings side by side each have their own limits, and one that's too short doesn't count at all.
 - The route's two ends have no limits. `overnight`, `max_stay` and `closures` are refused there
   whatever their values, and `null` is refused for them anywhere.
 - A passage may end at the minute that a place shuts or a closure starts, and may begin at the minute
