@@ -1,7 +1,13 @@
 # Notes
 
 ## Open questions
-None.
+- What if `--from` names a limited mooring? The ticket doesn't say, so rule 9 decides, and `plan`
+  keeps that mooring's limits until the barge leaves. It isn't told when the barge tied up, so it
+  counts the stay from `--ready`. A skipper who was there earlier can still overstay a `max_stay`.
+  Should there be an option for when the barge arrived?
+- Should `windows` keep those limits too? It doesn't, since the ticket only has it list fewer legs,
+  and a window has never depended on the mooring that's being left. So it may list a minute that the
+  barge isn't allowed to wait for.
 
 ## Rules that must always hold
 1. I only ever wait or spend the night at a mooring that's long enough for my barge.
@@ -16,6 +22,8 @@ None.
    safely to a free mooring, and no such minute is left out.
 8. Between one day's work and the next, my crew rests at a mooring for at least six hours.
 9. I never spend a night where that's barred, overstay a mooring, or lie at one that's closed.
+10. Nothing that's behind me delays my voyage or bars it.
+11. Without `--from`, I'm at the route's first mooring, and naming that one changes no answer.
 
 ## Other rules
 - The barge is moored outside the crew's day, and the limit applies to each such day.
@@ -30,15 +38,21 @@ None.
 - A crew's day may run past midnight, and still has one limit.
 - A barge can't slow down or hold in midstream, not even for a minute at a bridge. If there's
   somewhere to lie at a lock or a bridge, the route has to list it as a mooring.
-- A mooring fits a barge of exactly its length, and the first and last have to fit too. Moorings are
-  never full.
+- A mooring fits a barge of exactly its length. The one where the barge starts and the last have to
+  fit too, or both commands exit with 1. Moorings are never full.
+- `--from` looks at every mooring in the file, even the two ends and those that are too short. So a
+  name that the first mooring shares with another is refused too.
 - A mooring is limited if it bars nights, has a longest stay or has any closure, even one that's long
-  over. Otherwise it's free. A stretch is the legs from one free mooring to the next.
+  over. Otherwise it's free. A stretch is the legs from the barge's start, or a free mooring, to the
+  next free one.
 - A stay runs from arrival to departure, nights included. It may be exactly `max_stay` long, end at
   the minute that a closure starts, and begin at the minute that one ends.
 - The barge may sail straight past any mooring, even a closed one, since it isn't then at it.
 - Moorings side by side each have their own limits, and one that's too short doesn't count at all.
-- The route's two ends have no limits. `overnight`, `max_stay` and `closures` are refused there
+- The stay where the barge starts runs from `--ready` to its departure, in both voyages. It may leave
+  at `--ready` even if that mooring is closed. If it's ready in the night where nights are barred,
+  there's no voyage.
+- A route file's two ends have no limits. `overnight`, `max_stay` and `closures` are refused there
   whatever their values, and `null` is refused for them anywhere.
 - A passage may end at the minute that a place shuts or a closure starts, and may begin at the minute
   that it opens or a closure ends. Hours that touch or overlap count as one opening.
@@ -49,7 +63,7 @@ None.
 - The days in `"sat 22:00-02:00"` are those on which the opening starts.
 - A stop is a night's rest if the crew's next day starts during it or as it ends.
 - Passing a bridge counts as sailing, and a night's rest as waiting. A voyage starts when the barge
-  casts off, so time at the first mooring isn't a stop and isn't counted.
+  casts off, so time where it starts isn't a stop and isn't counted.
 - Of the voyages with the earliest arrival, the one shown leaves each mooring as soon as any of them
   does. The one for the latest departure does the same after its start.
 - A minute is in a leg's window if the crew can leave then and reach the end of that leg's stretch,
@@ -60,7 +74,8 @@ None.
   has none.
 - With no voyage, `plan` looks at the first stretch that the barge can't get through, however soon it
   gets there. If lifting that stretch's limits would get it through, it says "mooring limits", and
-  names the stretch's ends and each limited mooring between.
+  names the stretch's ends and each limited mooring on it. The limits of the mooring where the barge
+  starts are among those of the first stretch.
 - Otherwise it names the first leg that the barge can't sail with those limits lifted. If the leg
   could be sailed without its closures, it says "closed until further notice" and names each place on
   the leg that's closed for good, with the time. A reach without a name is "a reach".
