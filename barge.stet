@@ -60,7 +60,8 @@ pub fn format_time(minute: Minute) -> Text? { clock.format(minute) }
 // Reads a route from JSON. README.md describes the format.
 pub fn parse_route(source: [u8]) -> Route fails json.Error { route_file.parse(source) }
 
-// Plans for a barge that's ready to leave at `ready`.
+// Plans for a barge that's at the route's start at `ready`, and keeps that mooring's limits from
+// then on.
 pub fn plan(route: Route, length: Length, crew: Crew, ready: Minute) -> Plan
     fails MooringTooShort | Impassable | MooringLimits {
   claim terminates

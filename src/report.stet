@@ -85,9 +85,8 @@ pub fn describe_impassable(leg: Leg, crew: Crew) -> Text {
 }
 
 pub fn describe_mooring_limits(stretch: [Leg]) -> Text {
-  last = stretch.size - 1
-  run = "{name(stretch[0].from)} to {name(stretch[last].to)}"
-  limited = stretch[..last].map(leg => name(leg.to)).join(", ")
+  run = "{name(stretch[0].from)} to {name(stretch[stretch.size - 1].to)}"
+  limited = stretch.filter(leg => not leg.from.is_free()).map(leg => name(leg.from)).join(", ")
   "{run} can't be sailed within the mooring limits at {limited}"
 }
 

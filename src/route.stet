@@ -37,9 +37,10 @@ pub data Section {
 
 pub type Place = mooring(Mooring) | section(Section)
 
-// A route runs one way, since the current makes the times differ on the way back.
+// A route runs one way, since the current makes the times differ on the way back. It may start at a
+// limited mooring, since a barge can be at one when it plans again.
 pub data Route { from: Mooring, via: List<Place>, to: Mooring }
-  where from.is_free() and to.is_free(), "must start and end at free moorings"
+  where to.is_free(), "must end at a free mooring"
 
 // The run from one mooring that fits the barge to the next, which is made without stopping.
 pub data Leg { from: Mooring, sections: List<Section>, to: Mooring }
@@ -74,7 +75,7 @@ pub spec fn is_joined(legs: [Leg]) -> Bool {
   every index in 1..legs.size { legs[index].from == legs[index - 1].to }
 }
 
-// A stretch is the legs from one free mooring to the next.
+// A stretch is the legs from the start, or a free mooring, to the next free one.
 pub spec fn starts_stretch(legs: [Leg], index: Int) -> Bool {
   index == 0 or (0 < index < legs.size and legs[index - 1].to.is_free())
 }

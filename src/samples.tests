@@ -42,6 +42,11 @@ pub fn through(via: List<Place>) -> Route {
   }
 }
 
+pub fn leaving(start: Place, via: List<Place>) -> Route {
+  :mooring(from) = start else panic("a route starts at a mooring")
+  Route { ..through(via), from }
+}
+
 pub fn bridge(minutes: TravelMinutes, open: [Str]) -> Place {
   :section(Section { kind: :bridge, name: "Bridge", minutes, hours: weekly(open) })
 }

@@ -6,6 +6,7 @@ import ./safety {
   arrival_by, has_endless_closure, is_passable_unless_closed, is_safe_departure, is_safe_schedule,
   is_safe_so_far, is_within_limit, keeps_limits, minutes_worked, moored_at, sailing_day,
 }
+import ./stays
 import ./stretch { Moored, carried, fits_in_list, is_lower_bound, is_way, may_leave }
 
 part proofs/schedule
@@ -118,6 +119,11 @@ pub fn earliest(legs: [Leg], crew: Crew, ready: Minute) -> List<Minute> {
       )
     }
 
+    // No way through the first stretch leaves sooner, so none has a shorter stay at the start.
+    if first == 0 and not stays.is_allowed(legs[0].from, crew, ready, chosen[0]) {
+      fail MooringLimits { stretch: legs[..=index] }
+    }
+
     first = index + 1
     start = barge
   }
@@ -150,7 +156,7 @@ pub spec fn misses_deadline_from(
 }
 
 // Returns the safe schedule that starts last, of those that arrive no later than `known` does. A
-// later start never arrives sooner, so it's found by halving.
+// later start never arrives sooner or shortens the stay before it, so it's found by halving.
 pub fn latest(legs: [Leg], crew: Crew, ready: Minute, known: [Minute]) -> List<Minute> {
   proved require legs.size > 0 and is_safe_schedule(legs, crew, ready, known)
 
@@ -183,7 +189,9 @@ pub fn latest(legs: [Leg], crew: Crew, ready: Minute, known: [Minute]) -> List<M
 
     // A later start may be too late to get past a place that closes for good.
     tried: List<Minute>? = earliest(legs, crew, middle) catch _ { none }
-    if tried is some(departures) and arrival(legs, departures) <= deadline {
+    if tried is some(departures)
+        and arrival(legs, departures) <= deadline
+        and stays.is_allowed(legs[0].from, crew, ready, departures[0]) {
       best = departures
     } else {
       prove every other: List<Minute> {

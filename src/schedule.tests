@@ -1,6 +1,8 @@
 import ./hours
 import ./model
-import ./samples { closed_for_good, landing, lock, may, mooring, reach, through }
+import ./samples {
+  at_most, closed, closed_for_good, landing, leaving, lock, may, mooring, reach, through,
+}
 
 const eight_hours = Crew { daily_limit: 480 }
 
@@ -135,6 +137,67 @@ test "the latest start doesn't leave the barge at a landing for the night" {
     [reach(300), landing("A"), reach(100), mooring("B"), lock(20, ["tue 06:00-07:00"])],
     may("03 08:00"),
   ) == may("03 15:20")
+}
+
+test "the barge may wait at a landing where it starts, but not for the night" {
+  legs = leaving(landing("A"), [lock(20, ["09:00-17:00"])]).legs(40)
+  expect earliest(legs, eight_hours, may("03 06:00")) == [may("03 09:00")]
+  expect earliest(legs, eight_hours, may("03 16:40")) == [may("03 16:40")]
+
+  too_late = may(each("03 16:41", "03 23:00", "04 05:59"))
+  expect earliest(legs, eight_hours, too_late) fails MooringLimits { stretch: named }
+    and named == legs
+}
+
+test "the stay at the start counts from when the barge is ready" {
+  legs = leaving(at_most(60, mooring("A")), [lock(20, ["09:00-17:00"])]).legs(40)
+  expect earliest(legs, eight_hours, may("03 08:00")) == [may("03 09:00")]
+  expect earliest(legs, eight_hours, may("03 07:59")) fails MooringLimits { .. }
+}
+
+test "a barge may leave a closed mooring at once, but not wait there" {
+  quay = closed(mooring("A"), may("03 08:00"), may("03 12:00"))
+  legs = leaving(quay, [lock(20, ["09:00-17:00"])]).legs(40)
+  expect earliest(legs, eight_hours, may("03 09:00")) == [may("03 09:00")]
+  expect earliest(legs, eight_hours, may("03 08:59")) fails MooringLimits { .. }
+}
+
+test "a tired crew may move from a landing to the quay beside it" {
+  ready = may("03 15:00")
+  legs = leaving(landing("A"), [mooring("B"), reach(60)]).legs(40)
+  expect earliest(legs, having_worked(480, ready), ready) == [ready, may("04 06:00")]
+}
+
+test "holding back for a later mooring can't break the limits at the start" {
+  via: List<route.Place> = [reach(60), at_most(30, mooring("B")), lock(20, ["12:00-17:00"])]
+  legs = leaving(at_most(120, mooring("A")), via).legs(40)
+  expect earliest(legs, eight_hours, may("03 08:30")) == [may("03 10:30"), may("03 12:00")]
+  expect earliest(legs, eight_hours, may("03 08:29")) fails MooringLimits { stretch: named }
+    and named == legs
+}
+
+test "the limits at the start are blamed before a later stretch, but not before their own" {
+  ready = may("03 21:30")
+  later = leaving(landing("A"), [reach(60), mooring("B"), reach(481)]).legs(40)
+  expect earliest(later, eight_hours, ready) fails MooringLimits { stretch: named }
+    and named == later[..1]
+
+  own = leaving(landing("A"), [reach(60), landing("B"), reach(481)]).legs(40)
+  expect earliest(own, eight_hours, ready) fails Impassable { leg } and leg == own[1]
+}
+
+test "the latest start keeps the limits of the mooring where the barge is" {
+  (start, last) = each(
+    (mooring("A"), "05 09:00"),
+    (landing("A"), "03 21:00"),
+    (at_most(90, mooring("A")), "03 09:30"),
+    (at_most(1260, mooring("A")), "03 21:00"),
+    (closed(mooring("A"), may("04 12:00"), may("04 12:01")), "04 12:00"),
+    (closed_for_good(mooring("A"), may("01 00:00")), "03 08:00"),
+  )
+  legs = leaving(start, [reach(60), mooring("B"), lock(20, ["wed 10:00-12:00"])]).legs(40)
+  ready = may("03 08:00")
+  expect latest(legs, eight_hours, ready, earliest(legs, eight_hours, ready))[0] == may(last)
 }
 
 test "the earliest arrival and the latest start are the model's" (seed: u64) {

@@ -103,8 +103,9 @@ pub spec fn is_no_later(times: [Int], others: [Int]) -> Bool {
   times.size == others.size and every index, time in times { time <= others[index] }
 }
 
-// Plans for a barge that's ready to leave at `ready`. It fails with `MooringTooShort`, `Impassable`
-// or `MooringLimits` if there's no safe voyage from then on.
+// Plans for a barge that's at the route's start at `ready`, and keeps that mooring's limits from
+// then on. It fails with `MooringTooShort`, `Impassable` or `MooringLimits` if there's no safe
+// voyage.
 pub fn plan(route: Route, barge: Length, crew: Crew, ready: Minute) -> Plan {
   claim terminates
   claim if succeeds {
