@@ -26,7 +26,7 @@ pub type UpToAWeek = hours.UpToAWeek
 pub type Period = hours.Period
 pub type Opening = hours.Opening
 
-// The waterway and the crew.
+// The waterway and the crew. To plan again on the way, use `route.starting_at(name)`.
 pub type Metres = route.Metres
 pub type Length = route.Length
 pub type TravelMinutes = route.TravelMinutes
@@ -35,6 +35,7 @@ pub type Kind = route.Kind
 pub type Section = route.Section
 pub type Place = route.Place
 pub type Route = route.Route
+pub type BadStart = route.BadStart
 pub type Leg = route.Leg
 pub type Crew = crew.Crew
 pub type CrewDay = crew.CrewDay

@@ -54,3 +54,18 @@ test "a caller can give a mooring limits, and tell when they bar the voyage" {
   expect route_windows(legs, Crew { daily_limit: 505 }, morning)[1]
     == [Span { from: at("09:45"), until: at("09:56") }]
 }
+
+test "a caller can plan again from part of the way along" {
+  waterway = parse_route(canal)
+  ahead = waterway.starting_at("Mill Wharf")
+  expect plan(ahead, 38.5, eight_hours, at("10:30")).soonest.departure == at("13:15")
+  expect route_windows(ahead.legs(38.5), eight_hours, Span {
+    from: at("09:50"),
+    until: at("10:00"),
+  })
+    == [
+      [Span { from: at("09:50"), until: at("09:56") }],
+      [Span { from: at("09:50"), until: at("10:00") }],
+    ]
+  expect waterway.starting_at("Mill Lock") fails BadStart.unknown("Mill Lock")
+}

@@ -48,6 +48,48 @@ pub data Leg { from: Mooring, sections: List<Section>, to: Mooring }
 // The barge is too long for the mooring where the route starts or ends.
 pub data MooringTooShort { mooring: Mooring }
 
+// Why a voyage can't start at the mooring with this name.
+pub type BadStart = unknown(Text) | ambiguous(Text) | last(Text)
+
+pub spec fn all_places(route: Route) -> [Place] {
+  [Place.mooring(route.from)] + route.via + [Place.mooring(route.to)]
+}
+
+pub spec fn moorings_named(route: Route, name: Str) -> Int {
+  all_places(route).count(place => place is :mooring(mooring) and mooring.name == name)
+}
+
+// Returns the rest of the route, for a barge that's at the mooring with this name.
+pub fn Route.starting_at(self, name: Str) -> Route fails BadStart {
+  claim succeeds == (moorings_named(self, name) == 1 and @to.name != name)
+  claim if fails BadStart.unknown(given) { given == name and moorings_named(self, name) == 0 }
+  claim if fails BadStart.ambiguous(given) { given == name and moorings_named(self, name) > 1 }
+  claim if fails BadStart.last(given) { given == name and @to.name == name }
+
+  // It has that mooring and all that's ahead just as they were, and nothing that's behind.
+  claim if succeeds {
+    result.from.name == name
+      and result.via.size <= @via.size
+      and all_places(result) == all_places(self)[@via.size - result.via.size..]
+  }
+
+  claim if succeeds and @from.name == name { result == self }
+
+  named = [@from, @to].count(end => end.name == name)
+    + @via.count(place => place is :mooring(mooring) and mooring.name == name)
+  if named == 0 { fail BadStart.unknown(name) }
+  if named > 1 { fail BadStart.ambiguous(name) }
+  if @to.name == name { fail BadStart.last(name) }
+
+  for index, place in @via {
+    if place is :mooring(from) and from.name == name {
+      return Route { from, via: @via[index + 1..], to: @to }
+    }
+  }
+
+  self
+}
+
 pub spec fn duration(sections: [Section]) -> Int { sections.sum(section => section.minutes) }
 
 pub fn Leg.minutes(self) -> Int {
