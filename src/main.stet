@@ -24,6 +24,7 @@ data Options {
   length: Length,             // the barge's length
   limit: UpToADay,            // the most that the crew sails and locks in a day
   ready: TimeText,            // when the barge can leave, as in 2027-05-03T07:00
+  from: Text?,                // the mooring where the barge is then, if it isn't the route's first
   day: DayText?,              // the crew's day of up to 18 hours, if it isn't 06:00-22:00
   worked: WorkedMinutes = 0,  // what the crew has already sailed and locked that day
   command: Command,
@@ -47,6 +48,7 @@ Options is cli.Cli {
   length as "--length METRES"
   limit as "--limit MINUTES"
   ready as "--ready TIME"
+  from as "--from NAME"
   day as "--day HOURS"
   worked as "--worked MINUTES"
   command as "COMMAND"
@@ -104,13 +106,18 @@ fn Options.crew(self) -> Crew {
   Crew { daily_limit: @limit, day, worked }
 }
 
-fn read_route(file: cli.File) -> Route { route_file.parse(io.read(file.path())) }
+// Returns the part of the route that's ahead of the barge.
+fn read_route(file: cli.File, from: Text?) -> Route {
+  whole = route_file.parse(io.read(file.path()))
+  name = from else return whole
+  whole.starting_at(name)
+}
 
 fn answer(options: Options) -> Text {
   ready = route_file.read_time(options.ready)
   match options.command {
     :plan(file, wanted) => {
-      waterway = read_route(file)
+      waterway = read_route(file, options.from)
       plan = voyage.plan(waterway, options.length, options.crew(), ready)
       report.describe_plan(
         waterway,
@@ -120,7 +127,7 @@ fn answer(options: Options) -> Text {
     }
     :windows(file, wanted) => {
       period = Span { from: ready, until: ready + wanted.days * clock.minutes_per_day }
-      legs = read_route(file).legs(options.length)
+      legs = read_route(file, options.from).legs(options.length)
       listed = route_windows(legs, options.crew(), period)
       List
         .filled_by(legs.size, index => report.describe_windows(legs[index], listed[index]))
@@ -139,6 +146,8 @@ fn main() -> u8 {
     return match e {
       io.Error(problem) => stop_with(bad_input, "{problem}")
       json.Error(problem) => stop_with(bad_input, "the route is invalid: {problem}")
+      route.BadStart(problem) =>
+        stop_with(bad_input, "--from: {report.describe_bad_start(problem)}")
       report.PastCalendar(_) => stop_with(bad_input, "the answer runs past the year 9999")
       route.MooringTooShort(short) => stop_with(no_voyage, report.describe_too_short(short.mooring))
       schedule.Impassable(stuck) =>

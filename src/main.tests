@@ -559,6 +559,166 @@ test "a limit on the route's end is bad input" with scenarios {
   })
 }
 
+test "a plan can start part of the way along" with scenarios {
+  expected = """
+    Earliest arrival: 2027-05-04 11:15
+    Latest departure with that arrival: 2027-05-03 13:25
+
+    2027-05-03 13:15  leave Mill Wharf
+    2027-05-03 13:25  pass Mill Lock (25 min)
+    2027-05-03 16:30  pass Station Bridge (5 min)
+    2027-05-03 18:25  rest overnight at Grain Basin until 2027-05-04 08:00
+    2027-05-04 10:30  pass Harbour Lock (30 min)
+    2027-05-04 11:15  arrive at Old Harbour
+
+    450 sailing + 55 locking + 815 waiting = 1320 min
+
+    """
+  with_canal(() => {
+    expect run_command("plan {usual.replace("07:00", "10:30")} --worked 50 --from 'Mill Wharf'")
+      == CommandResult { stdout: expected }
+  })
+}
+
+test "the other options work from part of the way along" with scenarios {
+  expected = """
+    Earliest arrival: 2027-05-04 11:15
+    Latest departure with that arrival: 2027-05-04 08:00
+
+    2027-05-04 08:00  leave Grain Basin
+    2027-05-04 10:30  pass Harbour Lock (30 min)
+    2027-05-04 11:15  arrive at Old Harbour
+
+    165 sailing + 30 locking + 0 waiting = 195 min
+
+    """
+  options = "--ready 2027-05-03T14:55 --worked 360 --leave-late --from 'Grain Basin'"
+  with_canal(() => {
+    expect on_route(canal, "plan", options) == CommandResult { stdout: expected }
+  })
+}
+
+test "windows are only listed for the legs ahead" with scenarios {
+  expected = """
+    Mill Wharf to Grain Basin (310 min)
+      2027-05-03 09:50 to 2027-05-03 09:55
+      2027-05-03 13:15 to 2027-05-03 13:25
+      2027-05-04 09:45 to 2027-05-04 09:49
+    Grain Basin to Old Harbour (195 min)
+      2027-05-03 09:50 to 2027-05-03 16:00
+      2027-05-04 08:00 to 2027-05-04 09:49
+
+    """
+  with_canal(() => {
+    expect run_command("windows {usual.replace("07:00", "09:50")} --from 'Mill Wharf'")
+      == CommandResult { stdout: expected }
+  })
+}
+
+// Top Quay is too short, and the lock that shares the mooring's name is closed for good.
+const past_village = `
+  {"from": {"name": "Top Quay", "max_length": 20},
+   "via": [{"type": "reach", "minutes": 30},
+           {"type": "lock", "name": "Village", "minutes": 20, "hours": ["09:00-17:00"],
+            "closures": [{"from": "2027-05-01T00:00"}]},
+           {"type": "reach", "minutes": 30},
+           {"type": "mooring", "name": "Village", "max_length": 40},
+           {"type": "reach", "minutes": 120},
+           {"type": "mooring", "name": "Lock Landing", "max_length": 40, "overnight": false},
+           {"type": "lock", "name": "Low Lock", "minutes": 20, "hours": ["09:00-17:00"]},
+           {"type": "reach", "minutes": 40}],
+   "to": {"name": "Bottom Quay", "max_length": 60}}
+  `
+
+test "the places behind the barge play no part, but have to be valid" with scenarios {
+  expected = """
+    Earliest arrival: 2027-05-04 10:00
+    Latest departure with that arrival: 2027-05-04 07:00
+
+    2027-05-04 06:00  leave Village
+    2027-05-04 08:00  wait at Lock Landing until 2027-05-04 09:00
+    2027-05-04 09:00  pass Low Lock (20 min)
+    2027-05-04 10:00  arrive at Bottom Quay
+
+    160 sailing + 20 locking + 60 waiting = 240 min
+
+    """
+  options = "--ready 2027-05-03T15:00 --from Village"
+  with_canal(() => {
+    expect on_route(past_village, "plan", options) == CommandResult { stdout: expected }
+    expect on_route(past_village.replace(": 30}", ": 0}"), each("plan", "windows"), options)
+      == refusal(2, `the route is invalid: "via[0].minutes": must be 1 to 5259492000`)
+  })
+}
+
+test "a plan from a landing doesn't spend the night there, though its windows are as ever"
+    with scenarios {
+  options = "--ready 2027-05-03T16:41 --from 'Lock Landing'"
+  barred = "Lock Landing to Bottom Quay can't be sailed within the mooring limits at Lock Landing"
+  listed = "Lock Landing to Bottom Quay (60 min)\n  2027-05-04 09:00 to 2027-05-04 16:40\n"
+  with_canal(() => {
+    expect on_route(past_village, "plan", options.replace("16:41", "16:40")).exit_code == 0
+    expect on_route(past_village, "plan", options) == refusal(1, barred)
+    expect on_route(past_village, "windows", options) == CommandResult { stdout: listed }
+  })
+}
+
+test "the barge has to fit at the mooring that's named" with scenarios {
+  with_canal(() => {
+    expect run_command("{each("plan", "windows")} {usual} --from \"Anglers' Jetty\"")
+      == refusal(1, "the barge doesn't fit at Anglers' Jetty, which takes 15.00 m")
+  })
+}
+
+const two_visitor_moorings = `
+  {"from": {"name": "Top Quay", "max_length": 60},
+   "via": [{"type": "reach", "minutes": 30},
+           {"type": "mooring", "name": "Visitor Mooring", "max_length": 40},
+           {"type": "reach", "minutes": 45},
+           {"type": "mooring", "name": "Village Wharf", "max_length": 40},
+           {"type": "reach", "minutes": 60},
+           {"type": "mooring", "name": "Visitor Mooring", "max_length": 40},
+           {"type": "reach", "minutes": 25}],
+   "to": {"name": "Bottom Quay", "max_length": 60}}
+  `
+
+test "the first mooring may be named, and others may share a name" with scenarios {
+  expected = """
+    Earliest arrival: 2027-05-03 09:40
+    Latest departure with that arrival: 2027-05-03 07:00
+
+    2027-05-03 07:00  leave Top Quay
+    2027-05-03 09:40  arrive at Bottom Quay
+
+    160 sailing + 0 locking + 0 waiting = 160 min
+
+    """
+  command = "{each("plan", "windows")} {usual.replace("38.5", each("38.5", "61"))}"
+  with_canal(() => {
+    expect on_route(two_visitor_moorings, "plan", "--ready 2027-05-03T07:00 --from 'Top Quay'")
+      == CommandResult { stdout: expected }
+    expect run_command("{command} --from 'Town Quay'") == run_command(command)
+  })
+}
+
+test "a name that's shared, unknown or the last mooring's is bad input" with scenarios {
+  command = each("plan", "windows")
+  from = "--ready 2027-05-03T07:00 --from"
+  with_canal(() => {
+    expect on_route(two_visitor_moorings, command, "{from} 'Visitor Mooring'")
+      == refusal(2, `--from: more than one mooring is named "Visitor Mooring"`)
+    expect on_route(canal, command, "{from} 'Old Harbour'")
+      == refusal(2, `--from: "Old Harbour" is the route's last mooring`)
+    for name in ["Mill Lock", "mill wharf", ""] {
+      expect on_route(canal, command, "{from} '{name}'")
+        == refusal(2, "--from: no mooring is named \"{name}\"")
+    }
+
+    expect on_route(canal, command, "{from} 'Mill\u{1b}Wharf'")
+      == refusal(2, "--from: no mooring is named \"Mill\u{fffd}Wharf\"")
+  })
+}
+
 test "control characters are replaced in the names of a stretch" with scenarios {
   source = two_bridges.replace(`"name": "`, `"name": "\n`)
   with_canal(() => {

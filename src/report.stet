@@ -3,7 +3,7 @@ import printf { replace_control_chars }
 import ./clock { Minute, Span }
 import ./crew { Crew }
 import ./departures
-import ./route { Leg, Mooring, Route, Section }
+import ./route { BadStart, Leg, Mooring, Route, Section }
 import ./voyage { Plan, Voyage }
 
 // A time after the year 9999 can't be written.
@@ -59,6 +59,14 @@ pub fn describe_windows(leg: Leg, windows: [Span]) -> Text {
 
   if windows.is_empty() { text.add("  no safe departure\n") }
   text
+}
+
+pub fn describe_bad_start(problem: BadStart) -> Text {
+  replace_control_chars(match problem {
+    :unknown(given) => "no mooring is named \"{given}\""
+    :ambiguous(given) => "more than one mooring is named \"{given}\""
+    :last(given) => "\"{given}\" is the route's last mooring"
+  })
 }
 
 pub fn describe_too_short(mooring: Mooring) -> Text {
