@@ -760,7 +760,9 @@ fn in_world(world: World, scene: fn()) {
 }
 
 test "plan prints the model's timetable" (seed: u64, leave_late: Bool) with scenarios {
-  world = model.random_world(seed).limited_if(each(false, true), seed)
+  world = model.random_world(seed)
+    .limited_if(each(false, true), seed)
+    .part_way_if(each(false, true), seed)
   command = "plan route.json {world.options()}" + if leave_late { " --leave-late" } else { "" }
 
   // The schedule's tests compare the library's refusals and latest departures with the model's.
@@ -791,7 +793,7 @@ test "a refusal names the first stretch or leg that can't be sailed, and a true 
     model.random_world(seed)
   }
 
-  world = drawn.limited_if(each(false, true), seed)
+  world = drawn.limited_if(each(false, true), seed).part_way_if(each(false, true), seed)
   truths = world.true_refusals().map(truth => refusal(1, truth))
   in_world(world, () => {
     answered = run_command("plan route.json {world.options()}")
@@ -800,7 +802,9 @@ test "a refusal names the first stretch or leg that can't be sailed, and a true 
 }
 
 test "windows prints the model's windows" (seed: u64, is_two_days: Bool) with scenarios {
-  world = model.random_world(seed).limited_if(each(false, true), seed)
+  world = model.random_world(seed)
+    .limited_if(each(false, true), seed)
+    .part_way_if(each(false, true), seed)
   days = if is_two_days { 2 } else { 1 }
   in_world(world, () => {
     expect run_command("windows route.json {world.options()} --days {days}")

@@ -22,6 +22,7 @@ pub data World {
   crew_shift: Shift,
   ready: Int,
   worked: Int,
+  here: Int = 0,  // The position of the berth where the barge is at `ready`, which fits it.
 }
 
 const every_day: List<Int> = [0, 1, 2, 3, 4, 5, 6]
@@ -53,7 +54,7 @@ fn Obstacle.is_usable(self, minute: Int) -> Bool {
 pub fn World.berths(self) -> List<Int> {
   var berths = List<Int>()
   for at, part in @parts {
-    if part is :berth(metres, _) and metres >= @barge { berths.push(at) }
+    if at >= @here and part is :berth(metres, _) and metres >= @barge { berths.push(at) }
   }
 
   berths
@@ -85,7 +86,7 @@ pub fn World.may_lie(self, at: Int, minute: Int, stay: Int) -> Bool {
 fn World.stretch(self, leg: Int) -> List<Int> {
   berths = @berths()
   var first = leg, last = leg + 1
-  while not @is_free(berths[first]) { first -= 1 }
+  while first > 0 and not @is_free(berths[first]) { first -= 1 }
   while not @is_free(berths[last]) { last += 1 }
   berths[first..=last]
 }
@@ -121,14 +122,14 @@ fn add_shorter(edit stays: List<Stay>, stay: Stay) {
   stays.push(stay)
 }
 
-// Tries every way of waiting and sailing from `start` on, and returns the first arrival at each
-// berth that's reached by `horizon`.
+// Tries every way of waiting and sailing that doesn't cast off before `start`, and returns the
+// first arrival at each berth that's reached by `horizon`.
 fn World.first_arrivals(self, start: Int, horizon: Int) -> List<Int> {
   berths = @berths()
   var lying = List.filled(berths.size, List<Stay>()), firsts = List<Int>()
   var arrivals = Map<(Int, Int), Int>()
-  arrivals[(start, 0)] = @worked_before(start)
-  for now in start..=horizon {
+  arrivals[(@ready, 0)] = @worked_before(@ready)
+  for now in @ready..=horizon {
     if now > @last_hope(start, firsts.size) { break }
     for berth, at in berths {
       edit stays = lying[berth]
@@ -143,6 +144,7 @@ fn World.first_arrivals(self, start: Int, horizon: Int) -> List<Int> {
         if firsts.size == berths.size { return firsts }
       }
 
+      if now < start { continue }
       least = stays.min_by(stay => stay.work) else continue
       arrival = @run(at, berths[berth + 1], now) else continue
       worked = least.work + arrival - now
@@ -350,6 +352,14 @@ pub fn World.limited_if(self, has_limits: Bool, seed: u64) -> World {
   limited
 }
 
+// Returns the world as it is, or with the barge at any berth that fits but the last.
+pub fn World.part_way_if(self, is_part_way: Bool, seed: u64) -> World {
+  if not is_part_way { return self }
+  berths = @berths()
+  var rng = random.new(seed +% 2)
+  World { ..self, here: berths[rng.below(berths.size - 1)] }
+}
+
 // The rest puts a world in the library's terms.
 
 fn Shift.times(self) -> Text {
@@ -391,7 +401,9 @@ fn Part.place(self, name: Str) -> Place {
 
 // Each place between the ends is named by its position.
 pub fn World.route(self) -> Route {
-  samples.through(List.filled_by(@parts.size - 2, at => @parts[at + 1].place("{at + 1}")))
+  whole = samples.through(List.filled_by(@parts.size - 2, at => @parts[at + 1].place("{at + 1}")))
+  if @here == 0 { return whole }
+  whole.starting_at("{@here}") catch _ { panic("one berth has that name") }
 }
 
 pub fn World.crew(self) -> Crew {
@@ -456,6 +468,7 @@ pub fn World.route_json(self) -> Text {
 pub fn World.options(self) -> Text {
   "--length {@barge} --limit {@limit} --ready '{time(@ready)}' --day {@crew_shift.times()}"
     + " --worked {@worked}"
+    + if @here > 0 { " --from {@here}" } else { "" }
 }
 
 // Sails from `start` on, and writes out the timetable and its totals as README.md shows them.
@@ -463,7 +476,8 @@ pub fn World.printed_timetable(self, start: Int) -> Text {
   berths = @berths()
   legs = @prompt_legs(start)
   departure = legs[0].0
-  var text = "{time(departure)}  leave 0\n", now = departure, sailing = 0, locking = 0, waiting = 0
+  var text = "{time(departure)}  leave {@here}\n"
+  var now = departure, sailing = 0, locking = 0, waiting = 0
   for leg, (leaves, _) in legs {
     if now < leaves {
       activity = if @has_morning_after(now, leaves) { "rest overnight" } else { "wait" }
@@ -510,13 +524,14 @@ pub fn World.true_refusals(self) -> List<Text> {
   if sailed == berths.size - 1 { return [] }
 
   stretch = @stretch(sailed)
-  if stretch.size > 2 {
-    (between, end) = (stretch[1..stretch.size - 1], stretch[stretch.size - 1])
+  limited = stretch.filter(at => not @is_free(at))
+  if not limited.is_empty() {
+    end = stretch[stretch.size - 1]
     var lifted = World { ..self, parts: @parts[..=end] }
-    for at in between { lifted.parts[at] = :berth(@barge, Limits {}) }
+    for at in limited { lifted.parts[at] = :berth(@barge, Limits {}) }
     sailed = lifted.legs_sailed()
     if berths[sailed] == end {
-      names = between.map(at => "{at}").join(", ")
+      names = limited.map(at => "{at}").join(", ")
       return ["{stretch[0]} to {end} can't be sailed within the mooring limits at {names}"]
     }
   }

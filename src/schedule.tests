@@ -201,7 +201,9 @@ test "the latest start keeps the limits of the mooring where the barge is" {
 }
 
 test "the earliest arrival and the latest start are the model's" (seed: u64) {
-  world = model.random_world(seed).limited_if(each(false, true), seed)
+  world = model.random_world(seed)
+    .limited_if(each(false, true), seed)
+    .part_way_if(each(false, true), seed)
   legs = world.route().legs(40)
   soonest = earliest(legs, world.crew(), world.ready) catch _ {
     expect world.first_arrival(world.ready, Int.max_value()) is none

@@ -65,11 +65,17 @@ test "a move between moorings side by side isn't made in the night" {
 }
 
 test "the model can sail both voyages, stopping only where they say" (seed: u64) {
-  world = model.random_world(seed).limited_if(each(false, true), seed)
+  world = model.random_world(seed)
+    .limited_if(each(false, true), seed)
+    .part_way_if(each(false, true), seed)
   planned = plan(world.route(), 40, world.crew(), world.ready) catch _ { return }
 
   berths = world.berths()
   for voyage in [planned.soonest, planned.latest] {
+    expect every minute in world.ready..voyage.departure {
+      world.may_lie(world.here, minute, voyage.departure - world.ready)
+    }
+
     var stops = copy voyage.stops, now = voyage.departure, waited = 0
     var worked = world.worked_before(now)
     for leg in 1..berths.size {
@@ -95,7 +101,7 @@ test "the model can sail both voyages, stopping only where they say" (seed: u64)
     expect stops.is_empty() and now == voyage.arrival
     expect voyage.totals.waiting == waited
     expect voyage.totals.locking
-      == world.parts.sum(part => if part is :obstacle(each) and each.kind is :lock {
+      == world.parts[world.here..].sum(part => if part is :obstacle(each) and each.kind is :lock {
         each.minutes
       } else {
         0
@@ -115,7 +121,9 @@ fn leg_times(voyage: Voyage) -> List<(Minute, Minute)> {
 }
 
 test "both voyages leave each mooring as soon as the model can" (seed: u64) {
-  world = model.random_world(seed).limited_if(each(false, true), seed)
+  world = model.random_world(seed)
+    .limited_if(each(false, true), seed)
+    .part_way_if(each(false, true), seed)
   planned = plan(world.route(), 40, world.crew(), world.ready) catch _ { return }
   expect leg_times(planned.soonest) == world.prompt_legs(world.ready)
   expect leg_times(planned.latest) == world.prompt_legs(planned.latest.departure)
@@ -123,7 +131,9 @@ test "both voyages leave each mooring as soon as the model can" (seed: u64) {
 
 // This knows nothing of the crew's days, and is tried on every crew that a caller can make.
 test "only six hours at a mooring let the crew work past its limit" (seed: u64, any_crew: Crew) {
-  world = model.random_world(seed).limited_if(each(false, true), seed)
+  world = model.random_world(seed)
+    .limited_if(each(false, true), seed)
+    .part_way_if(each(false, true), seed)
   crew = Crew { ..any_crew, daily_limit: world.limit }
   planned = plan(world.route(), 40, crew, world.ready) catch _ { return }
   for voyage in [planned.soonest, planned.latest] {

@@ -91,7 +91,9 @@ test "a leg that can't be sailed only takes the windows of earlier legs in its o
 }
 
 test "each leg's windows are the model's" (seed: u64) {
-  world = model.random_world(seed).limited_if(each(false, true), seed)
+  world = model.random_world(seed)
+    .limited_if(each(false, true), seed)
+    .part_way_if(each(false, true), seed)
   period = Span { from: world.ready, until: world.ready + 2 * 1440 }
   expect route_windows(world.route().legs(40), world.crew(), period) == world.windows(period)
 }
