@@ -122,18 +122,26 @@ pub spec fn is_safe_so_far(legs: [Leg], crew: Crew, ready: Int, departures: [Int
     }
 }
 
-// Each stay between two of the first `count` departures is allowed.
-pub spec fn keeps_limits(legs: [Leg], crew: Crew, departures: [Int], count: Int) -> Bool {
-  count <= departures.size <= legs.size and every index in 1..count {
-    arrival = departures[index - 1] + duration(legs[index - 1].sections)
-    is_allowed_stay(legs[index - 1].to, crew, arrival, departures[index])
-  }
+// The stay before each of the first `count` departures is allowed. The first runs from `ready`.
+pub spec fn keeps_limits(
+  legs: [Leg],
+  crew: Crew,
+  ready: Int,
+  departures: [Int],
+  count: Int,
+) -> Bool {
+  count <= departures.size <= legs.size
+    and (count <= 0 or is_allowed_stay(legs[0].from, crew, ready, departures[0]))
+    and every index in 1..count {
+      arrival = departures[index - 1] + duration(legs[index - 1].sections)
+      is_allowed_stay(legs[index - 1].to, crew, arrival, departures[index])
+    }
 }
 
 pub spec fn is_safe_schedule(legs: [Leg], crew: Crew, ready: Int, departures: [Int]) -> Bool {
   departures.size == legs.size
     and is_safe_so_far(legs, crew, ready, departures)
-    and keeps_limits(legs, crew, departures, legs.size)
+    and keeps_limits(legs, crew, ready, departures, legs.size)
 }
 
 pub spec fn arrival_by(legs: [Leg], departures: [Int]) -> Int { moored_at(legs, 0, departures) }

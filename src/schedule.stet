@@ -25,7 +25,7 @@ pub spec fn can_sail(legs: [Leg], crew: Crew, ready: Int, count: Int, limited: I
   any departures: List<Minute> {
     departures.size >= count
       and is_safe_so_far(legs, crew, ready, departures)
-      and keeps_limits(legs, crew, departures, limited)
+      and keeps_limits(legs, crew, ready, departures, limited)
   }
 }
 
@@ -50,10 +50,16 @@ pub spec fn is_first_barred(legs: [Leg], crew: Crew, ready: Int, barred: [Leg]) 
   }
 }
 
-// No safe schedule that starts from `ready` on leaves any mooring sooner.
-pub spec fn is_never_behind(legs: [Leg], crew: Crew, ready: Int, departures: [Int]) -> Bool {
+// No safe schedule that starts from `start` on leaves any mooring sooner.
+pub spec fn is_never_behind(
+  legs: [Leg],
+  crew: Crew,
+  ready: Int,
+  start: Int,
+  departures: [Int],
+) -> Bool {
   departures.size == legs.size and every other: List<Minute> {
-    if is_safe_schedule(legs, crew, ready, other) {
+    if legs.size > 0 and is_safe_schedule(legs, crew, ready, other) and start <= other[0] {
       every index in 0..legs.size { departures[index] <= other[index] }
     }
   }
@@ -64,7 +70,7 @@ pub spec fn is_never_behind(legs: [Leg], crew: Crew, ready: Int, departures: [In
 // than one that has to catch up.
 pub fn earliest(legs: [Leg], crew: Crew, ready: Minute) -> List<Minute> {
   claim if succeeds { is_safe_schedule(legs, crew, ready, result) }
-  claim if succeeds { is_never_behind(legs, crew, ready, result) }
+  claim if succeeds { is_never_behind(legs, crew, ready, ready, result) }
   claim if fails { not can_sail(legs, crew, ready, legs.size, legs.size) }
   claim if fails MooringLimits { stretch: barred } { is_first_barred(legs, crew, ready, barred) }
   claim if fails Impassable { leg } { is_first_impassable(legs, crew, ready, leg) }
@@ -85,7 +91,8 @@ pub fn earliest(legs: [Leg], crew: Crew, ready: Minute) -> List<Minute> {
     invariant has_sailed(legs, crew, ready, chosen[..first], start.since, start.worked)
 
     // The limits are kept up to this stretch, and no barge that keeps them so far is further on.
-    invariant keeps_limits(legs, crew, chosen, first) and is_ahead(legs, crew, ready, chosen, first)
+    invariant keeps_limits(legs, crew, ready, chosen, first)
+      and is_ahead(legs, crew, ready, chosen, first)
 
     departure = barge.first_chance(leg, crew, barge.since) else {
       proof ahead_gets_furthest(legs, crew, ready, chosen, first, barge)
@@ -167,12 +174,11 @@ pub fn latest(legs: [Leg], crew: Crew, ready: Minute, known: [Minute]) -> List<M
     misses_deadline_from(legs, crew, ready, result[0] + 1, arrival_by(legs, known))
   }
 
-  claim if succeeds and is_never_behind(legs, crew, ready, known) {
-    is_never_behind(legs, crew, result[0], result)
+  claim if succeeds and is_never_behind(legs, crew, ready, ready, known) {
+    is_never_behind(legs, crew, ready, result[0], result)
   }
 
   deadline = arrival(legs, known)
-  proof ahead_from_own_start(legs, crew, ready, known)
   var best = copy known, too_late = deadline + 1
   prove misses_deadline_from(legs, crew, ready, too_late, deadline) by {
     late_start_is_late(legs, crew, ready, deadline)

@@ -25,6 +25,7 @@ pub fn first_arrival(mooring: Mooring, crew: Crew, from: Minute, departure: Minu
 // A barge that's at the mooring at `from` may lie there until `departure`.
 pub fn is_allowed(mooring: Mooring, crew: Crew, from: Minute, departure: Minute) -> Bool {
   claim result == is_allowed_stay(mooring, crew, from, departure)
+  claim if mooring.is_free() { result }
 
   first_arrival(mooring, crew, from, departure) == from
 }

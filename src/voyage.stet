@@ -3,8 +3,8 @@ import ./clock { Minute }
 import ./crew { Crew }
 import ./route { Leg, Length, Mooring, MooringTooShort, Place, Route, is_of_use, places_along }
 import ./safety {
-  arrival_by, has_endless_closure, is_passable_unless_closed, is_safe_schedule, nightfall,
-  sailing_day,
+  arrival_by, has_endless_closure, is_allowed_stay, is_passable_unless_closed, is_safe_schedule,
+  nightfall, sailing_day,
 }
 import ./schedule { Impassable, MooringLimits }
 import ./timetable { Totals, Visit, is_safe_timetable, schedule_of }
@@ -33,9 +33,17 @@ pub spec fn are_the_waits(stops: [Stop], visits: [Visit]) -> Bool {
 
 // This is the one meaning of safe in `plan`'s claims, both for its own voyages and for all those
 // that they're compared with.
-pub spec fn is_safe_voyage(voyage: Voyage, route: Route, barge: Length, crew: Crew) -> Bool {
+pub spec fn is_safe_voyage(
+  voyage: Voyage,
+  route: Route,
+  barge: Length,
+  crew: Crew,
+  ready: Int,
+) -> Bool {
   barge <= route.from.max_length
     and barge <= route.to.max_length
+    and ready <= voyage.departure
+    and is_allowed_stay(route.from, crew, ready, voyage.departure)
     and voyage.timetable.map(visit => visit.place)
       == route.via.filter(place => is_of_use(place, barge)) + [Place.mooring(route.to)]
     and is_safe_timetable(voyage.timetable, crew, voyage.departure, voyage.arrival)
@@ -78,6 +86,12 @@ pub spec fn are_welcome(stops: [Stop]) -> Bool {
   }
 }
 
+// The wait before the barge casts off isn't one of a voyage's stops, but could do the same harm.
+pub spec fn wait_at_start(voyage: Voyage, route: Route, crew: Crew, ready: Minute) -> Stop {
+  is_overnight = sailing_day(crew, ready) < sailing_day(crew, voyage.departure)
+  Stop { mooring: route.from, from: ready, until: voyage.departure, is_overnight }
+}
+
 // The crew's next day, with its new limit, only ever starts in a stay of six hours at a mooring.
 pub spec fn rests_between_days(visits: [Visit], crew: Crew) -> Bool {
   every visit in visits {
@@ -88,9 +102,16 @@ pub spec fn rests_between_days(visits: [Visit], crew: Crew) -> Bool {
 }
 
 // Of the safe voyages that start from `start` on, none leaves any mooring sooner.
-pub spec fn is_prompt(voyage: Voyage, route: Route, barge: Length, crew: Crew, start: Int) -> Bool {
+pub spec fn is_prompt(
+  voyage: Voyage,
+  route: Route,
+  barge: Length,
+  crew: Crew,
+  ready: Int,
+  start: Int,
+) -> Bool {
   every other: Voyage {
-    if is_safe_voyage(other, route, barge, crew) and start <= other.departure {
+    if is_safe_voyage(other, route, barge, crew, ready) and start <= other.departure {
       is_no_later(
         schedule_of(voyage.timetable, voyage.departure),
         schedule_of(other.timetable, other.departure),
@@ -109,8 +130,8 @@ pub spec fn is_no_later(times: [Int], others: [Int]) -> Bool {
 pub fn plan(route: Route, barge: Length, crew: Crew, ready: Minute) -> Plan {
   claim terminates
   claim if succeeds {
-    is_safe_voyage(result.soonest, route, barge, crew)
-      and is_safe_voyage(result.latest, route, barge, crew)
+    is_safe_voyage(result.soonest, route, barge, crew, ready)
+      and is_safe_voyage(result.latest, route, barge, crew, ready)
   }
 
   claim if succeeds {
@@ -132,15 +153,18 @@ pub fn plan(route: Route, barge: Length, crew: Crew, ready: Minute) -> Plan {
   }
 
   claim if succeeds {
+    are_welcome([wait_at_start(result.soonest, route, crew, ready)])
+      and are_welcome([wait_at_start(result.latest, route, crew, ready)])
+  }
+
+  claim if succeeds {
     ready <= result.soonest.departure <= result.latest.departure
       and result.latest.arrival == result.soonest.arrival
   }
 
   // A refusal means that there's no safe voyage from `ready` on.
   claim if fails {
-    every other: Voyage {
-      other.departure < ready or not is_safe_voyage(other, route, barge, crew)
-    }
+    every other: Voyage { not is_safe_voyage(other, route, barge, crew, ready) }
   }
 
   // And what it names is at fault.
@@ -160,7 +184,7 @@ pub fn plan(route: Route, barge: Length, crew: Crew, ready: Minute) -> Plan {
   // No safe voyage arrives sooner, or leaves later and arrives as soon.
   claim if succeeds {
     every other: Voyage {
-      if is_safe_voyage(other, route, barge, crew) and ready <= other.departure {
+      if is_safe_voyage(other, route, barge, crew, ready) {
         result.soonest.arrival <= other.arrival
           and (other.departure <= result.latest.departure or other.arrival > result.latest.arrival)
       }
@@ -169,19 +193,19 @@ pub fn plan(route: Route, barge: Length, crew: Crew, ready: Minute) -> Plan {
 
   // Neither voyage lingers at a mooring that it could safely leave.
   claim if succeeds {
-    is_prompt(result.soonest, route, barge, crew, ready)
-      and is_prompt(result.latest, route, barge, crew, result.latest.departure)
+    is_prompt(result.soonest, route, barge, crew, ready, ready)
+      and is_prompt(result.latest, route, barge, crew, ready, result.latest.departure)
   }
 
   legs = route.legs(barge)
 
   // The search only looks at schedules, which loses nothing since every safe voyage keeps to one.
-  proof voyages_have_schedules(route, barge, crew, legs)
+  proof voyages_have_schedules(route, barge, crew, legs, ready)
 
   soonest = schedule.earliest(legs, crew, ready)
   latest = schedule.latest(legs, crew, ready, soonest)
-  proof no_voyage_is_ahead(route, barge, crew, legs, ready, soonest)
-  proof no_voyage_is_ahead(route, barge, crew, legs, latest[0], latest)
+  proof no_voyage_is_ahead(route, barge, crew, legs, ready, ready, soonest)
+  proof no_voyage_is_ahead(route, barge, crew, legs, ready, latest[0], latest)
   proof no_voyage_starts_later(
     route,
     barge,

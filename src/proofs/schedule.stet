@@ -20,7 +20,8 @@ spec fn has_sailed(
 // No barge that keeps the limits on the first `limited` legs leaves any mooring sooner.
 spec fn is_ahead(legs: [Leg], crew: Crew, ready: Int, departures: [Int], limited: Int) -> Bool {
   every other: List<Minute> {
-    if is_safe_so_far(legs, crew, ready, other) and keeps_limits(legs, crew, other, limited) {
+    if is_safe_so_far(legs, crew, ready, other)
+        and keeps_limits(legs, crew, ready, other, limited) {
       every index in 0..min(departures.size, other.size) { departures[index] <= other[index] }
     }
   }
@@ -177,7 +178,7 @@ proof fn ready_has_way(
   next: Int,
   end: Int,
 ) {
-  require is_safe_so_far(legs, crew, ready, other) and keeps_limits(legs, crew, other, end)
+  require is_safe_so_far(legs, crew, ready, other) and keeps_limits(legs, crew, ready, other, end)
   require is_ready_for(legs, crew, since, worked, other, next)
     and next < end
     and fits_in_list(other)
@@ -201,9 +202,10 @@ proof fn ready_has_way(
   }
 }
 
-// For a barge at the start of a voyage, a way is the same as a safe schedule.
+// For a barge that may wait for its first departure, a way is the same as a safe schedule.
 pub proof fn way_is_schedule(legs: [Leg], crew: Crew, ready: Int, departures: [Int]) {
   require legs.size > 0 and fits_in_list(departures)
+  require departures.size > 0 and safety.is_allowed_stay(legs[0].from, crew, ready, departures[0])
 
   claim is_way(legs, crew, ready, 0, departures) == is_safe_schedule(legs, crew, ready, departures)
 
@@ -227,7 +229,7 @@ proof fn ahead_may_follow(
 
   claim every other: List<Minute> {
     if is_safe_so_far(legs, crew, ready, other)
-        and keeps_limits(legs, crew, other, limited)
+        and keeps_limits(legs, crew, ready, other, limited)
         and ahead.size < other.size {
       may_leave(legs[ahead.size], crew, barge.since, barge.worked, other[ahead.size])
     }
@@ -289,7 +291,7 @@ spec fn is_lifted(
   0 <= first < lifted.size <= legs.size
     and fits_in_list(lifted)
     and has_sailed(legs, crew, ready, lifted[..first], start.since, start.worked)
-    and keeps_limits(legs, crew, lifted, first)
+    and keeps_limits(legs, crew, ready, lifted, first)
     and is_ahead(legs, crew, ready, lifted, first)
 }
 
@@ -325,7 +327,8 @@ proof fn other_shows_way(
   other: [Minute],
 ) {
   require is_lifted(legs, crew, ready, lifted, first, start) and fits_in_list(other)
-  require is_safe_so_far(legs, crew, ready, other) and keeps_limits(legs, crew, other, lifted.size)
+  require is_safe_so_far(legs, crew, ready, other)
+    and keeps_limits(legs, crew, ready, other, lifted.size)
 
   claim every index in 0..first { lifted[index] <= other[index] }
   claim is_way(legs[first..lifted.size], crew, start.since, start.worked, other[first..lifted.size])
@@ -349,7 +352,8 @@ proof fn no_way_is_final(
   claim not can_sail(legs, crew, ready, lifted.size, lifted.size)
 
   prove every other: List<Minute> {
-    if is_safe_so_far(legs, crew, ready, other) and keeps_limits(legs, crew, other, lifted.size) {
+    if is_safe_so_far(legs, crew, ready, other)
+        and keeps_limits(legs, crew, ready, other, lifted.size) {
       false
     }
   } by {
@@ -374,7 +378,7 @@ proof fn held_back_stays_ahead(
   claim is_ahead(legs, crew, ready, lifted[..first] + way, end)
 
   prove every other: List<Minute> {
-    if is_safe_so_far(legs, crew, ready, other) and keeps_limits(legs, crew, other, end) {
+    if is_safe_so_far(legs, crew, ready, other) and keeps_limits(legs, crew, ready, other, end) {
       every index in 0..end { (lifted[..first] + way)[index] <= other[index] }
     }
   } by {
@@ -437,13 +441,8 @@ pub proof fn start_only_matters_first(
   require legs.size > 0 and is_safe_schedule(legs, crew, ready, departures)
 
   claim ready <= departures[0]
-  claim if other_ready <= departures[0] { is_safe_schedule(legs, crew, other_ready, departures) }
-}
-
-proof fn ahead_from_own_start(legs: [Leg], crew: Crew, ready: Int, departures: [Int]) {
-  require legs.size > 0 and is_safe_schedule(legs, crew, ready, departures)
-
-  claim if is_never_behind(legs, crew, ready, departures) {
-    is_never_behind(legs, crew, departures[0], departures)
+  claim if other_ready <= departures[0]
+      and safety.is_allowed_stay(legs[0].from, crew, other_ready, departures[0]) {
+    is_safe_schedule(legs, crew, other_ready, departures)
   }
 }

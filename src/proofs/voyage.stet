@@ -3,16 +3,18 @@ part of voyage
 
 spec fn are_legs_of(legs: [Leg], route: Route, barge: Length) -> Bool {
   legs.size > 0
+    and legs[0].from == route.from
     and places_along(legs)
       == route.via.filter(place => is_of_use(place, barge)) + [Place.mooring(route.to)]
 }
 
-proof fn voyages_have_schedules(route: Route, barge: Length, crew: Crew, legs: [Leg]) {
+proof fn voyages_have_schedules(route: Route, barge: Length, crew: Crew, legs: [Leg], ready: Int) {
   require are_legs_of(legs, route, barge)
 
   claim every other: Voyage {
-    if is_safe_voyage(other, route, barge, crew) {
+    if is_safe_voyage(other, route, barge, crew, ready) {
       timetable.has_safe_schedule(legs, crew, other.timetable, other.departure, other.arrival)
+        and is_safe_schedule(legs, crew, ready, schedule_of(other.timetable, other.departure))
     }
   } by {
     timetable.safe_timetable_has_schedule(
@@ -26,14 +28,15 @@ proof fn no_voyage_is_ahead(
   barge: Length,
   crew: Crew,
   legs: [Leg],
+  ready: Int,
   start: Int,
   departures: [Int],
 ) {
   require are_legs_of(legs, route, barge)
-    and schedule.is_never_behind(legs, crew, start, departures)
+    and schedule.is_never_behind(legs, crew, ready, start, departures)
 
   claim every other: Voyage {
-    if is_safe_voyage(other, route, barge, crew) and start <= other.departure {
+    if is_safe_voyage(other, route, barge, crew, ready) and start <= other.departure {
       is_no_later(departures, schedule_of(other.timetable, other.departure))
         and arrival_by(legs, departures) <= other.arrival
     }
@@ -44,6 +47,7 @@ proof fn no_voyage_is_ahead(
     schedule_is_not_ahead(
       legs,
       crew,
+      ready,
       start,
       departures,
       other.departure,
@@ -55,13 +59,15 @@ proof fn no_voyage_is_ahead(
 proof fn schedule_is_not_ahead(
   legs: [Leg],
   crew: Crew,
+  ready: Int,
   start: Int,
   departures: [Int],
   other_start: Int,
   other: [Minute],
 ) {
-  require legs.size > 0 and schedule.is_never_behind(legs, crew, start, departures)
+  require legs.size > 0 and schedule.is_never_behind(legs, crew, ready, start, departures)
   require is_safe_schedule(legs, crew, other_start, other) and start <= other_start
+  require ready <= other_start and is_allowed_stay(legs[0].from, crew, ready, other[0])
 
   // `is_never_behind` only speaks of schedules that fit in a List.
   require legs.size <= 1 << 48
@@ -83,7 +89,7 @@ proof fn no_voyage_starts_later(
     and schedule.misses_deadline_from(legs, crew, ready, start + 1, deadline)
 
   claim every other: Voyage {
-    if is_safe_voyage(other, route, barge, crew) and ready <= other.departure {
+    if is_safe_voyage(other, route, barge, crew, ready) {
       other.departure <= start or other.arrival > deadline
     }
   } by {

@@ -128,7 +128,9 @@ proof fn finishing_is_setting_out(legs: [Leg], crew: Crew, minute: Int) {
   claim can_finish(legs, crew, minute, 0) == can_set_out(legs, crew, minute)
 
   prove every times: List<Minute> {
-    is_way(legs, crew, minute, 0, times) == is_safe_schedule(legs, crew, minute, times)
+    if times.size > 0 and times[0] == minute {
+      is_way(legs, crew, minute, 0, times) == is_safe_schedule(legs, crew, minute, times)
+    }
   } by {
     schedule.way_is_schedule(legs, crew, minute, times)
   }
