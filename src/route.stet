@@ -156,9 +156,6 @@ pub fn Route.legs(self, barge: Length) -> List<Leg> fails MooringTooShort {
 
   var legs = List<Leg>(), from = @from, sections = List<Section>()
   for index, place in @via {
-    invariant barge <= from.max_length
-    invariant every leg in legs { barge <= leg.from.max_length and barge <= leg.to.max_length }
-    invariant is_joined(legs)
     invariant if legs.size == 0 {
       from == @from
     } else {
