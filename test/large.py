@@ -104,3 +104,19 @@ pair = landed(2, overnight=False) + [{"type": "mooring", "name": "M", "max_lengt
 lines = run("plan", (pair * 20_000)[:-1])
 assert lines[0] == f"Earliest arrival: {at(4_999, 14, 20)}", lines[0]
 assert len(run("windows", (pair * 20_000)[:-1], "--days", "7")) == 40_000 * 8
+
+# Planning again on 40,000 legs, from the second mooring and from the last but one.
+here = {"type": "mooring", "name": "Here", "max_length": 40}
+long_route = landed(40_000)
+lines = run("plan", [lock([{"from": at(0)}]), here] + long_route, "--from", "Here")
+assert lines[0] == f"Earliest arrival: {at(4_999, 14, 20)}", lines[0]
+assert lines[1] == f"Latest departure with that arrival: {at(0, 11)}", lines[1]
+lines = run("windows", long_route + [here, lock()], "--from", "Here")
+assert lines == ["Here to Quay (20 min)", f"  {at(0, 7)} to {at(0, 18, 40)}"], lines
+
+# And from a landing at the start of a stretch of 1,000 locks, whose limit cuts short the wait.
+stretch = [lock(), {**here, "max_stay": 480}] + landed(1_000, max_stay=1440)
+lines = run("plan", stretch, "--from", "Here")
+assert lines[0] == f"Earliest arrival: {at(124, 14, 20)}", lines[0]
+assert lines[1] == f"Latest departure with that arrival: {at(0, 8)}", lines[1]
+assert len(run("windows", stretch, "--days", "7", "--from", "Here")) == 1_000 * 8
