@@ -40,6 +40,7 @@ Grain Basin to Old Harbour (195 min)
 | `--length METRES` | The barge's length |
 | `--limit MINUTES` | The most that the crew sails and locks in a day |
 | `--ready TIME` | When the barge can leave |
+| `--from NAME` | The mooring where the barge is at `--ready`, if it isn't the route's first |
 | `--day HOURS` | The crew's day, 06:00-22:00 by default and at most 18 hours. The barge is moored outside it |
 | `--worked MINUTES` | What the crew has already sailed and locked in the crew's day in which `--ready` falls, from 0 (the default) to 1440 |
 | `--leave-late` | With `plan`, shows the timetable for the latest departure |
@@ -48,7 +49,6 @@ Grain Basin to Old Harbour (195 min)
 It exits with 1 if there's no safe voyage from `--ready` on, 2 for bad input and 3 if its output was
 lost.
 
-- When you plan again on the way, give `--worked`, or the crew is taken to be fresh.
 - A window gets you to the next free mooring, if you wait in the right places on the way. Each leg's
   windows leave out the work on earlier legs and the limits of the mooring that you're leaving, so
   following one window after another can break either.
@@ -56,6 +56,37 @@ lost.
   and bridges may still be open all day.
 - Routes have no time zone, so a change of the clocks isn't allowed for. If they change during a
   voyage, plan again.
+
+### Planning again on the way
+
+Keep the route file as it is, and say where you are with `--from`. Give `--worked` too, or the crew
+is taken to be fresh.
+
+```
+$ tmp/main plan examples/canal.json --length 38.5 --limit 480 --ready 2027-05-03T10:30 \
+    --worked 50 --from 'Mill Wharf'
+Earliest arrival: 2027-05-04 11:15
+Latest departure with that arrival: 2027-05-03 13:25
+
+2027-05-03 13:15  leave Mill Wharf
+2027-05-03 13:25  pass Mill Lock (25 min)
+2027-05-03 16:30  pass Station Bridge (5 min)
+2027-05-03 18:25  rest overnight at Grain Basin until 2027-05-04 08:00
+2027-05-04 10:30  pass Harbour Lock (30 min)
+2027-05-04 11:15  arrive at Old Harbour
+
+450 sailing + 55 locking + 815 waiting = 1320 min
+```
+
+`windows` lists only the legs from there on. The places behind you play no part, though the whole
+file has to be valid.
+
+- The name must match a mooring's exactly. It's bad input if no mooring has it, if more than one
+  does, or if it's the last mooring's. Your barge has to fit there.
+- If the mooring has [limits](#a-moorings-limits), `plan` keeps them until you leave, and says so if
+  it can't. Your stay is counted from `--ready`, so allow for any time that you've already spent at
+  a mooring with a `max_stay`.
+- `windows` leaves out those limits, so ask `plan` whether you may wait for a window.
 
 ## A route
 
@@ -85,9 +116,10 @@ included. The barge may always sail straight past. `from` and `to` can't have th
 | `"max_stay": 1440` | The longest stay, from 1 to 525600 minutes |
 | `"closures": […]` | No stay may overlap one. They're written as for a reach |
 
-A mooring with any such limit is *limited*, and any other is *free*. A *stretch* is the legs from one
-free mooring to the next. A plan may end a day early, or hold back for days, to keep the limits
-further on. If they're all that keeps the barge from getting through a stretch, `plan` says so:
+A mooring with any such limit is *limited*, and any other is *free*. A *stretch* is the legs from
+the barge's start, or a free mooring, to the next free one. A plan may end a day early, or hold back
+for days, to keep the limits further on. If they're all that keeps the barge from getting through a
+stretch, `plan` says so:
 
 ```
 barge: Village Wharf to Bottom Quay can't be sailed within the mooring limits at Bridge Landing
@@ -115,8 +147,11 @@ another. `MooringLimits { stretch }` has the legs of a stretch that only its lim
 For the windows, pass `route.legs(length)` to `barge.route_windows`. `barge.departure_windows` takes
 one leg, and panics if that ends at a limited mooring, since its windows then depend on later legs.
 
-A `Route` can't be made with a limited mooring at either end, and trying to is a panic too. Check one
-with `mooring.is_free()`.
+To plan again on the way, use `route.starting_at("Mill Wharf")` in place of the route, for a plan or
+for windows. It fails with a `BadStart`, which is `unknown`, `ambiguous` or `last` and holds the name.
+
+A `Route` may start at a limited mooring, but can't be made to end at one, and trying to is a panic.
+Check one with `mooring.is_free()`.
 
 If the crew has already worked that day, give it `worked: Worked { minutes: 360, as_of: ready }`.
 
@@ -132,7 +167,7 @@ and src/safety.stet.
 - Both of a plan's voyages pass the whole route in order, and start, stop and end only at moorings
   that fit the barge.
 - No stop is a night where that's barred, is longer than its mooring allows, or has a minute when
-  that mooring is closed.
+  that mooring is closed. Nor is the wait where the barge starts, from when it's ready.
 - Each lock and bridge is open for the whole of its passage, and no passage meets a closure.
 - The barge is under way only in the crew's day, and for no more than the limit in any one, counting
   what the crew had already worked.
@@ -154,11 +189,15 @@ and src/safety.stet.
 - In the period that's asked for, a minute is in a departure window exactly if the crew can leave
   then and safely reach the end of that leg's stretch, having done no work but what it had already
   worked. The windows are in order, with a gap between each and the next.
+- `starting_at` gives the named mooring and all that's ahead of it unchanged, and nothing that's
+  behind. For the first mooring, that's the same route. It fails exactly if no mooring has the name,
+  more than one has, or the last has, and the reason that it gives is true.
 - Planning and listing windows never run forever.
 
 Of the command, it's proved that it only asks the library for a plan or for windows with the
 skipper's length, limit, day, minutes worked, ready time and number of days. That takes the reading
-of times and hours as right. Which route it passes, and what it does with the answer, are only tested.
+of times and hours as right. Which route it passes, including that it starts at `--from`, and what it
+does with the answer, are only tested.
 
 ## What's only tested
 
@@ -178,7 +217,8 @@ of times and hours as right. Which route it passes, and what it does with the an
 
 The library's answers and both commands' output, with the reason for a refusal, are also compared
 with a minute-by-minute model on random routes, which have 18-hour days, minutes already worked,
-closures with no end, limited moorings, legs of a minute and moorings side by side among them.
+closures with no end, limited moorings, legs of a minute, moorings side by side and starts part of
+the way along among them.
 
 Overflow is checked at run time, and needs a time far outside the years 0 to 9999 that the command
 accepts.
