@@ -148,7 +148,7 @@ For the windows, pass `route.legs(length)` to `barge.route_windows`. `barge.depa
 one leg, and panics if that ends at a limited mooring, since its windows then depend on later legs.
 
 To plan again on the way, use `route.starting_at("Mill Wharf")` in place of the route, for a plan or
-for windows. It fails with a `BadStart`, which is `unknown`, `ambiguous` or `last` and holds the name.
+for windows. If it fails, its `BadStart` is `unknown`, `ambiguous` or `last`, and holds the name.
 
 A `Route` may start at a limited mooring, but can't be made to end at one, and trying to is a panic.
 Check one with `mooring.is_free()`.
