@@ -160,44 +160,55 @@ come from a user with `CrewDay.of(period)`, which is none if they're too long.
 
 ## What's proved
 
-These hold for every route, whenever the library returns an answer or a refusal. A voyage is safe if
-it keeps the first four. `voyage.is_safe_voyage` says so exactly, in the terms of src/timetable.stet
-and src/safety.stet.
+These hold for every route, whenever the library returns an answer or a refusal.
 
-- Both of a plan's voyages pass the whole route in order, and start, stop and end only at moorings
-  that fit the barge.
-- No stop is a night where that's barred, is longer than its mooring allows, or has a minute when
-  that mooring is closed. Nor is the wait where the barge starts, from when it's ready.
+Both of a plan's voyages are *safe*, which means:
+
+- The barge leaves no sooner than it's ready, and passes the whole route in order. It starts, stops
+  and ends only at moorings that fit it.
+- It never spends a night where that's barred, overstays a mooring, or lies at one that's closed.
+  That includes its wait at the start.
 - Each lock and bridge is open for the whole of its passage, and no passage meets a closure.
 - The barge is under way only in the crew's day, and for no more than the limit in any one, counting
   what the crew had already worked.
-- Between one day's work and the next on a voyage, the barge lies at a mooring for at least six hours.
-- Neither voyage leaves before the barge is ready, and no safe voyage from then on arrives sooner.
+
+`voyage.is_safe_voyage` says so exactly, in the terms of src/timetable.stet and src/safety.stet.
+These are proved too:
+
+- Once the barge has cast off, it lies at a mooring for at least six hours between one day's work
+  and the next.
+- No safe voyage arrives sooner.
 - The voyage with the latest departure has the same arrival, and no safe one that leaves later does.
-- Each of the two leaves every mooring as soon as it safely can. No safe voyage leaves one sooner,
-  counting from when the barge is ready, or for the second, from the latest departure.
-- A plan is refused only if there's no safe voyage from when the barge is ready. The failure names an
-  end of the route that's too short, or is about the first stretch that the barge can't get through,
-  however soon it gets there. It names that stretch if lifting its limits would get the barge
-  through, and otherwise the first leg that can't be sailed with them lifted.
+- Each voyage leaves every mooring as soon as it safely can. The one with the latest departure does
+  so from that departure on.
+- A plan is refused only if there's no safe voyage from when the barge is ready.
+- A refusal names an end of the route that's too short, or is about the first stretch that the barge
+  can't get through. If only its moorings' limits are in the way, it names the stretch. Otherwise it
+  names the first leg there that can't be sailed even without them.
 - If that leg could be sailed without its closures, it has a place that's closed for good, and
   `closed_places_to_blame` gives every such place on the leg. If it couldn't, that gives none.
 - The list of stops has every wait after the barge casts off. An overnight stop takes in the whole of
   a crew's night, and any other stop none of it.
 - Sailing is the minutes on reaches and at bridges, locking those in locks and waiting those at
   moorings. They add up to the time from departure to arrival.
-- In the period that's asked for, a minute is in a departure window exactly if the crew can leave
-  then and safely reach the end of that leg's stretch, having done no work but what it had already
-  worked. The windows are in order, with a gap between each and the next.
+- A leg's windows have exactly the minutes, in the period that's asked for, at which the barge can
+  leave and safely reach the end of that leg's stretch. They're in order, with gaps between them.
 - `starting_at` gives the named mooring and all that's ahead of it unchanged, and nothing that's
   behind. For the first mooring, that's the same route. It fails exactly if no mooring has the name,
   more than one has, or the last has, and the reason that it gives is true.
 - Planning and listing windows never run forever.
 
-Of the command, it's proved that it only asks the library for a plan or for windows with the
-skipper's length, limit, day, minutes worked, ready time and number of days. That takes the reading
-of times and hours as right. Which route it passes, including that it starts at `--from`, and what it
-does with the answer, are only tested.
+Two things are left out, so check them yourself:
+
+- **What happened before you were ready,** but for the minutes worked that you give. A stay that
+  began earlier can run past a mooring's limit, and a crew that stopped late can get less than six
+  hours' rest before it casts off.
+- **Getting to a window and waiting for it.** A window doesn't count the work on earlier legs, or
+  check that you may lie at its mooring until then.
+
+The command is proved to pass the library your length, limit, day, minutes worked, ready time and
+number of days, provided that it reads them rightly. Which route it passes, including that it starts
+at `--from`, and what it does with the answer, are only tested.
 
 ## What's only tested
 
@@ -212,8 +223,8 @@ does with the answer, are only tested.
 - That it ends soon with limits. A stretch of 1,000 locks with a landing each takes about a tenth of
   a second. The time for `windows` grows with the square of one stretch, and 10,000 took 5 seconds.
   While a mooring's dated closure lasts, a stretch that can't be sailed is tried a day at a time.
-  Closing one landing until 9999 took half a second, and closing all 1,000 took 6, so leave out
-  `until` instead.
+  Closing one quay until 9999 made a plan for 60 locks take 100 seconds, so leave out `until`
+  instead. [REVIEWS.md](REVIEWS.md) has that route.
 
 The library's answers and both commands' output, with the reason for a refusal, are also compared
 with a minute-by-minute model on random routes, which have 18-hour days, minutes already worked,
