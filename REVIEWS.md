@@ -1,5 +1,79 @@
 # Reviews
 
+## 2027-01-07, second review, at 15a0a38
+
+One new bug, of speed. No wrong answer or panic was found. The code hasn't changed since the first
+review, so its bug and its questions are still open.
+
+### Bug: a plan for 1,000 locks takes up to a minute if a pontoon between two bridges is to close
+
+The route has 1,000 locks with a landing each, and ends at two bridges that open for five minutes in
+every ten. The pontoon between the bridges closes until further notice, the night after the barge
+has gone by. Unlike the first review's route, it has no dated closure. This Python prints it:
+
+```python
+import json
+def mooring(name, **limits): return {"type": "mooring", "name": name, "max_length": 40, **limits}
+def reach(minutes): return {"type": "reach", "minutes": minutes}
+def clock(minute): return f"{minute // 60:02}:{minute % 60:02}"
+hours = [f"{clock(m)}-{clock(m + 5)}" for m in range(0, 1440, 10)]
+lock = {"type": "lock", "name": "Lock", "minutes": 20, "hours": ["07:00-19:00"]}
+bridge = {"type": "bridge", "name": "Bridge", "minutes": 5, "hours": hours}
+pontoon = mooring("Pontoon", closures=[{"from": "2027-09-06T00:00"}])
+via = [reach(40), lock, mooring("Landing", max_stay=1440)] * 1000
+via += [reach(2), bridge, pontoon, reach(2), bridge]
+print(json.dumps({"from": {"name": "A", "max_length": 40}, "via": via,
+                  "to": {"name": "Z", "max_length": 40}}))
+```
+
+```
+tmp/main plan route.json --length 38 --limit 480 --ready 2027-05-03T07:00
+```
+
+- **Right:** an answer in about a second at most, as the ticket on moorings' limits asks for 1,000
+  locks with a landing each. README.md says about a tenth of a second, and its advice to leave out
+  `until` is followed here. With `"overnight": false` in place of the pontoon's closure, `plan`
+  prints the same voyage in 0.01 s.
+- **Seen:** `plan` prints nothing for 50 s, and then that voyage. `windows` takes 6 s, and so does
+  the refusal if the pontoon is closed already.
+- Bridges that open only from 06:00 to 22:00 suffer too: `plan` took 13 s if they open every quarter
+  of an hour, and 3 s if every half hour. With 100 locks and the ten-minute bridges, and the pontoon
+  closing on 2027-05-16, it took 3 s.
+- A milder case needs no closure at all. Take the 1,000 locks alone, and give each `"minutes": 5`
+  and the bridges' hours. `plan` takes 0.1 s, but `windows` takes 3 s, or 17 s with `--days 30`.
+
+### For the owner to decide
+
+These follow on from the first review's five. Both have a barge of 38 m and a limit of 480, and are
+ready at 07:00 on 2027-05-03.
+
+6. **The library lists windows that strand a barge, if it's given only some of the legs.** The route
+   is a reach of 60 minutes, mooring W with `"overnight": false`, and a lock of 20 minutes that's
+   open 09:00-17:00. Given both legs, `route_windows` ends the first one's window at 15:40. Given
+   `legs[..1]`, it runs on to 21:00 with no warning, which means a night at W. README.md says to pass
+   all the legs, but `departure_windows` panics for that same leg. Should `route_windows` too?
+7. **A closure that's long over can take away every window to a good mooring.** The route is a reach
+   of 60 minutes, mooring W, and a lock that's closed until further notice. `windows` lists 07:00 to
+   21:00 for the leg to W. If the file still has a closure of W for one day in 2020, it says "no safe
+   departure", though the barge could lie there as long as it likes. The ticket does say "any
+   closure". Should one that ended before `--ready` be left out?
+
+### What was tried
+
+- 4,000 random locks against a new minute-by-minute reading of their hours and closures, with lists
+  and ranges of days, hours past midnight, and dates in the years 1 to 9999. Every window agreed.
+- 10,000 random routes timed to the minute, of which 8,400 had a plan. Planning again with `--from`
+  and `--worked` at each mooring of both timetables gave the same arrival, and each departure from
+  one was in a window. Being ready at the latest departure kept the arrival, and a minute later
+  didn't. Doubling and shuffling hours and closures, and adding short moorings, changed nothing.
+- Over 4,000 timed routes of up to 1,000 locks, with frequent openings, tides, weekly works, winter
+  stoppages and moorings that close for good. About one in 90 took over 2 s, and the worst took 44 s.
+- Refusals that name 5,000 landings or 400 closed locks, which aren't cut short.
+- Files with a byte-order mark or in UTF-16, numbers with exponents or too many digits, and names
+  with joiners, direction marks or line separators. Each was read rightly or refused with exit code
+  2. An option that's given twice takes its last value.
+- `--days 2900000`, and windows that run past the year 9999.
+
 ## 2027-01-07, at dcf50d0
 
 One bug, of speed. No wrong answer or panic was found.
