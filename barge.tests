@@ -69,3 +69,12 @@ test "a caller can plan again from part of the way along" {
     ]
   expect waterway.starting_at("Mill Lock") fails BadStart.unknown("Mill Lock")
 }
+
+test "a caller is only offered the windows that the barge may wait for" {
+  var leg = parse_route(canal).legs(38.5)[0]
+  leg.from.max_stay = 90
+  morning = Span { from: at("07:00"), until: at("12:00") }
+  allowed = Span { from: at("07:00"), until: at("08:31") }
+  expect route_windows([leg], eight_hours, morning) == [[allowed]]
+  expect departure_windows(leg, eight_hours, morning) == [allowed]
+}

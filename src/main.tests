@@ -651,15 +651,64 @@ test "the places behind the barge play no part, but have to be valid" with scena
   })
 }
 
-test "a plan from a landing doesn't spend the night there, though its windows are as ever"
-    with scenarios {
+test "a plan from a landing doesn't spend the night there, and nor does a window" with scenarios {
   options = "--ready 2027-05-03T16:41 --from 'Lock Landing'"
   barred = "Lock Landing to Bottom Quay can't be sailed within the mooring limits at Lock Landing"
-  listed = "Lock Landing to Bottom Quay (60 min)\n  2027-05-04 09:00 to 2027-05-04 16:40\n"
+  listed = "Lock Landing to Bottom Quay (60 min)\n  no safe departure\n"
   with_canal(() => {
     expect on_route(past_village, "plan", options.replace("16:41", "16:40")).exit_code == 0
     expect on_route(past_village, "plan", options) == refusal(1, barred)
     expect on_route(past_village, "windows", options) == CommandResult { stdout: listed }
+  })
+}
+
+// W has the limits that are given, and the places in `beyond` come after the lock.
+fn past_w(limits: Str, beyond: Str = "") -> Text {
+  `
+    {"from": {"name": "A", "max_length": 40},
+     "via": [{"type": "reach", "minutes": 50},
+             {"type": "mooring", "name": "W", "max_length": 40, LIMITS},
+             {"type": "reach", "minutes": 10},
+             {"type": "lock", "name": "Lock", "minutes": 20, "hours": ["09:00-17:00"]} BEYOND],
+     "to": {"name": "Z", "max_length": 40}}
+    `
+    .replace("LIMITS", limits)
+    .replace("BEYOND", beyond)
+}
+
+test "no window needs a barred night where the barge is" with scenarios {
+  with_canal(() => {
+    expect on_route(past_w(`"overnight": false`), "windows", "--ready 2027-05-03T17:00 --from W")
+      == CommandResult { stdout: "W to Z (30 min)\n  no safe departure\n" }
+  })
+}
+
+test "the longest stay cuts short the first leg's windows, and no later leg's" with scenarios {
+  expected = """
+    W to Landing (30 min)
+      2027-05-03 08:50 to 2027-05-03 09:30
+    Landing to Z (40 min)
+      2027-05-03 07:30 to 2027-05-03 21:20
+      2027-05-04 06:00 to 2027-05-04 21:20
+      2027-05-05 06:00 to 2027-05-05 07:29
+
+    """
+  beyond = `
+    , {"type": "mooring", "name": "Landing", "max_length": 40, "overnight": false, "max_stay": 30},
+    {"type": "reach", "minutes": 40}
+    `
+  source = past_w(`"max_stay": 120`, beyond)
+  with_canal(() => {
+    expect on_route(source, "windows", "--ready 2027-05-03T07:30 --from W --days 2")
+      == CommandResult { stdout: expected }
+  })
+}
+
+test "the only window from a closed mooring is to leave at once" with scenarios {
+  source = past_w(`"closures": [{"from": "2027-05-03T09:00", "until": "2027-05-03T12:00"}]`)
+  with_canal(() => {
+    expect on_route(source, "windows", "--ready 2027-05-03T10:00 --from W")
+      == CommandResult { stdout: "W to Z (30 min)\n  2027-05-03 10:00 to 2027-05-03 10:00\n" }
   })
 }
 
