@@ -219,7 +219,7 @@ pub fn World.prompt_legs(self, start: Int) -> List<(Int, Int)> {
 }
 
 // Returns, for each leg, the runs of minutes in `period` at which the barge can leave and get to
-// the end of that leg's stretch.
+// the end of that leg's stretch. It also has to lie where it is until the first leg's.
 pub fn World.windows(self, period: Span) -> List<List<Span>> {
   var listed = List<List<Span>>()
   while listed.size < @berths().size - 1 {
@@ -233,6 +233,12 @@ pub fn World.windows(self, period: Span) -> List<List<Span>> {
     for needed in @work_needed(stretch, period.from, horizon) {
       var windows = List<Span>()
       for minute in period.from..period.until {
+        if listed.is_empty()
+            and minute > @ready
+            and not @may_lie(@here, minute - 1, minute - @ready) {
+          break
+        }
+
         work = needed[minute - period.from] else continue
         if @worked_before(minute) + work > @limit { continue }
         if windows.last()?.until == minute {

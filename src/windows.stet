@@ -25,12 +25,26 @@ pub spec fn can_set_out(legs: [Leg], crew: Crew, minute: Int) -> Bool {
   }
 }
 
-// With a gap between each window and the next, only one list covers those minutes.
-pub spec fn are_the_windows(windows: [Span], legs: [Leg], crew: Crew, period: Span) -> Bool {
+// With a gap between each window and the next, only one list covers the same minutes.
+pub spec fn are_spaced_within(windows: [Span], period: Span) -> Bool {
   (every window in windows { period.from <= window.from and window.until <= period.until })
-    and (every index in 1..windows.size { windows[index - 1].until < windows[index].from })
+    and every index in 1..windows.size { windows[index - 1].until < windows[index].from }
+}
+
+pub spec fn are_the_windows(windows: [Span], legs: [Leg], crew: Crew, period: Span) -> Bool {
+  are_spaced_within(windows, period) and every minute in period.from..period.until {
+    covers(windows, minute) == can_set_out(legs, crew, minute)
+  }
+}
+
+// These are for a barge that's at the first mooring from the start of the period, so it has to be
+// allowed to stay there until it leaves, just as in a plan.
+pub spec fn are_the_first_windows(windows: [Span], legs: [Leg], crew: Crew, period: Span) -> Bool {
+  legs.size > 0
+    and are_spaced_within(windows, period)
     and every minute in period.from..period.until {
-      covers(windows, minute) == can_set_out(legs, crew, minute)
+      may_wait = is_allowed_stay(legs[0].from, crew, period.from, minute)
+      covers(windows, minute) == (may_wait and can_set_out(legs, crew, minute))
     }
 }
 
@@ -39,7 +53,12 @@ pub spec fn are_the_windows(windows: [Span], legs: [Leg], crew: Crew, period: Sp
 pub fn route_windows(legs: [Leg], crew: Crew, period: Span) -> List<List<Span>> {
   claim terminates
   claim result.size == legs.size and every index, windows in result {
-    are_the_windows(windows, legs[index..stretch_end(legs, index)], crew, period)
+    ahead = legs[index..stretch_end(legs, index)]
+    if index == 0 {
+      are_the_first_windows(windows, ahead, crew, period)
+    } else {
+      are_the_windows(windows, ahead, crew, period)
+    }
   }
 
   var listed = List<List<Span>>(), first = 0
