@@ -5,9 +5,8 @@
   keeps that mooring's limits until the barge leaves. It isn't told when the barge tied up, so it
   counts the stay from `--ready`. A skipper who was there earlier can still overstay a `max_stay`.
   Should there be an option for when the barge arrived?
-- Should `windows` keep those limits too? It doesn't, since the ticket only has it list fewer legs,
-  and a window has never depended on the mooring that's being left. So it may list a minute that the
-  barge isn't allowed to wait for.
+- Is the one leg that the library's `departure_windows` takes a first leg? It's taken to be, so that
+  it never offers a wait that's barred. For a later leg's windows, use `route_windows`.
 
 ## Rules that must always hold
 1. I only ever wait or spend the night at a mooring that's long enough for my barge.
@@ -19,7 +18,7 @@
    I'm ready.
 6. If I leave at the latest departure I arrive at the same time, and if I leave any later I don't.
 7. If my crew has only done the work that I gave, every minute of a departure window can take me
-   safely to a free mooring, and no such minute is left out.
+   safely to a free mooring, and on the first leg I may wait for it. No such minute is left out.
 8. Between one day's work and the next, my crew rests at a mooring for at least six hours.
 9. I never spend a night where that's barred, overstay a mooring, or lie at one that's closed.
 10. Nothing that's behind me delays my voyage or bars it.
@@ -67,8 +66,9 @@
 - Of the voyages with the earliest arrival, the one shown leaves each mooring as soon as any of them
   does. The one for the latest departure does the same after its start.
 - A minute is in a leg's window if the crew can leave then and reach the end of that leg's stretch,
-  however long after the listed days. The later legs count toward its limit, and the limits of the
-  mooring that it's leaving play no part.
+  however long after the listed days. The later legs count toward its limit. The limits of the
+  mooring that it's leaving only count on the first listed leg, for the stay from `--ready`.
+- In the library, the barge is ready at the start of the period that windows are asked for.
 - An unbroken run of safe departures is one window.
 - A window's first and last minutes are both safe departures. `windows` exits with 0 even if a leg
   has none.

@@ -49,9 +49,10 @@ Grain Basin to Old Harbour (195 min)
 It exits with 1 if there's no safe voyage from `--ready` on, 2 for bad input and 3 if its output was
 lost.
 
-- A window gets you to the next free mooring, if you wait in the right places on the way. Each leg's
-  windows leave out the work on earlier legs and the limits of the mooring that you're leaving, so
-  following one window after another can break either.
+- A window gets you to the next free mooring, if you wait in the right places on the way. You may
+  wait where you are for any of the first leg's. Those of later legs leave out the work on earlier
+  legs and the limits of the mooring that you're leaving, so following one window after another can
+  break either.
 - A night's rest is at least six hours, so sailing round the clock in shifts isn't planned. Locks
   and bridges may still be open all day.
 - Routes have no time zone, so a change of the clocks isn't allowed for. If they change during a
@@ -86,7 +87,7 @@ file has to be valid.
 - If the mooring has [limits](#a-moorings-limits), `plan` keeps them until you leave, and says so if
   it can't. Your stay is counted from `--ready`, so allow for any time that you've already spent at
   a mooring with a `max_stay`.
-- `windows` leaves out those limits, so ask `plan` whether you may wait for a window.
+- `windows` judges that stay in the same way, and lists only the minutes that you may wait for.
 
 ## A route
 
@@ -144,8 +145,9 @@ If `plan` fails with `Impassable { leg }`, `barge.closed_places_to_blame(leg, cr
 that are closed until further notice, each with its `closed_from`, or nothing if the reason is
 another. `MooringLimits { stretch }` has the legs of a stretch that only its limits bar.
 
-For the windows, pass `route.legs(length)` to `barge.route_windows`. `barge.departure_windows` takes
-one leg, and panics if that ends at a limited mooring, since its windows then depend on later legs.
+For the windows, pass `route.legs(length)` to `barge.route_windows`, with a period that starts when
+the barge is ready at the first leg's mooring. `barge.departure_windows` does the same for one leg,
+and panics if that ends at a limited mooring, since its windows then depend on later legs.
 
 To plan again on the way, use `route.starting_at("Mill Wharf")` in place of the route, for a plan or
 for windows. If it fails, its `BadStart` is `unknown`, `ambiguous` or `last`, and holds the name.
@@ -192,7 +194,8 @@ These are proved too:
 - Sailing is the minutes on reaches and at bridges, locking those in locks and waiting those at
   moorings. They add up to the time from departure to arrival.
 - A leg's windows have exactly the minutes, in the period that's asked for, at which the barge can
-  leave and safely reach the end of that leg's stretch. They're in order, with gaps between them.
+  leave and safely reach the end of that leg's stretch. On the first leg, it must also be allowed to
+  stay where it is until then. They're in order, with gaps between them.
 - `starting_at` gives the named mooring and all that's ahead of it unchanged, and nothing that's
   behind. For the first mooring, that's the same route. It fails exactly if no mooring has the name,
   more than one has, or the last has, and the reason that it gives is true.
@@ -203,8 +206,8 @@ Two things are left out, so check them yourself:
 - **What happened before you were ready,** but for the minutes worked that you give. A stay that
   began earlier can run past a mooring's limit, and a crew that stopped late can get less than six
   hours' rest before it casts off.
-- **Getting to a window and waiting for it.** A window doesn't count the work on earlier legs, or
-  check that you may lie at its mooring until then.
+- **Getting to a later leg's window and waiting for it.** It doesn't count the work on earlier legs,
+  or check that you may lie at its mooring until then.
 
 The command is proved to pass the library your length, limit, day, minutes worked, ready time and
 number of days, provided that it reads them rightly. Which route it passes, including that it starts

@@ -92,7 +92,9 @@ pub fn closed_places_to_blame(leg: Leg, crew: Crew) -> List<Section> {
 }
 
 // Lists, for each of `route.legs(length)`, the departures during `period` from which the barge can
-// safely reach a free mooring, for a crew that has done no work on the day but its `worked`.
+// safely reach a free mooring, for a crew that has done no work on the day but its `worked`. The
+// barge is ready at the start of the period, and the first leg's are only those that it may wait
+// for.
 pub fn route_windows(legs: [Leg], crew: Crew, period: Span) -> List<List<Span>> {
   claim terminates
   claim windows.route_windows(legs, crew, period) returned result

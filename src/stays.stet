@@ -22,6 +22,23 @@ pub fn first_arrival(mooring: Mooring, crew: Crew, from: Minute, departure: Minu
   first
 }
 
+// Returns the last time up to `until` at which a barge that's there from `arrival` may leave.
+pub fn last_departure(mooring: Mooring, crew: Crew, arrival: Minute, until: Minute) -> Minute {
+  claim every departure in arrival..=until {
+    is_allowed_stay(mooring, crew, arrival, departure) == (departure <= result)
+  }
+
+  var last = until
+  if not mooring.overnight { last = min(last, crew.next_morning(arrival) - 1) }
+  if mooring.max_stay is some(longest) { last = min(last, arrival + longest) }
+  if mooring.closed_from is some(closes) { last = min(last, max(closes, arrival)) }
+  for closure in mooring.closures {
+    if arrival < closure.until { last = min(last, max(closure.from, arrival)) }
+  }
+
+  last
+}
+
 // A barge that's at the mooring at `from` may lie there until `departure`.
 pub fn is_allowed(mooring: Mooring, crew: Crew, from: Minute, departure: Minute) -> Bool {
   claim result == is_allowed_stay(mooring, crew, from, departure)

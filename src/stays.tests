@@ -36,3 +36,17 @@ test "the strictest limit decides" {
   expect first_for(quay, "03 09:00") == may("03 07:00")
   expect first_for(quay, "03 12:00") == may("03 11:00")
 }
+
+test "a barge has to leave before the first limit that its stay would break" {
+  (place, last) = each(
+    (mooring("Quay"), "30 12:00"),
+    (landing("Landing"), "04 05:59"),
+    (at_most(120, landing("Landing")), "03 11:00"),
+    (closed(mooring("Quay"), may("03 08:00"), may("03 09:00")), "30 12:00"),
+    (closed(mooring("Quay"), may("03 08:00"), may("03 09:01")), "03 09:00"),
+    (closed(mooring("Quay"), may("03 10:00"), may("03 10:01")), "03 10:00"),
+    (closed_for_good(mooring("Quay"), may("01 00:00")), "03 09:00"),
+  )
+  crew = Crew { daily_limit: 480 }
+  expect last_departure(only_leg([place]).to, crew, may("03 09:00"), may("30 12:00")) == may(last)
+}

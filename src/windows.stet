@@ -3,7 +3,7 @@ import ./clock { Minute, Span }
 import ./crew { Crew }
 import ./departures
 import ./hours
-import ./route { Leg, Section, duration, stretch_end }
+import ./route { Leg, Mooring, Section, duration, stretch_end }
 import ./safety {
   entry_time, is_allowed_stay, is_closed_for_good_before, is_open_throughout, is_safe_departure,
   is_safe_schedule, misses_closures, nightfall, sailing_day,
@@ -49,7 +49,8 @@ pub spec fn are_the_first_windows(windows: [Span], legs: [Leg], crew: Crew, peri
 }
 
 // Returns each leg's departures during `period` from which the barge can reach the end of that
-// leg's stretch, for a crew that has sailed no earlier leg on the day.
+// leg's stretch, for a crew that has sailed no earlier leg on the day. The barge is ready at the
+// start of the period, and has to be allowed to stay where it is until the first leg's.
 pub fn route_windows(legs: [Leg], crew: Crew, period: Span) -> List<List<Span>> {
   claim terminates
   claim result.size == legs.size and every index, windows in result {
@@ -68,10 +69,14 @@ pub fn route_windows(legs: [Leg], crew: Crew, period: Span) -> List<List<Span>> 
       stretch_end(legs, earlier) == stretch_end(legs, index)
     }
 
+    invariant every done, windows in listed {
+      are_the_windows(windows, legs[done..stretch_end(legs, done)], crew, period)
+    }
+
     if not leg.to.is_free() and index + 1 < legs.size { continue }
     if first == index {
       proof one_leg_sets_out(legs[index..=index], crew)
-      listed.push(departure_windows(leg, crew, period))
+      listed.push(safe_departures(leg, crew, period))
     } else {
       listed.append(stretch_windows(legs[first..=index], crew, period))
     }
@@ -79,7 +84,41 @@ pub fn route_windows(legs: [Leg], crew: Crew, period: Span) -> List<List<Span>> 
     first = index + 1
   }
 
+  if legs.size > 0 {
+    listed[0] = within_stay(listed[0], legs[0].from, crew, period)
+  }
+
   listed
+}
+
+// Does the same for one leg.
+pub fn departure_windows(leg: Leg, crew: Crew, period: Span) -> List<Span> {
+  claim terminates
+  claim are_the_first_windows(result, [leg], crew, period)
+
+  proof one_leg_sets_out([leg], crew)
+  within_stay(safe_departures(leg, crew, period), leg.from, crew, period)
+}
+
+// Keeps the minutes that a barge may wait for, if it's at the mooring from the start of the period.
+fn within_stay(windows: [Span], mooring: Mooring, crew: Crew, period: Span) -> List<Span> {
+  proved require are_spaced_within(windows, period)
+
+  claim are_spaced_within(result, period)
+  claim every minute in period.from..period.until {
+    covers(result, minute)
+      == (covers(windows, minute) and is_allowed_stay(mooring, crew, period.from, minute))
+  }
+
+  last = stays.last_departure(mooring, crew, period.from, period.until - 1)
+  var kept = List<Span>()
+  for window in windows {
+    if window.from <= last {
+      kept.push(Span { from: window.from, until: min(window.until, last + 1) })
+    }
+  }
+
+  kept
 }
 
 // Leaving at any of these minutes gets the barge to the end of its stretch. It takes `work` minutes
@@ -132,7 +171,7 @@ fn stretch_windows(legs: [Leg], crew: Crew, period: Span) -> List<List<Span>> {
 fn last_chances(leg: Leg, crew: Crew, days: Span) -> List<Chance> {
   claim are_the_chances(result, [leg], crew, days.from, days.until)
 
-  departure_windows(leg, crew, days)
+  safe_departures(leg, crew, days)
     .map(window => Chance { from: window.from, until: window.until, work: leg.minutes() })
 }
 
@@ -249,7 +288,7 @@ fn joined(chances: [Chance], end: Minute) -> List<Span> {
 
 // Returns the safe departures during `period` for one leg alone, in order, for a crew that has
 // sailed no other leg on the day.
-pub fn departure_windows(leg: Leg, crew: Crew, period: Span) -> List<Span> {
+fn safe_departures(leg: Leg, crew: Crew, period: Span) -> List<Span> {
   claim terminates
   claim every window in result { period.from <= window.from and window.until <= period.until }
   claim every window in result { window.until - 1 <= nightfall(crew, window.from) }
