@@ -78,3 +78,10 @@ test "a caller is only offered the windows that the barge may wait for" {
   expect route_windows([leg], eight_hours, morning) == [[allowed]]
   expect departure_windows(leg, eight_hours, morning) == [allowed]
 }
+
+test "a caller may ask for the windows to a mooring whose closure is over" {
+  var leg = copy parse_route(canal).legs(38.5)[0]
+  leg.to.closures = [Span { from: at("06:00"), until: at("07:00") }]
+  morning = Span { from: at("07:00"), until: at("12:00") }
+  expect departure_windows(leg, eight_hours, morning) == [morning]
+}

@@ -559,6 +559,95 @@ test "a limit on the route's end is bad input" with scenarios {
   })
 }
 
+// The lock after the places that are given is closed until further notice.
+fn to_closed_lock(places: Str) -> Text {
+  `
+    {"from": {"name": "A", "max_length": 40},
+     "via": [{"type": "reach", "minutes": 60}, PLACES,
+             {"type": "lock", "name": "Lock", "minutes": 20, "hours": ["09:00-17:00"],
+              "closures": [{"from": "2027-05-01T00:00"}]}],
+     "to": {"name": "Z", "max_length": 40}}
+    `.replace("PLACES", places)
+}
+
+fn closed_quay(name: Str, from: Str, until: Str) -> Text {
+  `
+    {"type": "mooring", "name": "NAME", "max_length": 40,
+     "closures": [{"from": "FROM", "until": "UNTIL"}]}
+    `
+    .replace("NAME", name)
+    .replace("FROM", from)
+    .replace("UNTIL", until)
+}
+
+test "a closure that's long over takes no window away" with scenarios {
+  expected = """
+    A to W (60 min)
+      2027-05-03 07:00 to 2027-05-03 21:00
+      2027-05-04 06:00 to 2027-05-04 06:59
+    W to Z (20 min)
+      no safe departure
+
+    """
+  source = to_closed_lock(closed_quay("W", "2020-01-01T00:00", "2020-01-02T00:00"))
+  with_canal(() => {
+    expect on_route(source, "windows", "--ready 2027-05-03T07:00")
+      == CommandResult { stdout: expected }
+  })
+}
+
+test "a closure is over if it ends as the barge is ready, and not a minute later" with scenarios {
+  expected = """
+    A to V (60 min)
+      2027-05-03 07:00 to 2027-05-03 21:00
+      2027-05-04 06:00 to 2027-05-04 06:59
+    V to W (30 min)
+      no safe departure
+    W to Z (20 min)
+      no safe departure
+
+    """
+  places = closed_quay("V", "2027-05-01T00:00", "2027-05-03T07:00")
+    + `, {"type": "reach", "minutes": 30}, `
+    + closed_quay("W", "2027-05-01T00:00", "2027-05-03T07:01")
+  with_canal(() => {
+    expect on_route(to_closed_lock(places), "windows", "--ready 2027-05-03T07:00")
+      == CommandResult { stdout: expected }
+  })
+}
+
+test "a refusal's stretch ends at a mooring whose closure is over" with scenarios {
+  source = `
+    {"from": {"name": "Top Quay", "max_length": 40},
+     "via": [{"type": "lock", "name": "Top Lock", "minutes": 20, "hours": ["09:00-09:30"]},
+             {"type": "mooring", "name": "Landing", "max_length": 40, "max_stay": 30},
+             {"type": "lock", "name": "Low Lock", "minutes": 20, "hours": ["15:00-16:00"]},
+             {"type": "mooring", "name": "Village Wharf", "max_length": 40,
+              "closures": [{"from": "2026-11-01T00:00", "until": "2027-03-01T00:00"}]},
+             {"type": "reach", "minutes": 30}],
+     "to": {"name": "Bottom Quay", "max_length": 40}}
+    `
+  with_canal(() => {
+    expect on_route(source, "plan", "--ready 2027-05-03T07:00") == refusal(
+      1,
+      "Top Quay to Village Wharf can't be sailed within the mooring limits at Landing",
+    )
+  })
+}
+
+test "a closure that's over still has to be valid, and can't be at an end" with scenarios {
+  backwards = to_closed_lock(closed_quay("W", "2020-01-02T00:00", "2020-01-01T00:00"))
+  closures = `"closures": [{"from": "2020-01-01T00:00", "until": "2020-01-02T00:00"}]`
+  (name, end) = each((`"Town Quay"`, "from"), (`"Old Harbour"`, "to"))
+  command = each("plan", "windows")
+  with_canal(() => {
+    expect on_route(backwards, command, "--ready 2027-05-03T07:00")
+      == refusal(2, `the route is invalid: "via[1].closures[0]": must end after it starts`)
+    expect on_route(canal.replace(name, "{name}, {closures}"), command, "--ready 2027-05-03T07:00")
+      == refusal(2, "the route is invalid: \"{end}\": can't have overnight, max_stay or closures")
+  })
+}
+
 test "a plan can start part of the way along" with scenarios {
   expected = """
     Earliest arrival: 2027-05-04 11:15
