@@ -949,3 +949,16 @@ test "windows prints the model's windows" (seed: u64, is_two_days: Bool) with sc
       == CommandResult { stdout: world.printed_windows(days) }
   })
 }
+
+test "a closure that's over when the barge is ready changes no answer" (seed: u64) with scenarios {
+  world = model.random_world(seed)
+    .limited_if(each(false, true), seed)
+    .part_way_if(each(false, true), seed)
+  in_world(world, () => {
+    write_file("marked.json", world.with_old_closures(seed).route_json())
+    for command in ["plan", "plan --leave-late", "windows"] {
+      expect run_command("{command} marked.json {world.options()}")
+        == run_command("{command} route.json {world.options()}")
+    }
+  })
+}

@@ -72,7 +72,11 @@ pub fn World.worked_before(self, minute: Int) -> Int {
   if @has_morning_after(@ready, minute) { 0 } else { min(@worked, @limit) }
 }
 
-fn World.is_free(self, at: Int) -> Bool { @parts[at] is :berth(_, limits) and limits == Limits {} }
+fn World.is_free(self, at: Int) -> Bool {
+  :berth(_, limits) = @parts[at] else panic("that's a berth")
+  to_come = limits.closures.filter(closure => closure.until is not some(end) or end > @ready)
+  Limits { ..limits, closures: to_come } == Limits {}
+}
 
 // A barge may lie at the berth through this minute, as one of a stay that's at least `stay` long.
 pub fn World.may_lie(self, at: Int, minute: Int, stay: Int) -> Bool {
@@ -356,6 +360,21 @@ pub fn World.limited_if(self, has_limits: Bool, seed: u64) -> World {
   }
 
   limited
+}
+
+// Gives each place between the ends a closure that's over when the barge is ready, often only just.
+pub fn World.with_old_closures(self, seed: u64) -> World {
+  var marked = self, rng = random.new(seed +% 3)
+  for at in 1..@parts.size - 1 {
+    until = @ready - rng.below(2) * rng.below(5_000_000)
+    closure = Closure { from: until - about(edit rng, 30, 3000), until }
+    match edit marked.parts[at] {
+      :berth(_, limits) => limits.closures.push(closure)
+      :obstacle(obstacle) => obstacle.closures.push(closure)
+    }
+  }
+
+  marked
 }
 
 // Returns the world as it is, or with the barge at any berth that fits but the last.

@@ -117,18 +117,26 @@ pub spec fn is_joined(legs: [Leg]) -> Bool {
   every index in 1..legs.size { legs[index].from == legs[index - 1].to }
 }
 
+// Nothing limits a stay there for a barge that's ready then, since a closure that's over can't.
+pub spec fn is_unlimited(mooring: Mooring, ready: Int) -> Bool {
+  mooring.overnight
+    and mooring.max_stay is none
+    and mooring.closed_from is none
+    and every closure in mooring.closures { closure.until <= ready }
+}
+
 // A stretch is the legs from the start, or a free mooring, to the next free one.
-pub spec fn starts_stretch(legs: [Leg], index: Int) -> Bool {
-  index == 0 or (0 < index < legs.size and legs[index - 1].to.is_free())
+pub spec fn starts_stretch(legs: [Leg], ready: Int, index: Int) -> Bool {
+  index == 0 or (0 < index < legs.size and is_unlimited(legs[index - 1].to, ready))
 }
 
 // The position after the last leg of this leg's stretch.
-pub spec fn stretch_end(legs: [Leg], index: Int) -> Int {
+pub spec fn stretch_end(legs: [Leg], ready: Int, index: Int) -> Int {
   claim if 0 <= index < legs.size { index < result <= legs.size }
   decreases legs.size - index
 
-  is_last = not 0 <= index < legs.size - 1 or legs[index].to.is_free()
-  if is_last { index + 1 } else { stretch_end(legs, index + 1) }
+  is_last = not 0 <= index < legs.size - 1 or is_unlimited(legs[index].to, ready)
+  if is_last { index + 1 } else { stretch_end(legs, ready, index + 1) }
 }
 
 // Cuts the route at each mooring that fits the barge.

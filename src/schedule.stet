@@ -32,8 +32,8 @@ pub spec fn can_sail(legs: [Leg], crew: Crew, ready: Int, count: Int, limited: I
 pub spec fn is_first_impassable(legs: [Leg], crew: Crew, ready: Int, leg: Leg) -> Bool {
   any index in 0..legs.size {
     legs[index] == leg and any first in 0..=index {
-      starts_stretch(legs, first)
-        and index < stretch_end(legs, first)
+      starts_stretch(legs, ready, first)
+        and index < stretch_end(legs, ready, first)
         and can_sail(legs, crew, ready, index, first)
         and not can_sail(legs, crew, ready, index + 1, first)
     }
@@ -42,8 +42,8 @@ pub spec fn is_first_impassable(legs: [Leg], crew: Crew, ready: Int, leg: Leg) -
 
 pub spec fn is_first_barred(legs: [Leg], crew: Crew, ready: Int, barred: [Leg]) -> Bool {
   any first in 0..legs.size {
-    end = stretch_end(legs, first)
-    starts_stretch(legs, first)
+    end = stretch_end(legs, ready, first)
+    starts_stretch(legs, ready, first)
       and barred == legs[first..end]
       and can_sail(legs, crew, ready, end, first)
       and not can_sail(legs, crew, ready, end, end)
@@ -86,8 +86,8 @@ pub fn earliest(legs: [Leg], crew: Crew, ready: Minute) -> List<Minute> {
     invariant chosen.size == index and 0 <= first <= index
     invariant first == legs.size
       or (index < legs.size
-        and starts_stretch(legs, first)
-        and stretch_end(legs, first) == stretch_end(legs, index))
+        and starts_stretch(legs, ready, first)
+        and stretch_end(legs, ready, first) == stretch_end(legs, ready, index))
     invariant has_sailed(legs, crew, ready, chosen[..first], start.since, start.worked)
 
     // The limits are kept up to this stretch, and no barge that keeps them so far is further on.

@@ -54,7 +54,7 @@ pub spec fn are_the_first_windows(windows: [Span], legs: [Leg], crew: Crew, peri
 pub fn route_windows(legs: [Leg], crew: Crew, period: Span) -> List<List<Span>> {
   claim terminates
   claim result.size == legs.size and every index, windows in result {
-    ahead = legs[index..stretch_end(legs, index)]
+    ahead = legs[index..stretch_end(legs, period.from, index)]
     if index == 0 {
       are_the_first_windows(windows, ahead, crew, period)
     } else {
@@ -66,11 +66,11 @@ pub fn route_windows(legs: [Leg], crew: Crew, period: Span) -> List<List<Span>> 
   for index, leg in legs {
     invariant listed.size == first <= index and (first == index or index < legs.size)
     invariant every earlier in first..index {
-      stretch_end(legs, earlier) == stretch_end(legs, index)
+      stretch_end(legs, period.from, earlier) == stretch_end(legs, period.from, index)
     }
 
     invariant every done, windows in listed {
-      are_the_windows(windows, legs[done..stretch_end(legs, done)], crew, period)
+      are_the_windows(windows, legs[done..stretch_end(legs, period.from, done)], crew, period)
     }
 
     if not leg.to.is_free() and index + 1 < legs.size { continue }
