@@ -23,6 +23,7 @@
 9. I never spend a night where that's barred, overstay a mooring, or lie at one that's closed.
 10. Nothing that's behind me delays my voyage or bars it.
 11. Without `--from`, I'm at the route's first mooring, and naming that one changes no answer.
+12. A closure that's over when I'm ready changes no answer.
 
 ## Other rules
 - The barge is moored outside the crew's day, and the limit applies to each such day.
@@ -41,9 +42,11 @@
   fit too, or both commands exit with 1. Moorings are never full.
 - `--from` looks at every mooring in the file, even the two ends and those that are too short. So a
   name that the first mooring shares with another is refused too.
-- A mooring is limited if it bars nights, has a longest stay or has any closure, even one that's long
-  over. Otherwise it's free. A stretch is the legs from the barge's start, or a free mooring, to the
-  next free one.
+- A mooring is limited if it bars nights, has a longest stay or has a closure that doesn't end by
+  `--ready`. Otherwise it's free. A stretch is the legs from the barge's start, or a free mooring, to
+  the next free one.
+- A closure that's over still has to be valid. The library hands places back as they were given, with
+  such closures, and a `Route` can't end at a mooring that has one.
 - A stay runs from arrival to departure, nights included. It may be exactly `max_stay` long, end at
   the minute that a closure starts, and begin at the minute that one ends.
 - The barge may sail straight past any mooring, even a closed one, since it isn't then at it.

@@ -117,10 +117,10 @@ included. The barge may always sail straight past. `from` and `to` can't have th
 | `"max_stay": 1440` | The longest stay, from 1 to 525600 minutes |
 | `"closures": […]` | No stay may overlap one. They're written as for a reach |
 
-A mooring with any such limit is *limited*, and any other is *free*. A *stretch* is the legs from
-the barge's start, or a free mooring, to the next free one. A plan may end a day early, or hold back
-for days, to keep the limits further on. If they're all that keeps the barge from getting through a
-stretch, `plan` says so:
+A mooring with any such limit is *limited*, and any other is *free*. A closure that ends at or before
+`--ready` doesn't count. A *stretch* is the legs from the barge's start, or a free mooring, to the
+next free one. A plan may end a day early, or hold back for days, to keep the limits further on. If
+they're all that keeps the barge from getting through a stretch, `plan` says so:
 
 ```
 barge: Village Wharf to Bottom Quay can't be sailed within the mooring limits at Bridge Landing
@@ -152,8 +152,9 @@ and panics if that ends at a limited mooring, since its windows then depend on l
 To plan again on the way, use `route.starting_at("Mill Wharf")` in place of the route, for a plan or
 for windows. If it fails, its `BadStart` is `unknown`, `ambiguous` or `last`, and holds the name.
 
-A `Route` may start at a limited mooring, but can't be made to end at one, and trying to is a panic.
-Check one with `mooring.is_free()`.
+`mooring.is_free_from(ready)` tells a free mooring from a limited one. A `Route` may start at either.
+It can't be made to end at one with any limit, even a closure that's over, and trying to is a panic.
+Check that with `mooring.is_free()`.
 
 If the crew has already worked that day, give it `worked: Worked { minutes: 360, as_of: ready }`.
 
@@ -217,8 +218,8 @@ at `--from`, and what it does with the answer, are only tested.
 
 - Reading routes, times, hours and options. That includes finding the earliest of a place's closures
   that have no end.
-- Telling a free mooring from a limited one, which settles where a stretch ends in the refusals and
-  the windows. What's proved of a plan's voyages doesn't rest on it.
+- That a closure that's over changes nothing that's printed. It's proved not to make a mooring
+  limited, wherever that settles the end of a stretch.
 - All that's printed, and the exit codes. That includes which voyage `--leave-late` shows, the reason
   that's given for a refusal, and that control characters in names are replaced.
 - That the search ends soon. Routes with 40,000 locks or 10,000 closures take under a second. The

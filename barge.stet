@@ -104,7 +104,7 @@ pub fn route_windows(legs: [Leg], crew: Crew, period: Span) -> List<List<Span>> 
 
 // Does the same for one leg that ends at a free mooring. Any other's windows depend on later legs.
 pub fn departure_windows(leg: Leg, crew: Crew, period: Span) -> List<Span> {
-  require leg.to.is_free()
+  require leg.to.is_free_from(period.from)
 
   claim terminates
   claim windows.departure_windows(leg, crew, period) returned result

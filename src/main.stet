@@ -3,7 +3,7 @@ import cli
 import io
 import json
 import system
-import ./clock { Span }
+import ./clock { Minute, Span }
 import ./crew { Crew, CrewDay, Worked, WorkedMinutes }
 import ./hours { UpToADay }
 import ./report
@@ -94,6 +94,8 @@ spec fn is_given_crew(crew: Crew, options: Options) -> Bool {
 
 fn parse_day(text: Str) -> CrewDay? { CrewDay.of(try hours.parse_period(text)) }
 
+fn Options.ready_time(self) -> Minute { route_file.read_time(@ready) }
+
 fn Options.crew(self) -> Crew {
   claim is_given_crew(result, self)
 
@@ -102,7 +104,7 @@ fn Options.crew(self) -> Crew {
     none => crew.usual_day
   }
 
-  worked = Worked { minutes: @worked, as_of: route_file.read_time(@ready) }
+  worked = Worked { minutes: @worked, as_of: @ready_time() }
   Crew { daily_limit: @limit, day, worked }
 }
 
@@ -114,7 +116,7 @@ fn read_route(file: cli.File, from: Text?) -> Route {
 }
 
 fn answer(options: Options) -> Text {
-  ready = route_file.read_time(options.ready)
+  ready = options.ready_time()
   match options.command {
     :plan(file, wanted) => {
       waterway = read_route(file, options.from)
@@ -153,7 +155,7 @@ fn main() -> u8 {
       schedule.Impassable(stuck) =>
         stop_with(no_voyage, report.describe_impassable(stuck.leg, options.crew()))
       schedule.MooringLimits(stuck) =>
-        stop_with(no_voyage, report.describe_mooring_limits(stuck.stretch))
+        stop_with(no_voyage, report.describe_mooring_limits(stuck.stretch, options.ready_time()))
     }
   }
 

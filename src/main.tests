@@ -635,6 +635,19 @@ test "a refusal's stretch ends at a mooring whose closure is over" with scenario
   })
 }
 
+test "a refusal doesn't name the mooring where the barge is for a closure that's over"
+    with scenarios {
+  closures = `"closures": [{"from": "2027-05-01T00:00", "until": "2027-05-03T07:00"}]`
+  source = two_bridges.replace(`"max_length": 40}`, `"max_length": 40, ` + closures + `}`)
+  barred = "Village Wharf to Bottom Quay can't be sailed within the mooring limits at"
+  with_canal(() => {
+    expect on_route(source, "plan", "--ready 2027-05-03T07:00 --from 'Village Wharf'")
+      == refusal(1, "{barred} Bridge Landing")
+    expect on_route(source, "plan", "--ready 2027-05-03T06:59 --from 'Village Wharf'")
+      == refusal(1, "{barred} Village Wharf, Bridge Landing")
+  })
+}
+
 test "a closure that's over still has to be valid, and can't be at an end" with scenarios {
   backwards = to_closed_lock(closed_quay("W", "2020-01-02T00:00", "2020-01-01T00:00"))
   closures = `"closures": [{"from": "2020-01-01T00:00", "until": "2020-01-02T00:00"}]`

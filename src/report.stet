@@ -92,9 +92,10 @@ pub fn describe_impassable(leg: Leg, crew: Crew) -> Text {
   "{run}, and no run that starts and ends within one crew's day finds each lock and bridge open"
 }
 
-pub fn describe_mooring_limits(stretch: [Leg]) -> Text {
+pub fn describe_mooring_limits(stretch: [Leg], ready: Minute) -> Text {
   run = "{name(stretch[0].from)} to {name(stretch[stretch.size - 1].to)}"
-  limited = stretch.filter(leg => not leg.from.is_free()).map(leg => name(leg.from)).join(", ")
+  limited =
+    stretch.filter(leg => not leg.from.is_free_from(ready)).map(leg => name(leg.from)).join(", ")
   "{run} can't be sailed within the mooring limits at {limited}"
 }
 

@@ -17,7 +17,17 @@ pub data Mooring {
   closed_from: Minute? = none,  // From then on it's closed for good, until further notice.
 }
 
-// A barge may lie at a free mooring as long as it likes. Any other is limited.
+// A barge that's ready then may lie at a free mooring as long as it likes. Any other is limited.
+pub fn Mooring.is_free_from(self, ready: Minute) -> Bool {
+  claim result == is_unlimited(self, ready)
+
+  @overnight
+    and @max_stay is none
+    and @closed_from is none
+    and @closures.all(closure => closure.until <= ready)
+}
+
+// It's free whenever the barge is ready, as a route's end has to be.
 pub fn Mooring.is_free(self) -> Bool {
   @overnight and @max_stay is none and @closures.is_empty() and @closed_from is none
 }

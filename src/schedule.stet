@@ -103,7 +103,7 @@ pub fn earliest(legs: [Leg], crew: Crew, ready: Minute) -> List<Minute> {
     proof sails_one_more(legs, crew, ready, chosen, barge.since, barge.worked, departure)
     chosen.push(departure)
     barge = barge.after(leg, crew, departure)
-    if not leg.to.is_free() and index + 1 < legs.size { continue }
+    if not leg.to.is_free_from(ready) and index + 1 < legs.size { continue }
 
     // So far, the stretch has been sailed with its limits lifted.
     if first < index {

@@ -42,7 +42,7 @@ pub fn last_departure(mooring: Mooring, crew: Crew, arrival: Minute, until: Minu
 // A barge that's at the mooring at `from` may lie there until `departure`.
 pub fn is_allowed(mooring: Mooring, crew: Crew, from: Minute, departure: Minute) -> Bool {
   claim result == is_allowed_stay(mooring, crew, from, departure)
-  claim if mooring.is_free() { result }
+  claim if mooring.is_free_from(from) { result }
 
   first_arrival(mooring, crew, from, departure) == from
 }

@@ -73,7 +73,7 @@ pub fn route_windows(legs: [Leg], crew: Crew, period: Span) -> List<List<Span>> 
       are_the_windows(windows, legs[done..stretch_end(legs, period.from, done)], crew, period)
     }
 
-    if not leg.to.is_free() and index + 1 < legs.size { continue }
+    if not leg.to.is_free_from(period.from) and index + 1 < legs.size { continue }
     if first == index {
       proof one_leg_sets_out(legs[index..=index], crew)
       listed.push(safe_departures(leg, crew, period))

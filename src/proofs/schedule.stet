@@ -10,7 +10,7 @@ spec fn has_sailed(
   worked: Int,
 ) -> Bool {
   is_safe_so_far(legs, crew, ready, departures)
-    and since == moored_at(legs, ready, departures)
+    and ready <= since == moored_at(legs, ready, departures)
     and worked == minutes_worked(legs, crew, departures, sailing_day(crew, since))
     and every day: Int {
       day <= sailing_day(crew, since) or minutes_worked(legs, crew, departures, day) == 0
