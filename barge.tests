@@ -1,3 +1,7 @@
+import sim
+import tasks
+import ./src/samples { landing, lock, reach, through }
+
 const canal: Str = embed "examples/canal.json"
 const eight_hours = Crew { daily_limit: 480 }
 
@@ -84,4 +88,21 @@ test "a caller may ask for the windows to a mooring whose closure is over" {
   leg.to.closures = [Span { from: at("06:00"), until: at("07:00") }]
   morning = Span { from: at("07:00"), until: at("12:00") }
   expect departure_windows(leg, eight_hours, morning) == [morning]
+}
+
+fn panics(list: concurrent fn() -> List<Span>) -> Bool {
+  _ = tasks.isolated(list) catch report { return report.reason is :panic }
+  false
+}
+
+test "legs that end at a limited mooring are refused, as a list or alone" {
+  legs = through([reach(60), landing("W"), lock(20, ["09:00-17:00"])]).legs(38)
+  day = Span { from: at("07:00"), until: at("23:00") }
+  expect route_windows(legs, eight_hours, day)[0]
+    == [Span { from: at("07:00"), until: at("15:41") }]
+  expect route_windows([], eight_hours, day) == []
+
+  sim.allow_panics(2)
+  expect panics(() => departure_windows(legs[0], eight_hours, day))
+  expect panics(() => route_windows(legs[..1], eight_hours, day)[0])
 }
