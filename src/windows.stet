@@ -3,7 +3,7 @@ import ./clock { Minute, Span }
 import ./crew { Crew }
 import ./departures
 import ./hours
-import ./route { Leg, Mooring, Section, duration, stretch_end }
+import ./route { Leg, Mooring, Section, duration, is_unlimited, stretch_end }
 import ./safety {
   entry_time, is_allowed_stay, is_closed_for_good_before, is_open_throughout, is_safe_departure,
   is_safe_schedule, misses_closures, nightfall, sailing_day,
@@ -60,6 +60,12 @@ pub fn route_windows(legs: [Leg], crew: Crew, period: Span) -> List<List<Span>> 
     } else {
       are_the_windows(windows, ahead, crew, period)
     }
+  }
+
+  // No window strands the barge, since each leads to a mooring where it may lie as long as it
+  // likes.
+  claim every index in 0..legs.size {
+    is_unlimited(legs[stretch_end(legs, period.from, index) - 1].to, period.from)
   }
 
   var listed = List<List<Span>>(), first = 0
