@@ -146,8 +146,8 @@ that are closed until further notice, each with its `closed_from`, or nothing if
 another. `MooringLimits { stretch }` has the legs of a stretch that only its limits bar.
 
 For the windows, pass `route.legs(length)` to `barge.route_windows`, with a period that starts when
-the barge is ready at the first leg's mooring. `barge.departure_windows` does the same for one leg,
-and panics if that ends at a limited mooring, since its windows then depend on later legs.
+the barge is ready at the first leg's mooring. `barge.departure_windows` does the same for one leg.
+Both panic if the last leg ends at a limited mooring, since its windows then depend on later legs.
 
 To plan again on the way, use `route.starting_at("Mill Wharf")` in place of the route, for a plan or
 for windows. If it fails, its `BadStart` is `unknown`, `ambiguous` or `last`, and holds the name.
@@ -195,8 +195,8 @@ These are proved too:
 - Sailing is the minutes on reaches and at bridges, locking those in locks and waiting those at
   moorings. They add up to the time from departure to arrival.
 - A leg's windows have exactly the minutes, in the period that's asked for, at which the barge can
-  leave and safely reach the end of that leg's stretch. On the first leg, it must also be allowed to
-  stay where it is until then. They're in order, with gaps between them.
+  leave and safely reach the end of that leg's stretch, which is a free mooring. On the first leg,
+  it must also be allowed to stay where it is until then. They're in order, with gaps between them.
 - `starting_at` gives the named mooring and all that's ahead of it unchanged, and nothing that's
   behind. For the first mooring, that's the same route. It fails exactly if no mooring has the name,
   more than one has, or the last has, and the reason that it gives is true.

@@ -96,13 +96,16 @@ pub fn closed_places_to_blame(leg: Leg, crew: Crew) -> List<Section> {
 // barge is ready at the start of the period, and the first leg's are only those that it may wait
 // for.
 pub fn route_windows(legs: [Leg], crew: Crew, period: Span) -> List<List<Span>> {
+  // The windows to a limited mooring depend on the legs after it.
+  require legs.last() is not some(last) or last.to.is_free_from(period.from)
+
   claim terminates
   claim windows.route_windows(legs, crew, period) returned result
 
   windows.route_windows(legs, crew, period)
 }
 
-// Does the same for one leg that ends at a free mooring. Any other's windows depend on later legs.
+// Does the same for one leg, which has to end at a free mooring.
 pub fn departure_windows(leg: Leg, crew: Crew, period: Span) -> List<Span> {
   require leg.to.is_free_from(period.from)
 

@@ -52,6 +52,8 @@ pub spec fn are_the_first_windows(windows: [Span], legs: [Leg], crew: Crew, peri
 // leg's stretch, for a crew that has sailed no earlier leg on the day. The barge is ready at the
 // start of the period, and has to be allowed to stay where it is until the first leg's.
 pub fn route_windows(legs: [Leg], crew: Crew, period: Span) -> List<List<Span>> {
+  proved require legs.last() is not some(last) or is_unlimited(last.to, period.from)
+
   claim terminates
   claim result.size == legs.size and every index, windows in result {
     ahead = legs[index..stretch_end(legs, period.from, index)]
@@ -79,7 +81,7 @@ pub fn route_windows(legs: [Leg], crew: Crew, period: Span) -> List<List<Span>> 
       are_the_windows(windows, legs[done..stretch_end(legs, period.from, done)], crew, period)
     }
 
-    if not leg.to.is_free_from(period.from) and index + 1 < legs.size { continue }
+    if not leg.to.is_free_from(period.from) { continue }
     if first == index {
       proof one_leg_sets_out(legs[index..=index], crew)
       listed.push(safe_departures(leg, crew, period))
@@ -99,6 +101,8 @@ pub fn route_windows(legs: [Leg], crew: Crew, period: Span) -> List<List<Span>> 
 
 // Does the same for one leg.
 pub fn departure_windows(leg: Leg, crew: Crew, period: Span) -> List<Span> {
+  proved require is_unlimited(leg.to, period.from)
+
   claim terminates
   claim are_the_first_windows(result, [leg], crew, period)
 
