@@ -119,4 +119,6 @@ stretch = [lock(), {**here, "max_stay": 480}] + landed(1_000, max_stay=1440)
 lines = run("plan", stretch, "--from", "Here")
 assert lines[0] == f"Earliest arrival: {at(124, 14, 20)}", lines[0]
 assert lines[1] == f"Latest departure with that arrival: {at(0, 8)}", lines[1]
-assert len(run("windows", stretch, "--days", "7", "--from", "Here")) == 1_000 * 8
+lines = run("windows", stretch, "--days", "7", "--from", "Here")
+assert lines[1:3] == [f"  {at(0, 6, 20)} to {at(0, 8)}", "Landing to Landing (60 min)"], lines[1:3]
+assert len(lines) == 2 + 999 * 8, len(lines)
