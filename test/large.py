@@ -2,6 +2,7 @@
 """Runs the built program, $PROGRAM, on routes far larger than any real one."""
 import json
 import os
+import resource
 import subprocess
 from datetime import datetime, timedelta
 
@@ -122,3 +123,33 @@ assert lines[1] == f"Latest departure with that arrival: {at(0, 8)}", lines[1]
 lines = run("windows", stretch, "--days", "7", "--from", "Here")
 assert lines[1:3] == [f"  {at(0, 6, 20)} to {at(0, 8)}", "Landing to Landing (60 min)"], lines[1:3]
 assert len(lines) == 2 + 999 * 8, len(lines)
+
+
+def promptly(command, via):
+    """Expects an answer in a second of the processor's time, or in three on a slow machine."""
+    before = resource.getrusage(resource.RUSAGE_CHILDREN).ru_utime
+    done = finished(command, via, ready=at(0, 7))
+    seconds = resource.getrusage(resource.RUSAGE_CHILDREN).ru_utime - before
+    assert seconds < 3, f"{command} took {seconds:.0f} s"
+    return done.returncode, done.stdout.splitlines(), done.stderr
+
+
+def mooring(name, **limits):
+    return {"type": "mooring", "name": name, "max_length": 40, **limits}
+
+
+def two_flights(**limits):
+    """They take too long for one day, and only the quay between them allows a night."""
+    step = [{"type": "reach", "minutes": 5}, {**lock(), "minutes": 10}]
+    flight = ((step + [mooring("Landing", overnight=False)]) * 30)[:-1]
+    return flight + [mooring("Between", **limits)] + flight
+
+
+# The quay closes until the year 9999, after the barge has left it.
+far_off = "9999-12-31 00:00"
+closing = two_flights(closures=[{"from": at(1, 8), "until": far_off}])
+for command in "plan", "windows":
+    assert promptly(command, closing) == promptly(command, two_flights(closures=[{"from": at(1, 8)}]))
+code, lines, _ = promptly("plan", closing)
+assert code == 0 and lines[0] == f"Earliest arrival: {at(1, 14, 25)}", lines[0]
+assert lines[1] == f"Latest departure with that arrival: {at(0, 11, 30)}", lines[1]
