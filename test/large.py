@@ -153,3 +153,29 @@ for command in "plan", "windows":
 code, lines, _ = promptly("plan", closing)
 assert code == 0 and lines[0] == f"Earliest arrival: {at(1, 14, 25)}", lines[0]
 assert lines[1] == f"Latest departure with that arrival: {at(0, 11, 30)}", lines[1]
+
+
+def frequent_bridge(closures=()):
+    hours = [f"{at(0, 0, minute)[-5:]}-{at(0, 0, minute + 5)[-5:]}" for minute in range(0, 1440, 10)]
+    bridge = {"type": "bridge", "name": "Bridge", "minutes": 5, "hours": hours, "closures": list(closures)}
+    return [{"type": "reach", "minutes": 2}, bridge]
+
+
+def two_bridges(**limits):
+    """They open every ten minutes, and the barge has to wait at the pontoon between them."""
+    return frequent_bridge() + [mooring("Between", **limits)] + frequent_bridge()
+
+
+def locks(count):
+    return [{"type": "reach", "minutes": 40}, lock(), mooring("Landing", max_stay=1440)] * count
+
+
+# After 1,000 locks, the pontoon closes for good once the barge has passed, or is closed already.
+closing = locks(1_000) + two_bridges(closures=[{"from": at(126)}])
+code, lines, _ = promptly("plan", closing)
+assert code == 0 and lines[0] == f"Earliest arrival: {at(125, 6, 25)}", lines[0]
+assert lines[1] == f"Latest departure with that arrival: {at(0, 11)}", lines[1]
+assert lines == promptly("plan", locks(1_000) + two_bridges(overnight=False))[1]
+assert promptly("windows", closing)[1][1] == f"  {at(0, 7)} to {at(0, 18)}"
+code, _, error = promptly("plan", locks(1_000) + two_bridges(closures=[{"from": at(0)}]))
+assert code == 1 and "mooring limits" in error, error
