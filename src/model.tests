@@ -377,6 +377,20 @@ pub fn World.with_old_closures(self, seed: u64) -> World {
   marked
 }
 
+// Closes most berths within days of `ready`, for about that many weeks. It's too long for the
+// model.
+pub fn World.with_long_closures(self, weeks: Int, seed: u64) -> World {
+  var closed = self, rng = random.new(seed +% 4)
+  for at in 1..@parts.size - 1 {
+    if edit closed.parts[at] is :berth(_, limits) and rng.below(4) > 0 {
+      from = @ready + about(edit rng, -3000, 6000)
+      limits.closures.push(Closure { from, until: from + weeks * 10_080 })
+    }
+  }
+
+  closed
+}
+
 // Returns the world as it is, or with the barge at any berth that fits but the last.
 pub fn World.part_way_if(self, is_part_way: Bool, seed: u64) -> World {
   if not is_part_way { return self }

@@ -149,3 +149,18 @@ test "only six hours at a mooring let the crew work past its limit" (seed: u64, 
     }
   }
 }
+
+// When both voyages leave each mooring, or nothing if there's no plan.
+fn all_departures(world: model.World) -> List<Minute> {
+  planned = plan(world.route(), 40, world.crew(), world.ready) catch _ { return [] }
+  (leg_times(planned.soonest) + leg_times(planned.latest)).map(times => times.0)
+}
+
+// A search that tried each day of such a closure would run out of the test's time.
+test "a closure of any length only puts off the legs that wait for it" (seed: u64, weeks: u32) {
+  world = model.random_world(seed).limited_if(each(false, true), seed)
+  halfway = world.ready + 20 * clock.minutes_per_week
+  expect all_departures(world.with_long_closures(40 + Int(weeks), seed))
+    == all_departures(world.with_long_closures(40, seed))
+      .map(time => if time < halfway { time } else { time + Int(weeks) * clock.minutes_per_week })
+}

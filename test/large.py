@@ -149,16 +149,17 @@ def two_flights(**limits):
 far_off = "9999-12-31 00:00"
 closing = two_flights(closures=[{"from": at(1, 8), "until": far_off}])
 for command in "plan", "windows":
-    assert promptly(command, closing) == promptly(command, two_flights(closures=[{"from": at(1, 8)}]))
+    for_good = two_flights(closures=[{"from": at(1, 8)}])
+    assert promptly(command, closing) == promptly(command, for_good)
 code, lines, _ = promptly("plan", closing)
 assert code == 0 and lines[0] == f"Earliest arrival: {at(1, 14, 25)}", lines[0]
 assert lines[1] == f"Latest departure with that arrival: {at(0, 11, 30)}", lines[1]
 
 
 def frequent_bridge(closures=()):
-    hours = [f"{at(0, 0, minute)[-5:]}-{at(0, 0, minute + 5)[-5:]}" for minute in range(0, 1440, 10)]
-    bridge = {"type": "bridge", "name": "Bridge", "minutes": 5, "hours": hours, "closures": list(closures)}
-    return [{"type": "reach", "minutes": 2}, bridge]
+    hours = [f"{at(0, 0, opens)[-5:]}-{at(0, 0, opens + 5)[-5:]}" for opens in range(0, 1440, 10)]
+    bridge = {"type": "bridge", "name": "Bridge", "minutes": 5, "hours": hours}
+    return [{"type": "reach", "minutes": 2}, {**bridge, "closures": list(closures)}]
 
 
 def two_bridges(**limits):
@@ -179,3 +180,35 @@ assert lines == promptly("plan", locks(1_000) + two_bridges(overnight=False))[1]
 assert promptly("windows", closing)[1][1] == f"  {at(0, 7)} to {at(0, 18)}"
 code, _, error = promptly("plan", locks(1_000) + two_bridges(closures=[{"from": at(0)}]))
 assert code == 1 and "mooring limits" in error, error
+
+
+def three_bridges(**limits):
+    """The barge may lie as long as it likes before them, and has to wait at one of two pontoons."""
+    quay = mooring("Long Quay", closures=[{"from": far_off}])
+    return [quay] + two_bridges(**limits) + [mooring("Between", **limits)] + frequent_bridge()
+
+
+def bridges_with_works(**limits):
+    works = [{"from": at(day, 10), "until": at(day, 12)} for day in range(0, 700, 7)]
+    return frequent_bridge(works) + [mooring("Between", **limits)] + frequent_bridge()
+
+
+# Wherever a few legs need a mooring, and whenever that closes and for however long, the answer is
+# prompt. The barge is past before it closes, or waits until it reopens, or is refused.
+reopens = 2_000_000
+for needy in two_flights, two_bridges, three_bridges, bridges_with_works:
+    for before, after in (0, 0), (0, 1_000), (500, 500), (1_000, 0):
+        def route(closure):
+            return locks(before) + needy(closures=[closure]) + locks(after + 1)[2:]
+
+        in_time = promptly("plan", route({"from": far_off}))[1][0]
+        for end in {}, {"until": at(reopens)}:
+            closing = route({"from": at(before // 8 + 3), **end})
+            closed = route({"from": at(0), **end})
+            assert promptly("plan", closing)[1][0] == in_time
+            code, lines, _ = promptly("plan", closed)
+            if end:
+                assert at(reopens) < lines[0][-16:] < at(reopens + after // 8 + 3), lines[0]
+            else:
+                assert code == 1, code
+            assert promptly("windows", closing)[0] == promptly("windows", closed)[0] == 0
