@@ -222,13 +222,7 @@ at `--from`, and what it does with the answer, are only tested.
   limited, wherever that settles the end of a stretch.
 - All that's printed, and the exit codes. That includes which voyage `--leave-late` shows, the reason
   that's given for a refusal, and that control characters in names are replaced.
-- That the search ends soon. Routes with 40,000 locks or 10,000 closures take under a second. The
-  time can grow with the square of one place's closures, and 80,000 took 5 seconds.
-- That it ends soon with limits. A stretch of 1,000 locks with a landing each takes about a tenth of
-  a second. The time for `windows` grows with the square of one stretch, and 10,000 took 5 seconds.
-  While a mooring's dated closure lasts, a stretch that can't be sailed is tried a day at a time.
-  Closing one quay until 9999 made a plan for 60 locks take 100 seconds, so leave out `until`
-  instead. [REVIEWS.md](REVIEWS.md) has that route.
+- That the search ends soon. [How long it takes](#how-long-it-takes) has the times.
 
 The library's answers and both commands' output, with the reason for a refusal, are also compared
 with a minute-by-minute model on random routes, which have 18-hour days, minutes already worked,
@@ -237,3 +231,24 @@ the way along among them.
 
 Overflow is checked at run time, and needs a time far outside the years 0 to 9999 that the command
 accepts.
+
+## How long it takes
+
+Each of these takes about a fifth of a second or less, for `plan` or for a day's `windows`:
+
+- A route of 40,000 locks, or a lock with 10,000 closures.
+- A stretch of 1,000 locks with a landing each.
+- The same with a mooring that the barge needs closed for years or for good, however far off that
+  ends, even between two bridges that open every ten minutes.
+
+These are still slow:
+
+- `windows` on a long stretch, since the time grows with the square of its length. It takes about 5
+  seconds on 10,000 locks with landings. It takes as long on 1,000 that all open every ten minutes,
+  or 25 seconds with `--days 30`.
+- Many closures in a row at moorings that the barge needs. Each long one costs a little, and one of
+  a week or less is tried an opening at a time. With a pontoon between two such bridges, `plan` takes
+  3 seconds if it has a closure for each day of a year, so write that as one. It takes 2 seconds for
+  100 such pontoons that reopen one after another.
+- A great many closures at one place, since the time can grow with their square. It takes 2 seconds
+  for 80,000.

@@ -1,5 +1,6 @@
 // Finds the soonest way through a stretch, whose moorings may not let the barge wait.
-import ./clock { Minute, Span, minutes_per_day }
+import ./clock { Minute, Span, minutes_per_day, minutes_per_week }
+import ./closures { is_eased, undated }
 import ./crew { Crew }
 import ./departures { next_departure }
 import ./route { Leg, Mooring, duration }
@@ -134,7 +135,7 @@ pub fn hold_back(legs: [Leg], crew: Crew, start: Moored, edit departures: [Minut
   loop {
     decreases max(legs.size - depth, 0)
 
-    swept = try sweep(legs, crew, start, calm, depth, edit departures)
+    swept = try sweep(legs, crew, start, calm, depth, may_skip: true, edit departures)
     if swept.keeps_limits { return swept.end }
     depth *= 4
   }
@@ -142,18 +143,27 @@ pub fn hold_back(legs: [Leg], crew: Crew, start: Moored, edit departures: [Minut
 
 data Sweep { end: Moored, keeps_limits: Bool }
 
+// A leg that the barge can't get past has sent it back `setbacks` times. Since the last look for a
+// way to skip ahead, it has had to sail this many of the legs before that one again.
+data Rut { setbacks: Int = 0, legs_back: Int = 0, next_look: Int = 8 }
+
 // Sails each leg at its first chance. Where that makes a stay that isn't allowed, it goes back and
-// puts off the leg before, but never goes back more than `depth` legs from the furthest.
+// puts off the leg before, but never goes back more than `depth` legs from the furthest. If it
+// `may_skip`, it tries to skip ahead when the same leg keeps sending it back.
 fn sweep(
   legs: [Leg],
   crew: Crew,
   start: Moored,
   calm: Minute,
   depth: Int,
+  may_skip: Bool,
   edit departures: [Minute],
 ) -> Sweep? {
   proved require legs.size > 0 and is_lower_bound(legs, crew, start.since, start.worked, departures)
   proved require start.since <= calm and is_calm(legs, crew, calm, calm + legs.size * longest_leg)
+
+  // It calls `blocked_until` only if it may skip, and that calls it back only as one that may not.
+  decreases if may_skip { 2 } else { 0 }
 
   claim terminates
   claim is_lower_bound(legs, crew, start.since, start.worked, departures)
@@ -167,8 +177,9 @@ fn sweep(
 
   claim if result is none { not has_way(legs, crew, start.since, start.worked) }
 
-  spec horizon = calm + legs.size * longest_leg
+  horizon = calm + legs.size * longest_leg
   var moored = List.filled(legs.size + 1, start), index = 0, furthest = 0, keeps_limits = true
+  var ruts = List.filled(legs.size + 1, Rut {})
   while index < legs.size {
     invariant is_trail(legs, crew, moored, departures, index) and moored[0] == start
 
@@ -204,6 +215,18 @@ fn sweep(
       arrival = stays.first_arrival(legs[index - 1].to, crew, barge.since, departure)
       if arrival > barge.since and furthest - index < depth {
         proof first_arrival_is_bound(legs, crew, moored, departures, index, arrival)
+        edit rut = ruts[index]
+        rut.setbacks += 1
+        if may_skip and rut.setbacks == rut.next_look {
+          if blocked_until(legs, crew, start, departures, index, rut.legs_back, horizon)
+              is some(time) {
+            departures[index] = time
+            rut = Rut {}
+          } else {
+            rut = Rut { setbacks: rut.setbacks, next_look: 2 * rut.setbacks }
+          }
+        }
+
         index -= 1
         departures[index] += arrival - barge.since
         continue
@@ -213,7 +236,11 @@ fn sweep(
     }
 
     moored[index + 1] = barge.after(legs[index], crew, departure)
+    legs_back = replace(edit ruts[index], Rut {}).legs_back + 1
     index += 1
+    if ruts[index].setbacks > 0 {
+      ruts[index].legs_back = max(ruts[index].legs_back, legs_back)
+    }
   }
 
   prove if keeps_limits { leads_to(legs, crew, start, departures, moored[legs.size]) } by {
@@ -221,6 +248,62 @@ fn sweep(
   }
 
   Sweep { end: moored[legs.size], keeps_limits }
+}
+
+// Looks for a run of legs, up to the one at `last`, that couldn't be sailed if its long closures
+// had no end. No way gets through that leg until one of them does end, so it returns a later bound
+// on the leg's departure, which is `horizon` if none ends by then.
+fn blocked_until(
+  legs: [Leg],
+  crew: Crew,
+  start: Moored,
+  departures: [Minute],
+  last: Int,
+  legs_back: Int,
+  horizon: Minute,
+) -> Minute? {
+  proved require is_lower_bound(legs, crew, start.since, start.worked, departures)
+  proved require 0 <= last < legs.size and departures[last] < horizon
+  decreases 1
+
+  claim terminates
+  claim if result is some(time) {
+    departures[last] < time
+      and is_lower_bound(legs, crew, start.since, start.worked, departures.with_item_at(last, time))
+  }
+
+  // Ruling a run out takes days for each of its legs, so the short ones are tried first.
+  var back = 0
+  while back < legs_back {
+    back = min(2 * back + 1, legs_back)
+    first = last - back
+    end = first_reopening(legs[first..=last], departures[last], horizon + minutes_per_day)
+    run = legs[first..=last].map(leg => undated(leg, end))
+    fresh = Moored { since: departures[first] }
+    calm = calm_from(run, crew, fresh.since)
+    var tried = List.filled(run.size, fresh.since)
+    proof ways_start_later(run, crew, fresh.since, tried)
+    if sweep(run, crew, fresh, calm, run.size, may_skip: false, edit tried) is none {
+      proof blocked_run_is_bound(legs, crew, start, departures, first, run, end)
+      return end - minutes_per_day
+    }
+  }
+
+  none
+}
+
+// Returns the first end of a closure that's in force from `now` for over a week, or `at_most` if
+// that's sooner. Shorter ones aren't worth skipping.
+fn first_reopening(legs: [Leg], now: Minute, at_most: Minute) -> Minute {
+  claim result >= min(now + minutes_per_week, at_most)
+
+  var first = at_most
+  for closure in dated_closures(legs) {
+    is_lasting = closure.from <= now and now + minutes_per_week < closure.until
+    if is_lasting { first = min(first, closure.until) }
+  }
+
+  first
 }
 
 // While no dated closure is in force, each week is like the last. No leg then needs more than a

@@ -91,3 +91,18 @@ test "work on the one day that suits puts the barge off by a week, and on no oth
   crew = Crew { ..eight_hours, worked: Worked { minutes: 471, as_of } }
   expect way_through(two_bridges(landing("A")), "03 11:00", crew)?.first() == departure
 }
+
+test "a week between two long closures isn't skipped" {
+  gap = may("03 00:00") + 52_000 * clock.minutes_per_week
+  quay = closed(closed(mooring("Quay"), may("01 00:00"), gap + 605), gap + 780, 2 * gap)
+  expect way_through(two_bridges(quay), "03 06:00") == [gap + 600, gap + 780]
+}
+
+test "a long closure is skipped even if a fresh crew would have been past before it" {
+  reopens = may("03 00:00") + 52_000_000 * clock.minutes_per_week
+  quay = closed(mooring("Quay"), may("04 00:00"), reopens)
+  long_stay = closed(mooring("Wharf"), 2 * reopens, 2 * reopens + 1)
+  via: List<Place> = [reach(460), long_stay, reach(10), long_stay, reach(1), landing("A")]
+  bridges: List<Place> = [bridge(5, ["mon 18:00-18:05"]), quay, bridge(5, ["mon 21:00-21:05"])]
+  expect way_through(via + bridges, "03 06:00")?.last() == reopens + 21 * 60
+}

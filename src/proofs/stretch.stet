@@ -376,3 +376,116 @@ proof fn late_bound_is_final(
     hastened_is_way(legs, crew, calm, calm + legs.size * longest_leg, since, worked, 0, other)
   }
 }
+
+// The rest of a way suits a fresh crew that's at any of its moorings in time.
+proof fn rest_is_way(
+  legs: [Leg],
+  crew: Crew,
+  since: Int,
+  worked: Int,
+  way: [Int],
+  first: Int,
+  from: Int,
+) {
+  require is_way(legs, crew, since, worked, way) and worked >= 0
+  require 0 <= first < legs.size == way.size and from <= way[first]
+
+  claim is_way(legs[first..], crew, from, 0, way[first..])
+
+  if first == 0 {
+    way_suits_barge_ahead(legs, crew, since, worked, way, from, 0)
+  } else {
+    minutes = duration(legs[0].sections)
+    work = carried(crew, since, worked, way[0]) + minutes
+    rest_is_way(legs[1..], crew, way[0] + minutes, work, way[1..], first - 1, from)
+    prove legs[1..][first - 1..] == legs[first..] and way[1..][first - 1..] == way[first..]
+  }
+}
+
+proof fn departures_follow(legs: [Leg], crew: Crew, since: Int, worked: Int, way: [Int]) {
+  require is_way(legs, crew, since, worked, way)
+
+  claim way.size == legs.size and every time in way { since <= way[0] <= time }
+
+  if legs.size > 0 {
+    minutes = duration(legs[0].sections)
+    work = carried(crew, since, worked, way[0]) + minutes
+    departures_follow(legs[1..], crew, way[0] + minutes, work, way[1..])
+  }
+}
+
+proof fn ways_start_later(legs: [Leg], crew: Crew, since: Int, times: [Int]) {
+  require times.size == legs.size and every time in times { time == since }
+
+  claim is_lower_bound(legs, crew, since, 0, times)
+
+  prove every other: List<Minute> {
+    if is_way(legs, crew, since, 0, other) {
+      other.size == times.size and every index, time in times { time <= other[index] }
+    }
+  } by {
+    departures_follow(legs, crew, since, 0, other)
+  }
+}
+
+spec fn are_eased(run: [Leg], legs: [Leg], crew: Crew, end: Int) -> Bool {
+  0 < run.size <= legs.size and every index, leg in run { is_eased(leg, legs[index], crew, end) }
+}
+
+// A way that's through the first few legs by `end` also gets through their eased versions.
+proof fn early_way_suits_eased(
+  run: [Leg],
+  legs: [Leg],
+  crew: Crew,
+  since: Int,
+  worked: Int,
+  way: [Int],
+  end: Int,
+) {
+  require is_way(legs, crew, since, worked, way) and way.size == legs.size and fits_in_list(way)
+  require are_eased(run, legs, crew, end) and way[run.size - 1] + minutes_per_day <= end
+
+  claim is_way(run, crew, since, worked, way[..run.size])
+
+  departures_follow(legs, crew, since, worked, way)
+  minutes = duration(legs[0].sections)
+  work = carried(crew, since, worked, way[0]) + minutes
+  if run.size > 1 {
+    departures_follow(legs[1..], crew, way[0] + minutes, work, way[1..])
+    early_way_suits_eased(run[1..], legs[1..], crew, way[0] + minutes, work, way[1..], end)
+    prove way[..run.size][1..] == way[1..][..run.size - 1]
+  }
+}
+
+// If there's no way through the eased run, no way through the real one is over by `end`.
+proof fn blocked_run_is_bound(
+  legs: [Leg],
+  crew: Crew,
+  start: Moored,
+  departures: [Int],
+  first: Int,
+  run: [Leg],
+  end: Int,
+) {
+  require is_lower_bound(legs, crew, start.since, start.worked, departures)
+  require 0 <= first < legs.size and are_eased(run, legs[first..], crew, end)
+  require not has_way(run, crew, departures[first], 0)
+
+  spec last = first + run.size - 1
+  claim is_lower_bound(
+    legs,
+    crew,
+    start.since,
+    start.worked,
+    departures.with_item_at(last, end - minutes_per_day),
+  )
+
+  prove every other: List<Minute> {
+    if is_way(legs, crew, start.since, start.worked, other) { end - minutes_per_day <= other[last] }
+  } by {
+    rest_is_way(legs, crew, start.since, start.worked, other, first, departures[first])
+    if other[last] + minutes_per_day <= end {
+      early_way_suits_eased(run, legs[first..], crew, departures[first], 0, other[first..], end)
+    }
+  }
+}
