@@ -398,7 +398,6 @@ proof fn rest_is_way(
     minutes = duration(legs[0].sections)
     work = carried(crew, since, worked, way[0]) + minutes
     rest_is_way(legs[1..], crew, way[0] + minutes, work, way[1..], first - 1, from)
-    prove legs[1..][first - 1..] == legs[first..] and way[1..][first - 1..] == way[first..]
   }
 }
 
@@ -447,13 +446,11 @@ proof fn early_way_suits_eased(
 
   claim is_way(run, crew, since, worked, way[..run.size])
 
-  departures_follow(legs, crew, since, worked, way)
   minutes = duration(legs[0].sections)
   work = carried(crew, since, worked, way[0]) + minutes
   if run.size > 1 {
     departures_follow(legs[1..], crew, way[0] + minutes, work, way[1..])
     early_way_suits_eased(run[1..], legs[1..], crew, way[0] + minutes, work, way[1..], end)
-    prove way[..run.size][1..] == way[1..][..run.size - 1]
   }
 }
 
