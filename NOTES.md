@@ -1,10 +1,6 @@
 # Notes
 
 ## Open questions
-- What if `--from` names a limited mooring? The ticket doesn't say, so rule 9 decides, and `plan`
-  keeps that mooring's limits until the barge leaves. It isn't told when the barge tied up, so it
-  counts the stay from `--ready`. A skipper who was there earlier can still overstay a `max_stay`.
-  Should there be an option for when the barge arrived?
 - Is the one leg that the library's `departure_windows` takes a first leg? It's taken to be, so that
   it never offers a wait that's barred. For a later leg's windows, use `route_windows`.
 
@@ -19,13 +15,18 @@
 6. If I leave at the latest departure I arrive at the same time, and if I leave any later I don't.
 7. If my crew has only done the work that I gave, every minute of a departure window can take me
    safely to a free mooring, and on the first leg I may wait for it. No such minute is left out.
-8. Between one day's work and the next, my crew rests at a mooring for at least six hours.
-9. I never spend a night where that's barred, overstay a mooring, or lie at one that's closed.
+8. Once I've cast off, my crew rests at a mooring for at least six hours between one day's work and
+   the next.
+9. From when I'm ready, I never spend a night where that's barred, overstay a mooring, or lie at one
+   that's closed.
 10. Nothing that's behind me delays my voyage or bars it.
 11. Without `--from`, I'm at the route's first mooring, and naming that one changes no answer.
 12. A closure that's over when I'm ready changes no answer.
 
 ## Other rules
+- Nothing before `--ready` is known but `--worked`, which is 0 unless it's given, even with `--from`.
+  So time that was already spent at a mooring doesn't count toward its `max_stay`, and the rest before
+  casting off may be under six hours if the crew stopped late.
 - The barge is moored outside the crew's day, and the limit applies to each such day.
 - Sailing and locking count toward the limit. Waiting at a mooring doesn't.
 - A lock has to be open for the whole of a passage, which can't span a break in its hours.
@@ -53,7 +54,7 @@
 - Moorings side by side each have their own limits, and one that's too short doesn't count at all.
 - The stay where the barge starts runs from `--ready` to its departure, in both voyages. It may leave
   at `--ready` even if that mooring is closed. If it's ready in the night where nights are barred,
-  there's no voyage.
+  there's no voyage, and the first leg has no window.
 - A route file's two ends have no limits. `overnight`, `max_stay` and `closures` are refused there
   whatever their values, and `null` is refused for them anywhere.
 - A passage may end at the minute that a place shuts or a closure starts, and may begin at the minute

@@ -60,8 +60,8 @@ lost.
 
 ### Planning again on the way
 
-Keep the route file as it is, and say where you are with `--from`. Give `--worked` too, or the crew
-is taken to be fresh.
+Keep the route file as it is, and say where you are with `--from`. Nothing before `--ready` is known
+but `--worked`, so give that too, or the crew is taken to be fresh.
 
 ```
 $ tmp/main plan examples/canal.json --length 38.5 --limit 480 --ready 2027-05-03T10:30 \
@@ -88,6 +88,10 @@ file has to be valid.
   it can't. Your stay is counted from `--ready`, so allow for any time that you've already spent at
   a mooring with a `max_stay`.
 - `windows` judges that stay in the same way, and lists only the minutes that you may wait for.
+- **If your crew stopped late, give a later `--ready`,** at least six hours after it stopped. A crew
+  that tied up at 02:00 should give 08:00, or it may be told to leave at 06:00.
+- **If you're already spending a night where that's barred, give the start of the crew's day** as
+  `--ready`. With a time in the night, there's no voyage, and no window from there.
 
 ## A route
 

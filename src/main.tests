@@ -785,6 +785,28 @@ test "no window needs a barred night where the barge is" with scenarios {
   })
 }
 
+test "a barge that's spending a barred night has to be ready as the crew's day starts"
+    with scenarios {
+  source = past_w(`"overnight": false`)
+  (night, morning) = ("--ready 2027-05-03T05:45 --from W", "--ready 2027-05-03T06:00 --from W")
+  with_canal(() => {
+    expect on_route(source, "plan", night)
+      == refusal(1, "W to Z can't be sailed within the mooring limits at W")
+    expect on_route(source, "windows", night).stdout == "W to Z (30 min)\n  no safe departure\n"
+    expect on_route(source, "plan", morning).stdout.contains("2027-05-03 08:50  leave W\n")
+    expect on_route(source, "windows", morning).stdout
+      == "W to Z (30 min)\n  2027-05-03 08:50 to 2027-05-03 16:30\n"
+  })
+}
+
+test "a crew that stopped late only gets its rest from a later ready time" with scenarios {
+  (ready, departure) = each(("02:00 --worked 480", "06:00"), ("08:00", "08:00"))
+  with_canal(() => {
+    planned = on_route(canal, "plan", "--from 'Grain Basin' --ready 2027-05-05T{ready}")
+    expect planned.stdout.contains("2027-05-05 {departure}  leave Grain Basin\n")
+  })
+}
+
 test "the longest stay cuts short the first leg's windows, and no later leg's" with scenarios {
   expected = """
     W to Landing (30 min)
