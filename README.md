@@ -256,3 +256,6 @@ These are still slow:
   100 such pontoons that reopen one after another.
 - A great many closures at one place, since the time can grow with their square. It takes 2 seconds
   for 80,000.
+
+Of 3,000 random routes of up to 1,000 locks, with frequent openings and closures of all lengths, a
+few took over a second and none took two.
