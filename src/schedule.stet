@@ -7,7 +7,8 @@ import ./safety {
   is_safe_so_far, is_within_limit, keeps_limits, minutes_worked, moored_at, sailing_day,
 }
 import ./stays
-import ./stretch { Moored, carried, fits_in_list, is_lower_bound, is_way, may_leave }
+import ./stretch
+import ./ways { Moored, carried, fits_in_list, is_lower_bound, is_way, may_leave }
 
 part proofs/schedule
 

@@ -1,121 +1,17 @@
 // Finds the soonest way through a stretch, whose moorings may not let the barge wait.
-import ./clock { Minute, Span, minutes_per_day, minutes_per_week }
+import ./calm { calm_from, dated_closures, is_calm, late_bound_is_final, allowance_per_leg }
+import ./clock { Minute, minutes_per_day, minutes_per_week }
 import ./closures { is_eased, undated }
 import ./crew { Crew }
-import ./departures { next_departure }
-import ./route { Leg, Mooring, duration }
-import ./safety {
-  has_endless_closure, is_allowed_stay, is_passable_unless_closed, is_safe_departure,
-  is_within_limit, sailing_day,
-}
+import ./route { Leg, duration }
+import ./safety { is_allowed_stay }
 import ./stays
+import ./ways {
+  Moored, carried, departures_follow, fits_in_list, has_way, is_lower_bound, is_way, leads_to,
+  may_leave, rest_is_way, way_suits_barge_ahead, ways_start_later, worked_after,
+}
 
 part proofs/stretch
-
-// The barge has lain at a mooring `since` then, and its voyage has taken `worked` minutes of that
-// sailing day's limit.
-pub data Moored { since: Minute, worked: Int = 0 } where worked >= 0
-
-// What a barge that's moored like that has worked on the day that it leaves.
-pub spec fn carried(crew: Crew, since: Int, worked: Int, departure: Int) -> Int {
-  if sailing_day(crew, since) == sailing_day(crew, departure) { worked } else { 0 }
-}
-
-pub spec fn may_leave(leg: Leg, crew: Crew, since: Int, worked: Int, departure: Int) -> Bool {
-  work = carried(crew, since, worked, departure) + duration(leg.sections)
-  since <= departure
-    and is_safe_departure(leg, crew, departure)
-    and is_within_limit(crew, sailing_day(crew, departure), work)
-}
-
-// The departures take such a barge safely through the legs, whatever its first mooring's limits.
-pub spec fn is_way(legs: [Leg], crew: Crew, since: Int, worked: Int, departures: [Int]) -> Bool {
-  if legs.size == 0 or departures.size != legs.size { return departures.size == legs.size }
-  arrival = departures[0] + duration(legs[0].sections)
-  work = carried(crew, since, worked, departures[0]) + duration(legs[0].sections)
-  may_leave(legs[0], crew, since, worked, departures[0])
-    and (legs.size == 1 or is_allowed_stay(legs[0].to, crew, arrival, departures[1]))
-    and is_way(legs[1..], crew, arrival, work, departures[1..])
-}
-
-// What it has then worked on its last day.
-pub spec fn worked_after(
-  legs: [Leg],
-  crew: Crew,
-  since: Int,
-  worked: Int,
-  departures: [Int],
-) -> Int {
-  if legs.size == 0 or departures.size != legs.size { return worked }
-  arrival = departures[0] + duration(legs[0].sections)
-  work = carried(crew, since, worked, departures[0]) + duration(legs[0].sections)
-  worked_after(legs[1..], crew, arrival, work, departures[1..])
-}
-
-// No way through the legs leaves any mooring sooner than these times.
-pub spec fn is_lower_bound(legs: [Leg], crew: Crew, since: Int, worked: Int, times: [Int]) -> Bool {
-  times.size == legs.size and every other: List<Minute> {
-    if is_way(legs, crew, since, worked, other) {
-      other.size == times.size and every index, time in times { time <= other[index] }
-    }
-  }
-}
-
-pub spec fn has_way(legs: [Leg], crew: Crew, since: Int, worked: Int) -> Bool {
-  any departures: List<Minute> { is_way(legs, crew, since, worked, departures) }
-}
-
-fn Moored.worked_on(self, crew: Crew, day: Int) -> Int {
-  if crew.day_number(@since) == day { @worked } else { 0 }
-}
-
-// Returns the first departure from `from` on that's safe and keeps the crew within its limit.
-pub fn Moored.first_chance(self, leg: Leg, crew: Crew, from: Minute) -> Minute? {
-  proved require @since <= from
-
-  claim if result is some(departure) {
-    from <= departure
-      and may_leave(leg, crew, @since, @worked, departure)
-      and every earlier in from..departure { not may_leave(leg, crew, @since, @worked, earlier) }
-  }
-
-  claim if result is none {
-    every departure: Minute {
-      departure < from or not may_leave(leg, crew, @since, @worked, departure)
-    }
-  }
-
-  claim if result is none and is_passable_unless_closed(leg, crew) { has_endless_closure(leg) }
-
-  soonest = try next_departure(leg, crew, from)
-  day = crew.day_number(soonest)
-  if @worked_on(crew, day) + leg.minutes() <= crew.limit_on(day) { return soonest }
-  next_departure(leg, crew, crew.next_morning(soonest))
-}
-
-pub fn Moored.after(self, leg: Leg, crew: Crew, departure: Minute) -> Moored {
-  claim result.since == departure + duration(leg.sections)
-  claim result.worked == carried(crew, @since, @worked, departure) + duration(leg.sections)
-
-  minutes = leg.minutes()
-  Moored {
-    since: departure + minutes,
-    worked: @worked_on(crew, crew.day_number(departure)) + minutes,
-  }
-}
-
-pub spec fn leads_to(
-  legs: [Leg],
-  crew: Crew,
-  start: Moored,
-  departures: [Int],
-  end: Moored,
-) -> Bool {
-  departures.size == legs.size > 0
-    and is_way(legs, crew, start.since, start.worked, departures)
-    and end.since == departures[legs.size - 1] + duration(legs[legs.size - 1].sections)
-    and end.worked == worked_after(legs, crew, start.since, start.worked, departures)
-}
 
 // Puts off each of `departures` by as little as gets the barge through the legs within the limits
 // of the moorings between them. Returns how it ends up, or none if there's no way through.
@@ -160,7 +56,8 @@ fn sweep(
   edit departures: [Minute],
 ) -> Sweep? {
   proved require legs.size > 0 and is_lower_bound(legs, crew, start.since, start.worked, departures)
-  proved require start.since <= calm and is_calm(legs, crew, calm, calm + legs.size * longest_leg)
+  proved require start.since <= calm
+    and is_calm(legs, crew, calm, calm + legs.size * allowance_per_leg)
 
   // It calls `blocked_until` only if it may skip, and that calls it back only as one that may not.
   decreases if may_skip { 2 } else { 0 }
@@ -177,7 +74,7 @@ fn sweep(
 
   claim if result is none { not has_way(legs, crew, start.since, start.worked) }
 
-  horizon = calm + legs.size * longest_leg
+  horizon = calm + legs.size * allowance_per_leg
   var moored = List.filled(legs.size + 1, start), index = 0, furthest = 0, keeps_limits = true
   var ruts = List.filled(legs.size + 1, Rut {})
   while index < legs.size {
@@ -204,7 +101,7 @@ fn sweep(
 
     proof first_chance_is_bound(legs, crew, moored, departures, index, departure)
     departures[index] = departure
-    if departure >= calm + (index + 1) * longest_leg {
+    if departure >= calm + (index + 1) * allowance_per_leg {
       proof late_bound_is_final(legs, crew, start.since, start.worked, departures, calm, index)
       return none
     }
@@ -304,55 +201,4 @@ fn first_reopening(legs: [Leg], now: Minute, at_most: Minute) -> Minute {
   }
 
   first
-}
-
-// While no dated closure is in force, each week is like the last. No leg then needs more than a
-// day to get a fresh crew, a week to wait for its hours and a day to be sailed.
-const longest_leg = 9 * minutes_per_day
-
-// Returns the start of a calm, which is a time after `now` with no dated closure and no earlier
-// work, long enough for all the legs. If they can be sailed at all, they can be by its end.
-fn calm_from(legs: [Leg], crew: Crew, now: Minute) -> Minute {
-  claim now <= result and is_calm(legs, crew, result, result + legs.size * longest_leg)
-
-  var closures = dated_closures(legs)
-  closures.sort_by_int(closure => closure.from)
-
-  length = legs.size * longest_leg
-  calm = first_gap(closures, now + minutes_per_day, length)
-  if crew.worked is some(worked)
-      and calm - minutes_per_day < worked.as_of < calm + length + minutes_per_day {
-    return first_gap(closures, worked.as_of + minutes_per_day, length)
-  }
-
-  calm
-}
-
-fn dated_closures(legs: [Leg]) -> List<Span> {
-  claim every leg in legs { has_closures_of(result, leg) }
-
-  var closures = List<Span>()
-  for leg in legs {
-    for section in leg.sections { closures.extend(section.closures) }
-    closures.extend(leg.to.closures)
-  }
-
-  closures
-}
-
-// The closures are in the order in which they start.
-fn first_gap(closures: [Span], from: Minute, length: Int) -> Minute {
-  proved require every later in 0..closures.size {
-    every earlier in 0..later { closures[earlier].from <= closures[later].from }
-  }
-
-  claim from <= result and are_outside(closures, result, result + length)
-
-  var start = from
-  for closure in closures {
-    if closure.from >= start + length { break }
-    start = max(start, closure.until)
-  }
-
-  start
 }

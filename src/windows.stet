@@ -10,7 +10,8 @@ import ./safety {
 }
 import ./schedule
 import ./stays
-import ./stretch { Moored, carried, fits_in_list, has_way, is_lower_bound, is_way, may_leave }
+import ./stretch
+import ./ways { Moored, carried, fits_in_list, has_way, is_lower_bound, is_way, may_leave }
 
 part proofs/windows
 

@@ -72,7 +72,7 @@ proof fn way_carries_on(
     ready,
     before + way,
     way[way.size - 1] + duration(legs[end - 1].sections),
-    stretch.worked_after(legs[before.size..end], crew, since, worked, way),
+    ways.worked_after(legs[before.size..end], crew, since, worked, way),
   )
   claim every index in 1..way.size {
     leg = legs[before.size + index - 1]
@@ -332,7 +332,7 @@ proof fn other_shows_way(
 
   claim every index in 0..first { lifted[index] <= other[index] }
   claim is_way(legs[first..lifted.size], crew, start.since, start.worked, other[first..lifted.size])
-  claim stretch.has_way(legs[first..lifted.size], crew, start.since, start.worked)
+  claim ways.has_way(legs[first..lifted.size], crew, start.since, start.worked)
 
   ahead_is_ready(legs, crew, ready, lifted[..first], start.since, start.worked, other)
   ready_has_way(legs, crew, ready, start.since, start.worked, other, first, lifted.size)
@@ -347,7 +347,7 @@ proof fn no_way_is_final(
   start: Moored,
 ) {
   require is_lifted(legs, crew, ready, lifted, first, start)
-  require not stretch.has_way(legs[first..lifted.size], crew, start.since, start.worked)
+  require not ways.has_way(legs[first..lifted.size], crew, start.since, start.worked)
 
   claim not can_sail(legs, crew, ready, lifted.size, lifted.size)
 

@@ -240,15 +240,7 @@ proof fn extra_leg_is_no_help(legs: [Leg], crew: Crew, since: Int, times: [Int])
     }
   } by {
     minutes = duration(legs[0].sections)
-    stretch.way_suits_barge_ahead(
-      legs[1..],
-      crew,
-      other[0] + minutes,
-      minutes,
-      other[1..],
-      since,
-      0,
-    )
+    ways.way_suits_barge_ahead(legs[1..], crew, other[0] + minutes, minutes, other[1..], since, 0)
   }
 }
 
