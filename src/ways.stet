@@ -68,7 +68,7 @@ fn Moored.worked_on(self, crew: Crew, day: Int) -> Int {
 }
 
 // Returns the first departure from `from` on that's safe and keeps the crew within its limit.
-pub fn Moored.first_chance(self, leg: Leg, crew: Crew, from: Minute) -> Minute? {
+pub inline fn Moored.first_chance(self, leg: Leg, crew: Crew, from: Minute) -> Minute? {
   proved require @since <= from
 
   claim if result is some(departure) {
@@ -91,7 +91,7 @@ pub fn Moored.first_chance(self, leg: Leg, crew: Crew, from: Minute) -> Minute? 
   next_departure(leg, crew, crew.next_morning(soonest))
 }
 
-pub fn Moored.after(self, leg: Leg, crew: Crew, departure: Minute) -> Moored {
+pub inline fn Moored.after(self, leg: Leg, crew: Crew, departure: Minute) -> Moored {
   claim result.since == departure + duration(leg.sections)
   claim result.worked == carried(crew, @since, @worked, departure) + duration(leg.sections)
 
