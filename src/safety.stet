@@ -1,6 +1,6 @@
-// What "safe" means. The claims of the other modules are stated in these terms, and none of this
-// runs.
-import ./clock { Minute, minutes_per_day }
+// What "safe" means, for a departure, a stay, a schedule and a window. The claims of the other
+// modules are stated in these terms, and none of this runs.
+import ./clock { Minute, Span, minutes_per_day }
 import ./crew { Crew }
 import ./hours { is_open }
 import ./route { Leg, Mooring, Section, duration }
@@ -145,3 +145,37 @@ pub spec fn is_safe_schedule(legs: [Leg], crew: Crew, ready: Int, departures: [I
 }
 
 pub spec fn arrival_by(legs: [Leg], departures: [Int]) -> Int { moored_at(legs, 0, departures) }
+
+pub spec fn covers(windows: [Span], minute: Int) -> Bool {
+  any window in windows { window.from <= minute < window.until }
+}
+
+// A crew that has sailed no other leg that day can leave then, and safely sail all the legs.
+pub spec fn can_set_out(legs: [Leg], crew: Crew, minute: Int) -> Bool {
+  any times: List<Minute> {
+    times.size > 0 and times[0] == minute and is_safe_schedule(legs, crew, minute, times)
+  }
+}
+
+// With a gap between each window and the next, only one list covers the same minutes.
+pub spec fn are_spaced_within(windows: [Span], period: Span) -> Bool {
+  (every window in windows { period.from <= window.from and window.until <= period.until })
+    and every index in 1..windows.size { windows[index - 1].until < windows[index].from }
+}
+
+pub spec fn are_the_windows(windows: [Span], legs: [Leg], crew: Crew, period: Span) -> Bool {
+  are_spaced_within(windows, period) and every minute in period.from..period.until {
+    covers(windows, minute) == can_set_out(legs, crew, minute)
+  }
+}
+
+// These are for a barge that's at the first mooring from the start of the period, so it has to be
+// allowed to stay there until it leaves, just as in a plan.
+pub spec fn are_the_first_windows(windows: [Span], legs: [Leg], crew: Crew, period: Span) -> Bool {
+  legs.size > 0
+    and are_spaced_within(windows, period)
+    and every minute in period.from..period.until {
+      may_wait = is_allowed_stay(legs[0].from, crew, period.from, minute)
+      covers(windows, minute) == (may_wait and can_set_out(legs, crew, minute))
+    }
+}

@@ -2,6 +2,7 @@ import ./model
 import ./samples {
   at_most, bridge, closed, closed_for_good, landing, lock, may, mooring, only_leg, reach, through,
 }
+import ./hours
 
 const eight_hours = Crew { daily_limit: 480 }
 

@@ -1,5 +1,5 @@
 // Proves that each leg's chances follow from those of the next.
-part of windows
+part of stretch_windows
 
 // A crew that has `worked` so long that day can leave then, and get through all the legs.
 spec fn can_finish(legs: [Leg], crew: Crew, departure: Int, worked: Int) -> Bool {
@@ -146,7 +146,7 @@ proof fn finishing_is_setting_out(legs: [Leg], crew: Crew, minute: Int) {
   if can_finish(legs, crew, minute, 0) { finishing_has_way(legs, crew, minute, 0, minute) }
 }
 
-proof fn one_leg_sets_out(legs: [Leg], crew: Crew) {
+pub proof fn one_leg_sets_out(legs: [Leg], crew: Crew) {
   require legs.size == 1
 
   claim every minute: Minute {
