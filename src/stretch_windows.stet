@@ -19,12 +19,21 @@ part proofs/stretch_windows
 // of that day's limit, if the crew stops for the night as soon as it can.
 data Chance { from: Minute, until: Minute, work: Int } where from < until
 
-// Works back from the last leg, since each leg's chances follow from those of the next.
-pub fn stretch_windows(legs: [Leg], crew: Crew, period: Span) -> List<List<Span>> {
-  proved require legs.size > 0
+// Works back from the last leg, since each leg's chances follow from those of the next. The first
+// leg's windows are those in `first_period`, which may end sooner than the others' `period`.
+pub fn stretch_windows(
+  legs: [Leg],
+  crew: Crew,
+  period: Span,
+  first_period: Span,
+) -> List<List<Span>> {
+  proved require legs.size > 1
+  proved require first_period.from == period.from and first_period.until <= period.until
 
   claim result.size == legs.size
-  claim every index, windows in result { are_the_windows(windows, legs[index..], crew, period) }
+  claim every index, windows in result {
+    are_the_windows(windows, legs[index..], crew, if index == 0 { first_period } else { period })
+  }
 
   days = Span { from: period.from, until: crew.next_morning(period.until - 1) }
   last = legs.size - 1
@@ -55,8 +64,9 @@ pub fn stretch_windows(legs: [Leg], crew: Crew, period: Span) -> List<List<Span>
     }
 
     chances = chances_before(legs[next - 1..], crew, days, chances)
-    listed[next - 1] = joined(chances, period.until)
-    proof joined_are_the_windows(legs[next - 1..], crew, period, days, chances, listed[next - 1])
+    wanted = if next == 1 { first_period } else { period }
+    listed[next - 1] = joined(chances, wanted.until)
+    proof joined_are_the_windows(legs[next - 1..], crew, wanted, days, chances, listed[next - 1])
   }
 
   listed

@@ -3,9 +3,7 @@ import ./clock { Span }
 import ./crew { Crew }
 import ./leg_windows { safe_departures }
 import ./route { Leg, Mooring, is_unlimited, stretch_end }
-import ./safety {
-  are_spaced_within, are_the_first_windows, are_the_windows, covers, is_allowed_stay,
-}
+import ./safety { are_the_first_windows, are_the_windows, is_allowed_stay }
 import ./stays
 import ./stretch_windows { one_leg_sets_out, stretch_windows }
 
@@ -26,9 +24,9 @@ pub fn route_windows(legs: [Leg], crew: Crew, period: Span) -> List<List<Span>> 
   }
 
   // No window strands the barge, since each leads to a mooring where it may lie as long as it
-  // likes. `stet prove` calls this empty, since it follows from the `require` alone. It's kept
-  // because it's the one claim that fails if that `require` is dropped, and a window may then lead
-  // to a limited mooring and no further.
+  // likes. `stet prove` calls this empty, since it follows from the `require` alone. It's kept so
+  // that the `require` can't be dropped: the claim above ends the last stretch where the legs end,
+  // and would be content with windows to a limited mooring.
   claim every index in 0..legs.size {
     is_unlimited(legs[stretch_end(legs, period.from, index) - 1].to, period.from)
   }
@@ -41,28 +39,32 @@ pub fn route_windows(legs: [Leg], crew: Crew, period: Span) -> List<List<Span>> 
     }
 
     invariant every done, windows in listed {
-      are_the_windows(windows, legs[done..stretch_end(legs, period.from, done)], crew, period)
+      ahead = legs[done..stretch_end(legs, period.from, done)]
+      if done == 0 {
+        are_the_first_windows(windows, ahead, crew, period)
+      } else {
+        are_the_windows(windows, ahead, crew, period)
+      }
     }
 
     if not leg.to.is_free_from(period.from) { continue }
-    if first == index {
+    if index == 0 {
+      listed.push(departure_windows(leg, crew, period))
+    } else if first == index {
       proof one_leg_sets_out(legs[index..=index], crew)
       listed.push(safe_departures(leg, crew, period))
     } else {
-      listed.append(stretch_windows(legs[first..=index], crew, period))
+      first_period = if first == 0 { allowed_wait(legs[0].from, crew, period) } else { period }
+      listed.append(stretch_windows(legs[first..=index], crew, period, first_period))
     }
 
     first = index + 1
   }
 
-  if legs.size > 0 {
-    listed[0] = within_stay(listed[0], legs[0].from, crew, period)
-  }
-
   listed
 }
 
-// Does the same for one leg.
+// Returns the windows of a first leg that's a stretch by itself.
 pub fn departure_windows(leg: Leg, crew: Crew, period: Span) -> List<Span> {
   proved require is_unlimited(leg.to, period.from)
 
@@ -70,26 +72,16 @@ pub fn departure_windows(leg: Leg, crew: Crew, period: Span) -> List<Span> {
   claim are_the_first_windows(result, [leg], crew, period)
 
   proof one_leg_sets_out([leg], crew)
-  within_stay(safe_departures(leg, crew, period), leg.from, crew, period)
+  safe_departures(leg, crew, allowed_wait(leg.from, crew, period))
 }
 
-// Keeps the minutes that a barge may wait for, if it's at the mooring from the start of the period.
-fn within_stay(windows: [Span], mooring: Mooring, crew: Crew, period: Span) -> List<Span> {
-  proved require are_spaced_within(windows, period)
-
-  claim are_spaced_within(result, period)
+// Returns the part of the period that a barge may wait for, if it's at the mooring from the start.
+fn allowed_wait(mooring: Mooring, crew: Crew, period: Span) -> Span {
+  claim result.from == period.from and result.until <= period.until
   claim every minute in period.from..period.until {
-    covers(result, minute)
-      == (covers(windows, minute) and is_allowed_stay(mooring, crew, period.from, minute))
+    is_allowed_stay(mooring, crew, period.from, minute) == (minute < result.until)
   }
 
   last = stays.last_departure(mooring, crew, period.from, period.until - 1)
-  var kept = List<Span>()
-  for window in windows {
-    if window.from <= last {
-      kept.push(Span { from: window.from, until: min(window.until, last + 1) })
-    }
-  }
-
-  kept
+  Span { from: period.from, until: last + 1 }
 }
