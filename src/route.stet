@@ -17,19 +17,23 @@ pub data Mooring {
   closed_from: Minute? = none,  // From then on it's closed for good, until further notice.
 }
 
-// A barge that's ready then may lie at a free mooring as long as it likes. Any other is limited.
+// What README.md calls free: a barge that's ready then may lie there as long as it likes, since a
+// closure that's over can't stop it. Any other mooring is limited.
+pub spec fn is_free_mooring(mooring: Mooring, ready: Int) -> Bool {
+  mooring.overnight
+    and mooring.max_stay is none
+    and mooring.closed_from is none
+    and every closure in mooring.closures { closure.until <= ready }
+}
+
+// Tells a free mooring from a limited one. `is_free_mooring` is its spec.
 pub fn Mooring.is_free_from(self, ready: Minute) -> Bool {
-  claim result == is_unlimited(self, ready)
+  claim result == is_free_mooring(self, ready)
 
   @overnight
     and @max_stay is none
     and @closed_from is none
     and @closures.all(closure => closure.until <= ready)
-}
-
-// It's free whenever the barge is ready, as a route's end has to be.
-pub fn Mooring.is_free(self) -> Bool {
-  @overnight and @max_stay is none and @closures.is_empty() and @closed_from is none
 }
 
 pub type Kind = reach | lock | bridge
@@ -50,7 +54,13 @@ pub type Place = mooring(Mooring) | section(Section)
 // A route runs one way, since the current makes the times differ on the way back. It may start at a
 // limited mooring, since a barge can be at one when it plans again.
 pub data Route { from: Mooring, via: List<Place>, to: Mooring }
-  where to.is_free(), "must end at a free mooring"
+  where to.is_free(), "must end at a mooring with no limits, not even a closure that's over"
+
+// Only for a route's end, and stricter than free. A Route doesn't know when the barge is ready, so
+// its end can't have any closure at all. For anything else, use `is_free_from`.
+pub fn Mooring.is_free(self) -> Bool {
+  @overnight and @max_stay is none and @closures.is_empty() and @closed_from is none
+}
 
 // The run from one mooring that fits the barge to the next, which is made without stopping.
 pub data Leg { from: Mooring, sections: List<Section>, to: Mooring }
@@ -127,17 +137,9 @@ pub spec fn is_joined(legs: [Leg]) -> Bool {
   every index in 1..legs.size { legs[index].from == legs[index - 1].to }
 }
 
-// Nothing limits a stay there for a barge that's ready then, since a closure that's over can't.
-pub spec fn is_unlimited(mooring: Mooring, ready: Int) -> Bool {
-  mooring.overnight
-    and mooring.max_stay is none
-    and mooring.closed_from is none
-    and every closure in mooring.closures { closure.until <= ready }
-}
-
 // A stretch is the legs from the start, or a free mooring, to the next free one.
 pub spec fn starts_stretch(legs: [Leg], ready: Int, index: Int) -> Bool {
-  index == 0 or (0 < index < legs.size and is_unlimited(legs[index - 1].to, ready))
+  index == 0 or (0 < index < legs.size and is_free_mooring(legs[index - 1].to, ready))
 }
 
 // The position after the last leg of this leg's stretch.
@@ -145,7 +147,7 @@ pub spec fn stretch_end(legs: [Leg], ready: Int, index: Int) -> Int {
   claim if 0 <= index < legs.size { index < result <= legs.size }
   decreases legs.size - index
 
-  is_last = not 0 <= index < legs.size - 1 or is_unlimited(legs[index].to, ready)
+  is_last = not 0 <= index < legs.size - 1 or is_free_mooring(legs[index].to, ready)
   if is_last { index + 1 } else { stretch_end(legs, ready, index + 1) }
 }
 

@@ -2,7 +2,7 @@
 import ./clock { Span }
 import ./crew { Crew }
 import ./leg_windows { safe_departures }
-import ./route { Leg, Mooring, is_unlimited, stretch_end }
+import ./route { Leg, Mooring, is_free_mooring, stretch_end }
 import ./safety { are_the_first_windows, are_the_windows, is_allowed_stay }
 import ./stays
 import ./stretch_windows { one_leg_sets_out, stretch_windows }
@@ -11,7 +11,7 @@ import ./stretch_windows { one_leg_sets_out, stretch_windows }
 // leg's stretch, for a crew that has sailed no earlier leg on the day. The barge is ready at the
 // start of the period, and has to be allowed to stay where it is until the first leg's.
 pub fn route_windows(legs: [Leg], crew: Crew, period: Span) -> List<List<Span>> {
-  proved require legs.last() is not some(last) or is_unlimited(last.to, period.from)
+  proved require legs.last() is not some(last) or is_free_mooring(last.to, period.from)
 
   claim terminates
   claim result.size == legs.size and every index, windows in result {
@@ -28,7 +28,7 @@ pub fn route_windows(legs: [Leg], crew: Crew, period: Span) -> List<List<Span>> 
   // that the `require` can't be dropped: the claim above ends the last stretch where the legs end,
   // and would be content with windows to a limited mooring.
   claim every index in 0..legs.size {
-    is_unlimited(legs[stretch_end(legs, period.from, index) - 1].to, period.from)
+    is_free_mooring(legs[stretch_end(legs, period.from, index) - 1].to, period.from)
   }
 
   var listed = List<List<Span>>(), first = 0
@@ -66,7 +66,7 @@ pub fn route_windows(legs: [Leg], crew: Crew, period: Span) -> List<List<Span>> 
 
 // Returns the windows of a first leg that's a stretch by itself.
 pub fn departure_windows(leg: Leg, crew: Crew, period: Span) -> List<Span> {
-  proved require is_unlimited(leg.to, period.from)
+  proved require is_free_mooring(leg.to, period.from)
 
   claim terminates
   claim are_the_first_windows(result, [leg], crew, period)
