@@ -4,9 +4,7 @@ import ./crew { Crew }
 import ./departures
 import ./route { Leg, Mooring, duration }
 import ./safety { is_allowed_stay, is_safe_departure }
-import ./ways {
-  carried, fits_in_list, has_way, is_lower_bound, is_way, may_leave, way_suits_barge_ahead,
-}
+import ./ways { Moored, carried, has_way, is_lower_bound, is_way, may_leave, way_suits_barge_ahead }
 
 part proofs/calm
 

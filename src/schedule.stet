@@ -8,7 +8,9 @@ import ./safety {
 }
 import ./stays
 import ./stretch
-import ./ways { Moored, carried, fits_in_list, is_lower_bound, is_way, may_leave }
+import ./ways {
+  Moored, carried, fits_in_list, has_way, is_lower_bound, is_way, may_leave, worked_after,
+}
 
 part proofs/schedule
 

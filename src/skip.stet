@@ -43,12 +43,11 @@ pub fn Ruts.skip_after_setback(
   leg: Int,
   horizon: Minute,
 ) -> Minute? {
-  proved require is_lower_bound(legs, crew, start.since, start.worked, departures)
+  proved require is_lower_bound(legs, crew, start, departures)
   proved require 0 <= leg < legs.size and departures[leg] < horizon
 
   claim if result is some(time) {
-    departures[leg] < time
-      and is_lower_bound(legs, crew, start.since, start.worked, departures.with_item_at(leg, time))
+    departures[leg] < time and is_lower_bound(legs, crew, start, departures.with_item_at(leg, time))
   }
 
   edit rut = @by_leg[leg]
@@ -77,13 +76,13 @@ fn blocked_until(
   legs_back: Int,
   horizon: Minute,
 ) -> Minute? {
-  proved require is_lower_bound(legs, crew, start.since, start.worked, departures)
+  proved require is_lower_bound(legs, crew, start, departures)
   proved require 0 <= last < legs.size and departures[last] < horizon
 
   claim terminates
   claim if result is some(time) {
     departures[last] < time
-      and is_lower_bound(legs, crew, start.since, start.worked, departures.with_item_at(last, time))
+      and is_lower_bound(legs, crew, start, departures.with_item_at(last, time))
   }
 
   // Ruling a run out takes days for each of its legs, so the short ones are tried first.
@@ -93,7 +92,7 @@ fn blocked_until(
     first = last - back
     end = first_reopening(legs[first..=last], departures[last], horizon + minutes_per_day)
     run = legs[first..=last].map(leg => undated(leg, end))
-    if sweep.rules_out(run, crew, departures[first]) {
+    if sweep.rules_out(run, crew, Moored { since: departures[first] }) {
       proof blocked_run_is_bound(legs, crew, start, departures, first, run, end)
       return end - minutes_per_day
     }

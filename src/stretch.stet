@@ -14,12 +14,12 @@ const depth_growth = 4
 // Puts off each of `departures` by as little as gets the barge through the legs within the limits
 // of the moorings between them. Returns how it ends up, or none if there's no way through.
 pub fn hold_back(legs: [Leg], crew: Crew, start: Moored, edit departures: [Minute]) -> Moored? {
-  proved require legs.size > 0 and is_lower_bound(legs, crew, start.since, start.worked, departures)
+  proved require legs.size > 0 and is_lower_bound(legs, crew, start, departures)
 
   claim terminates
-  claim is_lower_bound(legs, crew, start.since, start.worked, departures)
+  claim is_lower_bound(legs, crew, start, departures)
   claim if result is some(end) { leads_to(legs, crew, start, departures, end) }
-  claim if result is none { not has_way(legs, crew, start.since, start.worked) }
+  claim if result is none { not has_way(legs, crew, start) }
 
   calm = calm_from(legs, crew, start.since)
 
@@ -48,19 +48,19 @@ fn sweep_with_skips(
   depth: Int,
   edit departures: [Minute],
 ) -> Sweep? {
-  proved require legs.size > 0 and is_lower_bound(legs, crew, start.since, start.worked, departures)
+  proved require legs.size > 0 and is_lower_bound(legs, crew, start, departures)
   proved require start.since <= calm
     and is_calm(legs, crew, calm, calm + legs.size * allowance_per_leg)
 
   claim terminates
-  claim is_lower_bound(legs, crew, start.since, start.worked, departures)
+  claim is_lower_bound(legs, crew, start, departures)
   claim if result is some(swept) {
     is_sound(swept, legs, crew, start, departures)
       and swept.next == legs.size
       and swept.depth == depth
   }
 
-  claim if result is none { not has_way(legs, crew, start.since, start.worked) }
+  claim if result is none { not has_way(legs, crew, start) }
 
   var sweep = Sweep(legs, start, calm, depth), ruts = Ruts(legs.size)
   while sweep.next < legs.size {

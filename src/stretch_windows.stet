@@ -44,17 +44,17 @@ pub fn stretch_windows(
 
   // Of the chances after those days, only a leg's first matters. Each search for it carries on from
   // the one before, since an extra leg at the start can't bring any other forward.
+  fresh = Moored { since: days.until }
   var later = List.filled(legs.size, days.until), has_later = true
   for next in reverse 1..legs.size {
     // These are the chances of the earliest leg that's done.
     invariant are_the_chances(chances, legs[next - 1..], crew, days.from, days.until)
     invariant every index in 0..next { later[index] == days.until }
-    invariant has_later or (next < legs.size and not has_way(legs[next..], crew, days.until, 0))
+    invariant has_later or (next < legs.size and not has_way(legs[next..], crew, fresh))
 
-    proof extra_leg_is_no_help(legs[next..], crew, days.until, later[next..])
-    has_later = has_later
-      and stretch.hold_back(legs[next..], crew, Moored { since: days.until }, edit later[next..])
-        is not none
+    proof extra_leg_is_no_help(legs[next..], crew, fresh, later[next..])
+    has_later =
+      has_later and stretch.hold_back(legs[next..], crew, fresh, edit later[next..]) is not none
     if has_later {
       first = Chance { from: later[next], until: later[next] + 1, work: 0 }
       proof first_later_is_enough(legs[next..], crew, days, chances, later[next..], first)

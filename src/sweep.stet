@@ -29,7 +29,7 @@ pub type Step = sailed | sent_back
 // What each step keeps true. Above all, a leg is only put off as far as every way has to put it
 // off.
 pub spec fn is_sound(sweep: Sweep, legs: [Leg], crew: Crew, start: Moored, times: [Int]) -> Bool {
-  is_lower_bound(legs, crew, start.since, start.worked, times)
+  is_lower_bound(legs, crew, start, times)
     and is_trail(legs, crew, sweep.moored, times, sweep.next)
     and sweep.moored[0] == start
     and start.since <= sweep.calm
@@ -64,9 +64,9 @@ pub inline fn Sweep.step(edit self, legs: [Leg], crew: Crew, edit departures: [M
 
   spec start = (old @moored)[0]
   claim @horizon == old @horizon and @depth == old @depth
-  claim is_lower_bound(legs, crew, start.since, start.worked, departures)
+  claim is_lower_bound(legs, crew, start, departures)
   claim match result {
-    none => not has_way(legs, crew, start.since, start.worked)
+    none => not has_way(legs, crew, start)
     some(:sailed) => is_sound(self, legs, crew, start, departures)
       and @next == old @next + 1
       and room_left(departures, @horizon) <= room_left(old departures, @horizon)
@@ -86,7 +86,7 @@ pub inline fn Sweep.step(edit self, legs: [Leg], crew: Crew, edit departures: [M
   proof first_chance_is_bound(legs, crew, @moored, departures, index, departure)
   departures[index] = departure
   if departure >= @calm + (index + 1) * allowance_per_leg {
-    proof late_bound_is_final(legs, crew, start.since, start.worked, departures, @calm, index)
+    proof late_bound_is_final(legs, crew, start, departures, @calm, index)
     return none
   }
 
@@ -109,18 +109,16 @@ pub inline fn Sweep.step(edit self, legs: [Leg], crew: Crew, edit departures: [M
   :sailed
 }
 
-// Sweeps as far back as it takes, and returns true if that shows that there's no way through for a
-// fresh crew that's `ready` then.
-pub fn rules_out(legs: [Leg], crew: Crew, ready: Minute) -> Bool {
+// Sweeps as far back as it takes, and returns true if that shows that there's no way through.
+pub fn rules_out(legs: [Leg], crew: Crew, start: Moored) -> Bool {
   proved require legs.size > 0
 
   claim terminates
-  claim if result { not has_way(legs, crew, ready, 0) }
+  claim if result { not has_way(legs, crew, start) }
 
-  start = Moored { since: ready }
-  var sweep = Sweep(legs, start, calm_from(legs, crew, ready), depth: legs.size)
-  var departures = List.filled(legs.size, ready)
-  proof ways_start_later(legs, crew, ready, departures)
+  var sweep = Sweep(legs, start, calm_from(legs, crew, start.since), depth: legs.size)
+  var departures = List.filled(legs.size, start.since)
+  proof ways_start_later(legs, crew, start, departures)
   while sweep.next < legs.size {
     invariant is_sound(sweep, legs, crew, start, departures)
     decreases (room_left(departures, sweep.horizon), legs.size - sweep.next)

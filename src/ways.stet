@@ -12,6 +12,11 @@ part proofs/ways
 
 // The barge has lain at a mooring `since` then, and its voyage has taken `worked` minutes of that
 // sailing day's limit.
+//
+// Specs and proofs take a Moored where they speak of a barge that the code holds. Those that follow
+// a barge along any way at all, such as `is_way` and `has_sailed`, take a loose `since` and
+// `worked` instead, as do the helpers that they call. Their sums have no limit, and needn't fit in
+// a Moored's 64 bits.
 pub data Moored { since: Minute, worked: Int = 0 } where worked >= 0
 
 // What a barge that's moored like that has worked on the day that it leaves.
@@ -51,16 +56,16 @@ pub spec fn worked_after(
 }
 
 // No way through the legs leaves any mooring sooner than these times.
-pub spec fn is_lower_bound(legs: [Leg], crew: Crew, since: Int, worked: Int, times: [Int]) -> Bool {
+pub spec fn is_lower_bound(legs: [Leg], crew: Crew, start: Moored, times: [Int]) -> Bool {
   times.size == legs.size and every other: List<Minute> {
-    if is_way(legs, crew, since, worked, other) {
+    if is_way(legs, crew, start.since, start.worked, other) {
       other.size == times.size and every index, time in times { time <= other[index] }
     }
   }
 }
 
-pub spec fn has_way(legs: [Leg], crew: Crew, since: Int, worked: Int) -> Bool {
-  any departures: List<Minute> { is_way(legs, crew, since, worked, departures) }
+pub spec fn has_way(legs: [Leg], crew: Crew, start: Moored) -> Bool {
+  any departures: List<Minute> { is_way(legs, crew, start.since, start.worked, departures) }
 }
 
 fn Moored.worked_on(self, crew: Crew, day: Int) -> Int {

@@ -132,21 +132,29 @@ proof fn hastened_is_way(
 pub proof fn late_bound_is_final(
   legs: [Leg],
   crew: Crew,
-  since: Minute,
-  worked: Int,
+  start: Moored,
   times: [Int],
   calm: Int,
   index: Int,
 ) {
-  require is_lower_bound(legs, crew, since, worked, times) and worked >= 0 and fits_in_list([since])
-  require since <= calm and is_calm(legs, crew, calm, calm + legs.size * allowance_per_leg)
+  require is_lower_bound(legs, crew, start, times)
+  require start.since <= calm and is_calm(legs, crew, calm, calm + legs.size * allowance_per_leg)
   require 0 <= index < legs.size and times[index] >= calm + (index + 1) * allowance_per_leg
 
-  claim not has_way(legs, crew, since, worked)
+  claim not has_way(legs, crew, start)
 
   prove every other: List<Minute> {
-    if is_way(legs, crew, since, worked, other) { false }
+    if is_way(legs, crew, start.since, start.worked, other) { false }
   } by {
-    hastened_is_way(legs, crew, calm, calm + legs.size * allowance_per_leg, since, worked, 0, other)
+    hastened_is_way(
+      legs,
+      crew,
+      calm,
+      calm + legs.size * allowance_per_leg,
+      start.since,
+      start.worked,
+      0,
+      other,
+    )
   }
 }

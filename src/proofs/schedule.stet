@@ -1,6 +1,7 @@
 part of schedule
 
 // The departures are safe so far, and leave the barge moored `since` then, with that day's work.
+// `Moored` says why those two are loose.
 spec fn has_sailed(
   legs: [Leg],
   crew: Crew,
@@ -72,7 +73,7 @@ proof fn way_carries_on(
     ready,
     before + way,
     way[way.size - 1] + duration(legs[end - 1].sections),
-    ways.worked_after(legs[before.size..end], crew, since, worked, way),
+    worked_after(legs[before.size..end], crew, since, worked, way),
   )
   claim every index in 1..way.size {
     leg = legs[before.size + index - 1]
@@ -305,7 +306,7 @@ proof fn lifted_is_lower_bound(
 ) {
   require is_lifted(legs, crew, ready, lifted, first, start)
 
-  claim is_lower_bound(legs[first..lifted.size], crew, start.since, start.worked, lifted[first..])
+  claim is_lower_bound(legs[first..lifted.size], crew, start, lifted[first..])
 
   prove every way: List<Minute> {
     if is_way(legs[first..lifted.size], crew, start.since, start.worked, way) {
@@ -332,7 +333,7 @@ proof fn other_shows_way(
 
   claim every index in 0..first { lifted[index] <= other[index] }
   claim is_way(legs[first..lifted.size], crew, start.since, start.worked, other[first..lifted.size])
-  claim ways.has_way(legs[first..lifted.size], crew, start.since, start.worked)
+  claim has_way(legs[first..lifted.size], crew, start)
 
   ahead_is_ready(legs, crew, ready, lifted[..first], start.since, start.worked, other)
   ready_has_way(legs, crew, ready, start.since, start.worked, other, first, lifted.size)
@@ -347,7 +348,7 @@ proof fn no_way_is_final(
   start: Moored,
 ) {
   require is_lifted(legs, crew, ready, lifted, first, start)
-  require not ways.has_way(legs[first..lifted.size], crew, start.since, start.worked)
+  require not has_way(legs[first..lifted.size], crew, start)
 
   claim not can_sail(legs, crew, ready, lifted.size, lifted.size)
 
@@ -373,7 +374,7 @@ proof fn held_back_stays_ahead(
   spec end = lifted.size
 
   require is_lifted(legs, crew, ready, lifted, first, start)
-  require is_lower_bound(legs[first..end], crew, start.since, start.worked, way)
+  require is_lower_bound(legs[first..end], crew, start, way)
 
   claim is_ahead(legs, crew, ready, lifted[..first] + way, end)
 

@@ -50,23 +50,17 @@ proof fn blocked_run_is_bound(
   legs: [Leg],
   crew: Crew,
   start: Moored,
-  departures: [Int],
+  departures: [Minute],
   first: Int,
   run: [Leg],
   end: Int,
 ) {
-  require is_lower_bound(legs, crew, start.since, start.worked, departures)
+  require is_lower_bound(legs, crew, start, departures)
   require 0 <= first < legs.size and are_eased(run, legs[first..], crew, end)
-  require not has_way(run, crew, departures[first], 0)
+  require not has_way(run, crew, Moored { since: departures[first] })
 
   spec last = first + run.size - 1
-  claim is_lower_bound(
-    legs,
-    crew,
-    start.since,
-    start.worked,
-    departures.with_item_at(last, end - minutes_per_day),
-  )
+  claim is_lower_bound(legs, crew, start, departures.with_item_at(last, end - minutes_per_day))
 
   prove every other: List<Minute> {
     if is_way(legs, crew, start.since, start.worked, other) { end - minutes_per_day <= other[last] }

@@ -225,22 +225,30 @@ spec fn is_onward(chances: [Chance], legs: [Leg], crew: Crew, days: Span) -> Boo
     }
 }
 
-proof fn extra_leg_is_no_help(legs: [Leg], crew: Crew, since: Int, times: [Int]) {
-  require legs.size == times.size > 0 and times[0] == since
-  require is_lower_bound(legs[1..], crew, since, 0, times[1..])
+proof fn extra_leg_is_no_help(legs: [Leg], crew: Crew, fresh: Moored, times: [Int]) {
+  require legs.size == times.size > 0 and times[0] == fresh.since and fresh.worked == 0
+  require is_lower_bound(legs[1..], crew, fresh, times[1..])
 
-  claim is_lower_bound(legs, crew, since, 0, times)
-  claim has_way(legs[1..], crew, since, 0) or not has_way(legs, crew, since, 0)
+  claim is_lower_bound(legs, crew, fresh, times)
+  claim has_way(legs[1..], crew, fresh) or not has_way(legs, crew, fresh)
 
   prove every other: List<Minute> {
-    if is_way(legs, crew, since, 0, other) {
-      has_way(legs[1..], crew, since, 0)
+    if is_way(legs, crew, fresh.since, 0, other) {
+      has_way(legs[1..], crew, fresh)
         and other.size == times.size
         and every index, time in times { time <= other[index] }
     }
   } by {
     minutes = duration(legs[0].sections)
-    ways.way_suits_barge_ahead(legs[1..], crew, other[0] + minutes, minutes, other[1..], since, 0)
+    ways.way_suits_barge_ahead(
+      legs[1..],
+      crew,
+      other[0] + minutes,
+      minutes,
+      other[1..],
+      fresh.since,
+      0,
+    )
   }
 }
 
@@ -253,7 +261,8 @@ proof fn first_later_is_enough(
   first: Chance,
 ) {
   require are_the_chances(chances, legs, crew, days.from, days.until) and ends_at_dawn(days, crew)
-  require is_way(legs, crew, days.until, 0, way) and is_lower_bound(legs, crew, days.until, 0, way)
+  require is_way(legs, crew, days.until, 0, way)
+  require is_lower_bound(legs, crew, Moored { since: days.until }, way)
   require way.size > 0 and fits_in_list(way) and first.from == way[0]
 
   claim is_onward(chances + [first], legs, crew, days)
@@ -268,7 +277,7 @@ proof fn first_later_is_enough(
 
 proof fn no_later_is_needed(legs: [Leg], crew: Crew, days: Span, chances: [Chance]) {
   require are_the_chances(chances, legs, crew, days.from, days.until) and ends_at_dawn(days, crew)
-  require legs.size <= 1 << 48 and not has_way(legs, crew, days.until, 0)
+  require legs.size <= 1 << 48 and not has_way(legs, crew, Moored { since: days.until })
 
   claim is_onward(chances, legs, crew, days)
 

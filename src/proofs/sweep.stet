@@ -96,13 +96,13 @@ proof fn no_chance_is_final(
   index: Int,
 ) {
   require is_trail(legs, crew, moored, departures, index) and index < legs.size
-  require is_lower_bound(legs, crew, moored[0].since, moored[0].worked, departures)
+  require is_lower_bound(legs, crew, moored[0], departures)
   require every departure: Minute {
     departure < departures[index]
       or not may_leave(legs[index], crew, moored[index].since, moored[index].worked, departure)
   }
 
-  claim not has_way(legs, crew, moored[0].since, moored[0].worked)
+  claim not has_way(legs, crew, moored[0])
 
   prove every other: List<Minute> {
     if is_way(legs, crew, moored[0].since, moored[0].worked, other) { false }
@@ -120,18 +120,12 @@ proof fn first_chance_is_bound(
   departure: Int,
 ) {
   require is_trail(legs, crew, moored, departures, index) and index < legs.size
-  require is_lower_bound(legs, crew, moored[0].since, moored[0].worked, departures)
+  require is_lower_bound(legs, crew, moored[0], departures)
   require every earlier in departures[index]..departure {
     not may_leave(legs[index], crew, moored[index].since, moored[index].worked, earlier)
   }
 
-  claim is_lower_bound(
-    legs,
-    crew,
-    moored[0].since,
-    moored[0].worked,
-    departures.with_item_at(index, departure),
-  )
+  claim is_lower_bound(legs, crew, moored[0], departures.with_item_at(index, departure))
 
   prove every other: List<Minute> {
     if is_way(legs, crew, moored[0].since, moored[0].worked, other) { departure <= other[index] }
@@ -150,19 +144,13 @@ proof fn first_arrival_is_bound(
   arrival: Minute,
 ) {
   require is_trail(legs, crew, moored, departures, index) and 0 < index < legs.size
-  require is_lower_bound(legs, crew, moored[0].since, moored[0].worked, departures)
+  require is_lower_bound(legs, crew, moored[0], departures)
   require every earlier in moored[index].since..arrival {
     not is_allowed_stay(legs[index - 1].to, crew, earlier, departures[index])
   }
 
   spec minutes = duration(legs[index - 1].sections)
-  claim is_lower_bound(
-    legs,
-    crew,
-    moored[0].since,
-    moored[0].worked,
-    departures.with_item_at(index - 1, arrival - minutes),
-  )
+  claim is_lower_bound(legs, crew, moored[0], departures.with_item_at(index - 1, arrival - minutes))
 
   prove every other: List<Minute> {
     if is_way(legs, crew, moored[0].since, moored[0].worked, other) {

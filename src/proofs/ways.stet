@@ -74,16 +74,16 @@ pub proof fn departures_follow(legs: [Leg], crew: Crew, since: Int, worked: Int,
   }
 }
 
-pub proof fn ways_start_later(legs: [Leg], crew: Crew, since: Int, times: [Int]) {
-  require times.size == legs.size and every time in times { time == since }
+pub proof fn ways_start_later(legs: [Leg], crew: Crew, start: Moored, times: [Int]) {
+  require times.size == legs.size and every time in times { time == start.since }
 
-  claim is_lower_bound(legs, crew, since, 0, times)
+  claim is_lower_bound(legs, crew, start, times)
 
   prove every other: List<Minute> {
-    if is_way(legs, crew, since, 0, other) {
+    if is_way(legs, crew, start.since, start.worked, other) {
       other.size == times.size and every index, time in times { time <= other[index] }
     }
   } by {
-    departures_follow(legs, crew, since, 0, other)
+    departures_follow(legs, crew, start.since, start.worked, other)
   }
 }
