@@ -1,9 +1,8 @@
 import sim
 import tasks
-import ./src/samples { landing, lock, reach, through }
+import ./src/samples { eight_hours, landing, lock, reach, through }
 
 const canal: Str = embed "examples/canal.json"
-const eight_hours = Crew { daily_limit: 480 }
 
 fn at(time: Str) -> Minute { parse_time("2027-05-03 {time}") else panic("that's a time") }
 

@@ -1,7 +1,5 @@
 import ./route { Place }
-import ./samples { bridge, closed, closed_for_good, lock, may, only_leg, reach }
-
-const eight_hours = Crew { daily_limit: 480 }
+import ./samples { bridge, closed, closed_for_good, eight_hours, lock, may, only_leg, reach }
 
 test "a barge stays moored until it would find the lock open" {
   leg = only_leg([reach(30), lock(20, ["09:00-12:00"])])

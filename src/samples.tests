@@ -1,7 +1,10 @@
-// Short ways for tests to write times and routes.
+// Short ways for tests to write times, crews and routes.
 import ./clock { Minute, Span }
+import ./crew { Crew }
 import ./hours { Opening }
 import ./route { Leg, Length, Place, Route, Section, StayMinutes, TravelMinutes }
+
+pub const eight_hours = Crew { daily_limit: 480 }
 
 // Reads "03 08:30" as a time in May 2027. The 3rd is a Monday.
 pub fn may(day_and_time: Str) -> Minute {

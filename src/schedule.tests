@@ -1,10 +1,9 @@
 import ./hours
 import ./model
 import ./samples {
-  at_most, closed, closed_for_good, landing, leaving, lock, may, mooring, reach, through,
+  at_most, closed, closed_for_good, eight_hours, landing, leaving, lock, may, mooring, reach,
+  through,
 }
-
-const eight_hours = Crew { daily_limit: 480 }
 
 test "a day may use the whole limit, and not a minute more" {
   exact = through([reach(300), mooring("A"), reach(180)]).legs(40)

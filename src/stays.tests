@@ -1,8 +1,8 @@
 import ./route { Place }
-import ./samples { at_most, closed, closed_for_good, landing, may, mooring, only_leg }
+import ./samples { at_most, closed, closed_for_good, eight_hours, landing, may, mooring, only_leg }
 
 fn first_for(place: Place, departure: Str) -> Minute {
-  first_arrival(only_leg([place]).to, Crew { daily_limit: 480 }, may("01 12:00"), may(departure))
+  first_arrival(only_leg([place]).to, eight_hours, may("01 12:00"), may(departure))
 }
 
 test "a barge may come to a free mooring as early as it likes" {
@@ -47,6 +47,6 @@ test "a barge has to leave before the first limit that its stay would break" {
     (closed(mooring("Quay"), may("03 10:00"), may("03 10:01")), "03 10:00"),
     (closed_for_good(mooring("Quay"), may("01 00:00")), "03 09:00"),
   )
-  crew = Crew { daily_limit: 480 }
-  expect last_departure(only_leg([place]).to, crew, may("03 09:00"), may("30 12:00")) == may(last)
+  expect last_departure(only_leg([place]).to, eight_hours, may("03 09:00"), may("30 12:00"))
+    == may(last)
 }

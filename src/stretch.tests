@@ -1,10 +1,9 @@
 import ./crew { Worked }
 import ./route { Place }
 import ./samples {
-  at_most, bridge, closed, closed_for_good, landing, lock, may, mooring, reach, through,
+  at_most, bridge, closed, closed_for_good, eight_hours, landing, lock, may, mooring, reach,
+  through,
 }
-
-const eight_hours = Crew { daily_limit: 480 }
 
 fn way_through(via: List<Place>, ready: Str, crew: Crew = eight_hours) -> List<Minute>? {
   legs = through(via).legs(40)

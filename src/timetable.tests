@@ -1,6 +1,4 @@
-import ./samples { bridge, lock, may, mooring, reach, through }
-
-const eight_hours = Crew { daily_limit: 480 }
+import ./samples { bridge, eight_hours, lock, may, mooring, reach, through }
 
 fn sample() -> List<Visit> {
   canal = through([

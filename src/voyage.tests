@@ -1,8 +1,6 @@
 import ./hours
 import ./model
-import ./samples { lock, may, mooring, reach, through }
-
-const eight_hours = Crew { daily_limit: 480 }
+import ./samples { eight_hours, lock, may, mooring, reach, through }
 
 fn outline(voyage: Voyage) -> List<(Text, Minute, Minute, Bool)> {
   voyage.stops.map(stop => (stop.mooring.name, stop.from, stop.until, stop.is_overnight))

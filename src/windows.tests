@@ -1,10 +1,9 @@
 import ./model
 import ./samples {
-  at_most, bridge, closed, closed_for_good, landing, lock, may, mooring, only_leg, reach, through,
+  at_most, bridge, closed, closed_for_good, eight_hours, landing, lock, may, mooring, only_leg,
+  reach, through,
 }
 import ./hours
-
-const eight_hours = Crew { daily_limit: 480 }
 
 // As a skipper would say it, with the last minute at which the barge may leave.
 fn window(first: Str, last: Str) -> Span { Span { from: may(first), until: may(last) + 1 } }
