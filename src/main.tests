@@ -1,6 +1,11 @@
 // These tests run the real main on a simulated machine.
 import server/scenarios { CommandResult, run_command, write_file }
-import ./model { World }
+import ./model/as_command {
+  options_for, printed_refusal, printed_timetable, printed_windows, route_json, time,
+}
+import ./model/as_library { crew_of, route_of }
+import ./model/rules { World }
+import ./model/worlds { each_world, with_old_closures }
 
 const canal: Str = embed "../examples/canal.json"
 const usual = "canal.json --length 38.5 --limit 480 --ready 2027-05-03T07:00"
@@ -929,17 +934,15 @@ test "control characters are replaced in every name that's printed" with scenari
 }
 
 fn in_world(world: World, scene: fn()) {
-  scenarios.run(main, autostart: false, files: [("route.json", world.route_json())], scene)
+  scenarios.run(main, autostart: false, files: [("route.json", route_json(world))], scene)
 }
 
 test "plan prints the model's timetable" (seed: u64, leave_late: Bool) with scenarios {
-  world = model.random_world(seed)
-    .limited_if(each(false, true), seed)
-    .part_way_if(each(false, true), seed)
-  command = "plan route.json {world.options()}" + if leave_late { " --leave-late" } else { "" }
+  world = each_world(seed)
+  command = "plan route.json {options_for(world)}" + if leave_late { " --leave-late" } else { "" }
 
   // The schedule's tests compare the library's refusals and latest departures with the model's.
-  planned = voyage.plan(world.route(), 40, world.crew(), world.ready) catch _ {
+  planned = voyage.plan(route_of(world), 40, crew_of(world), world.ready) catch _ {
     in_world(world, () => {
       refused = run_command(command)
       expect refused.exit_code == 1 and refused.stdout == ""
@@ -948,9 +951,9 @@ test "plan prints the model's timetable" (seed: u64, leave_late: Bool) with scen
     return
   }
 
-  expected = "Earliest arrival: {model.time(planned.soonest.arrival)}\n"
-    + "Latest departure with that arrival: {model.time(planned.latest.departure)}\n\n"
-    + world.printed_timetable(if leave_late { planned.latest.departure } else { world.ready })
+  expected = "Earliest arrival: {time(planned.soonest.arrival)}\n"
+    + "Latest departure with that arrival: {time(planned.latest.departure)}\n\n"
+    + printed_timetable(world, if leave_late { planned.latest.departure } else { world.ready })
   in_world(world, () => {
     expect run_command(command) == CommandResult { stdout: expected }
   })
@@ -960,40 +963,30 @@ test "a refusal names the first stretch or leg that can't be sailed, and a true 
   seed: u64,
   is_day_short: Bool,
 ) with scenarios {
-  drawn = if is_day_short {
-    model.random_world_with_short_day(seed)
-  } else {
-    model.random_world(seed)
-  }
-
-  world = drawn.limited_if(each(false, true), seed).part_way_if(each(false, true), seed)
-  truths = world.true_refusals().map(truth => refusal(1, truth))
+  world = each_world(seed, is_day_short)
+  truths = world.true_refusals().map(truth => refusal(1, printed_refusal(world, truth)))
   in_world(world, () => {
-    answered = run_command("plan route.json {world.options()}")
+    answered = run_command("plan route.json {options_for(world)}")
     if truths.is_empty() { expect answered.exit_code == 0 } else { expect truths.has(answered) }
   })
 }
 
 test "windows prints the model's windows" (seed: u64, is_two_days: Bool) with scenarios {
-  world = model.random_world(seed)
-    .limited_if(each(false, true), seed)
-    .part_way_if(each(false, true), seed)
+  world = each_world(seed)
   days = if is_two_days { 2 } else { 1 }
   in_world(world, () => {
-    expect run_command("windows route.json {world.options()} --days {days}")
-      == CommandResult { stdout: world.printed_windows(days) }
+    expect run_command("windows route.json {options_for(world)} --days {days}")
+      == CommandResult { stdout: printed_windows(world, days) }
   })
 }
 
 test "a closure that's over when the barge is ready changes no answer" (seed: u64) with scenarios {
-  world = model.random_world(seed)
-    .limited_if(each(false, true), seed)
-    .part_way_if(each(false, true), seed)
+  world = each_world(seed)
   in_world(world, () => {
-    write_file("marked.json", world.with_old_closures(seed).route_json())
+    write_file("marked.json", route_json(with_old_closures(world, seed)))
     for command in ["plan", "plan --leave-late", "windows"] {
-      expect run_command("{command} marked.json {world.options()}")
-        == run_command("{command} route.json {world.options()}")
+      expect run_command("{command} marked.json {options_for(world)}")
+        == run_command("{command} route.json {options_for(world)}")
     }
   })
 }

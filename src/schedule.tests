@@ -1,5 +1,6 @@
 import ./hours
-import ./model
+import ./model/as_library { crew_of, route_of }
+import ./model/worlds { each_world }
 import ./samples {
   at_most, closed, closed_for_good, eight_hours, landing, leaving, lock, may, mooring, reach,
   through,
@@ -200,11 +201,9 @@ test "the latest start keeps the limits of the mooring where the barge is" {
 }
 
 test "the earliest arrival and the latest start are the model's" (seed: u64) {
-  world = model.random_world(seed)
-    .limited_if(each(false, true), seed)
-    .part_way_if(each(false, true), seed)
-  legs = world.route().legs(40)
-  soonest = earliest(legs, world.crew(), world.ready) catch _ {
+  world = each_world(seed)
+  legs = route_of(world).legs(40)
+  soonest = earliest(legs, crew_of(world), world.ready) catch _ {
     expect world.first_arrival(world.ready, Int.max_value()) is none
     return
   }
@@ -212,7 +211,7 @@ test "the earliest arrival and the latest start are the model's" (seed: u64) {
   arrives = arrival(legs, soonest)
   expect world.first_arrival(world.ready, arrives) == arrives
 
-  start = latest(legs, world.crew(), world.ready, soonest)[0]
+  start = latest(legs, crew_of(world), world.ready, soonest)[0]
   expect world.first_arrival(start, arrives) == arrives
   expect world.first_arrival(start + 1, arrives) is none
 }

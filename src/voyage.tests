@@ -1,5 +1,7 @@
 import ./hours
-import ./model
+import ./model/as_library { crew_of, route_of }
+import ./model/rules { World }
+import ./model/worlds { each_world, each_world_from_start, with_long_closures }
 import ./samples { eight_hours, lock, may, mooring, reach, through }
 
 fn outline(voyage: Voyage) -> List<(Text, Minute, Minute, Bool)> {
@@ -63,10 +65,8 @@ test "a move between moorings side by side isn't made in the night" {
 }
 
 test "the model can sail both voyages, stopping only where they say" (seed: u64) {
-  world = model.random_world(seed)
-    .limited_if(each(false, true), seed)
-    .part_way_if(each(false, true), seed)
-  planned = plan(world.route(), 40, world.crew(), world.ready) catch _ { return }
+  world = each_world(seed)
+  planned = plan(route_of(world), 40, crew_of(world), world.ready) catch _ { return }
 
   berths = world.berths()
   for voyage in [planned.soonest, planned.latest] {
@@ -119,21 +119,17 @@ fn leg_times(voyage: Voyage) -> List<(Minute, Minute)> {
 }
 
 test "both voyages leave each mooring as soon as the model can" (seed: u64) {
-  world = model.random_world(seed)
-    .limited_if(each(false, true), seed)
-    .part_way_if(each(false, true), seed)
-  planned = plan(world.route(), 40, world.crew(), world.ready) catch _ { return }
+  world = each_world(seed)
+  planned = plan(route_of(world), 40, crew_of(world), world.ready) catch _ { return }
   expect leg_times(planned.soonest) == world.prompt_legs(world.ready)
   expect leg_times(planned.latest) == world.prompt_legs(planned.latest.departure)
 }
 
 // This knows nothing of the crew's days, and is tried on every crew that a caller can make.
 test "only six hours at a mooring let the crew work past its limit" (seed: u64, any_crew: Crew) {
-  world = model.random_world(seed)
-    .limited_if(each(false, true), seed)
-    .part_way_if(each(false, true), seed)
+  world = each_world(seed)
   crew = Crew { ..any_crew, daily_limit: world.limit }
-  planned = plan(world.route(), 40, crew, world.ready) catch _ { return }
+  planned = plan(route_of(world), 40, crew, world.ready) catch _ { return }
   for voyage in [planned.soonest, planned.latest] {
     var since_rest = 0
     for visit in voyage.timetable {
@@ -149,16 +145,16 @@ test "only six hours at a mooring let the crew work past its limit" (seed: u64, 
 }
 
 // When both voyages leave each mooring, or nothing if there's no plan.
-fn all_departures(world: model.World) -> List<Minute> {
-  planned = plan(world.route(), 40, world.crew(), world.ready) catch _ { return [] }
+fn all_departures(world: World) -> List<Minute> {
+  planned = plan(route_of(world), 40, crew_of(world), world.ready) catch _ { return [] }
   (leg_times(planned.soonest) + leg_times(planned.latest)).map(times => times.0)
 }
 
 // A search that tried each day of such a closure would run out of the test's time.
 test "a closure of any length only puts off the legs that wait for it" (seed: u64, weeks: u32) {
-  world = model.random_world(seed).limited_if(each(false, true), seed)
+  world = each_world_from_start(seed)
   halfway = world.ready + 20 * clock.minutes_per_week
-  expect all_departures(world.with_long_closures(40 + Int(weeks), seed))
-    == all_departures(world.with_long_closures(40, seed))
+  expect all_departures(with_long_closures(world, 40 + Int(weeks), seed))
+    == all_departures(with_long_closures(world, 40, seed))
       .map(time => if time < halfway { time } else { time + Int(weeks) * clock.minutes_per_week })
 }

@@ -1,4 +1,5 @@
-import ./model
+import ./model/as_library { crew_of, route_of, windows_of }
+import ./model/worlds { each_world }
 import ./samples {
   at_most, bridge, closed, closed_for_good, eight_hours, landing, lock, may, mooring, only_leg,
   reach, through,
@@ -91,9 +92,8 @@ test "a leg that can't be sailed only takes the windows of earlier legs in its o
 }
 
 test "each leg's windows are the model's" (seed: u64) {
-  world = model.random_world(seed)
-    .limited_if(each(false, true), seed)
-    .part_way_if(each(false, true), seed)
+  world = each_world(seed)
   period = Span { from: world.ready, until: world.ready + 2 * 1440 }
-  expect route_windows(world.route().legs(40), world.crew(), period) == world.windows(period)
+  expect route_windows(route_of(world).legs(40), crew_of(world), period)
+    == windows_of(world, days: 2)
 }
