@@ -10,210 +10,38 @@ import ./model/worlds { each_world, with_old_closures }
 const canal: Str = embed "../examples/canal.json"
 const usual = "canal.json --length 38.5 --limit 480 --ready 2027-05-03T07:00"
 
-const no_open_run =
-  "no run that starts and ends within one crew's day finds each lock and bridge open"
-
 fn with_canal(scene: fn()) {
   scenarios.run(main, autostart: false, files: [("canal.json", canal)], scene)
 }
 
-fn refusal(exit_code: u8, message: Str) -> CommandResult {
+const usual_options = [("--length", "38.5"), ("--limit", "480"), ("--ready", "2027-05-03T07:00")]
+
+// Runs a command on a machine that has the route in route.json. The barge, the crew's limit and the
+// ready time are the usual ones, unless `options` gives others. That time is on a Monday.
+pub fn run(command: Str, route: Str, options: Str = "", file: Str = "route.json") -> CommandResult {
+  var line = "{command} {file}"
+  for (name, value) in usual_options {
+    if not options.contains(name) { line.add(" {name} {value}") }
+  }
+
+  var answer = CommandResult {}
+  scenarios.run(main, autostart: false, files: [("route.json", route)], () => {
+    answer = run_command("{line} {options}")
+  })
+
+  answer
+}
+
+pub fn printed(text: Str) -> CommandResult { CommandResult { stdout: text } }
+
+pub fn refusal(exit_code: u8, message: Str) -> CommandResult {
   CommandResult { exit_code, stderr: "barge: {message}\n" }
 }
-
-test "a plan gives the arrival, the latest departure, the stops and the totals" with scenarios {
-  expected = """
-    Earliest arrival: 2027-05-04 11:15
-    Latest departure with that arrival: 2027-05-03 12:35
-
-    2027-05-03 07:00  leave Town Quay
-    2027-05-03 07:50  wait at Mill Wharf until 2027-05-03 09:45
-    2027-05-03 09:55  pass Mill Lock (25 min)
-    2027-05-03 13:00  pass Station Bridge (5 min)
-    2027-05-03 14:55  rest overnight at Grain Basin until 2027-05-04 08:00
-    2027-05-04 10:30  pass Harbour Lock (30 min)
-    2027-05-04 11:15  arrive at Old Harbour
-
-    500 sailing + 55 locking + 1140 waiting = 1695 min
-
-    """
-  with_canal(() => {
-    expect run_command("plan {usual}") == CommandResult { stdout: expected }
-  })
-}
-
-test "the timetable can be that of the latest departure" with scenarios {
-  expected = """
-    Earliest arrival: 2027-05-04 11:15
-    Latest departure with that arrival: 2027-05-03 12:35
-
-    2027-05-03 12:35  leave Town Quay
-    2027-05-03 13:35  pass Mill Lock (25 min)
-    2027-05-03 16:40  pass Station Bridge (5 min)
-    2027-05-03 18:35  rest overnight at Grain Basin until 2027-05-04 08:00
-    2027-05-04 10:30  pass Harbour Lock (30 min)
-    2027-05-04 11:15  arrive at Old Harbour
-
-    500 sailing + 55 locking + 805 waiting = 1360 min
-
-    """
-  with_canal(() => {
-    expect run_command("plan {usual} --leave-late") == CommandResult { stdout: expected }
-  })
-}
-
-test "the skipper can set the crew's day" with scenarios {
-  with_canal(() => {
-    expect run_command("plan {usual} --day 09:00-17:00").stdout
-      .starts_with("Earliest arrival: 2027-05-04 12:15\n")
-  })
-}
-
-test "giving the usual day changes nothing, whatever the limit" with scenarios {
-  command = "{each("plan", "windows")} {usual.replace("480", each("309", "310", "480", "1440"))}"
-  with_canal(() => {
-    expect run_command("{command} --day 06:00-22:00") == run_command(command)
-  })
-}
-
-test "windows keep to the skipper's day and limit" with scenarios {
-  expected = """
-    Town Quay to Mill Wharf (50 min)
-      2027-05-03 09:00 to 2027-05-03 16:10
-    Mill Wharf to Grain Basin (310 min)
-      no safe departure
-    Grain Basin to Old Harbour (195 min)
-      2027-05-03 09:00 to 2027-05-03 13:45
-
-    """
-  with_canal(() => {
-    expect run_command("windows {usual.replace("480", "309")} --day 09:00-17:00")
-      == CommandResult { stdout: expected }
-  })
-}
-
-test "windows are listed for each mooring that fits" with scenarios {
-  expected = """
-    Town Quay to Mill Wharf (50 min)
-      2027-05-03 07:00 to 2027-05-03 21:10
-      2027-05-04 06:00 to 2027-05-04 06:59
-    Mill Wharf to Grain Basin (310 min)
-      2027-05-03 09:45 to 2027-05-03 09:55
-      2027-05-03 13:15 to 2027-05-03 13:25
-    Grain Basin to Old Harbour (195 min)
-      2027-05-03 07:00 to 2027-05-03 16:00
-
-    """
-  with_canal(() => {
-    expect run_command("windows {usual}") == CommandResult { stdout: expected }
-  })
-}
-
-test "a leg has no windows on the day that its lock is shut" with scenarios {
-  on_sunday = "windows {usual.replace("05-03", "05-09")}"
-  with_canal(() => {
-    expect run_command(on_sunday).stdout.contains("(310 min)\n  no safe departure\n")
-    expect run_command("{on_sunday} --days 2").stdout.contains("(310 min)\n  2027-05-10 09:45 to")
-  })
-}
-
-test "with no safe voyage, it says why and exits with 1" with scenarios {
-  run = "Mill Wharf to Grain Basin takes 310 min with no mooring between that fits"
-  with_canal(() => {
-    expect run_command("plan {usual.replace("38.5", "61")}")
-      == refusal(1, "the barge doesn't fit at Town Quay, which takes 60.00 m")
-    expect run_command("plan {usual.replace("480", "309")}")
-      == refusal(1, "{run}, and the daily limit is 309 min")
-    expect run_command("plan {usual} --day 06:00-08:00")
-      == refusal(1, "{run}, and the crew's day is 120 min")
-    expect run_command("plan {usual} --day 18:00-06:00") == refusal(1, "{run}, and {no_open_run}")
-  })
-}
-
-test "neither the limit nor the day is blamed for a leg that just fits it" with scenarios {
-  run = "Mill Wharf to Grain Basin takes 310 min with no mooring between that fits"
-  shut = refusal(1, "{run}, and {no_open_run}")
-  with_canal(() => {
-    expect run_command("plan {usual} --day 06:00-11:09")
-      == refusal(1, "{run}, and the crew's day is 309 min")
-    expect run_command("plan {usual} --day 06:00-11:10") == shut
-    expect run_command("plan {usual.replace("480", "310")} --day 18:00-06:00") == shut
-    expect run_command("plan {usual.replace("480", "310")} --day 09:45-14:55").exit_code == 0
-  })
-}
-
-test "a day that ends too soon isn't blamed on the locks and bridges alone" with scenarios {
-  run = "Mill Wharf to Grain Basin takes 310 min with no mooring between that fits"
-  with_canal(() => {
-    // Leaving Mill Wharf at 09:45 finds them all open, but reaches Grain Basin at 14:55.
-    expect run_command("plan {usual} --day 06:00-14:55").exit_code == 0
-    expect run_command("plan {usual} --day 06:00-14:00") == refusal(1, "{run}, and {no_open_run}")
-  })
-}
-
-test "a barge that doesn't fit at the end is refused by both commands" with scenarios {
-  with_canal(() => {
-    write_file("canal.json", canal.replace(`"max_length": 110`, `"max_length": 38.49`))
-    expect run_command("{each("plan", "windows")} {usual}")
-      == refusal(1, "the barge doesn't fit at Old Harbour, which takes 38.49 m")
-  })
-}
-
-test "bad input exits with 2" with scenarios {
-  with_canal(() => {
-    expect run_command("plan {usual.replace("480", "0")}")
-      == refusal(2, "--limit must be 1 to 1440 (see --help)")
-    expect run_command("plan {usual} --day 7")
-      == refusal(2, "--day: must be hours like 06:00-22:00 (see --help)")
-    expect run_command("plan {usual.replace("2027-05-03", "9999-12-31")}")
-      == refusal(2, "the answer runs past the year 9999")
-    expect run_command("plan no-{usual}") == refusal(2, `"no-canal.json": no such file or folder`)
-
-    write_file("canal.json", canal.replace(`"minutes": 50`, `"minutes": -50`))
-    expect run_command("plan {usual}")
-      == refusal(2, `the route is invalid: "via[0].minutes": must be 1 to 5259492000`)
-  })
-}
-
-const two_long_reaches = `
-  {"from": {"name": "Town Quay", "max_length": 60},
-   "via": [{"type": "reach", "minutes": 480},
-           {"type": "mooring", "name": "Halfway Wharf", "max_length": 60},
-           {"type": "reach", "minutes": 480}],
-   "to": {"name": "Old Harbour", "max_length": 60}}
-  `
 
 // The options are those after the barge's length and the crew's limit.
 fn on_route(source: Str, command: Str, options: Str) -> CommandResult {
   write_file("route.json", source)
   run_command("{command} route.json --length 38.5 --limit 480 {options}")
-}
-
-test "a day of more than 18 hours is bad input" with scenarios {
-  command = each("plan", "windows")
-  day = each("00:00-24:00", "06:00-05:59", "06:00-00:01")
-  with_canal(() => {
-    expect on_route(two_long_reaches, command, "--ready 2027-05-03T16:00 --day {day}")
-      == refusal(2, "--day: must be at most 18 hours, to leave a night's rest (see --help)")
-  })
-}
-
-test "a day of 18 hours leaves six for the night" with scenarios {
-  expected = """
-    Earliest arrival: 2027-05-04 13:00
-    Latest departure with that arrival: 2027-05-03 15:00
-
-    2027-05-03 15:00  leave Town Quay
-    2027-05-03 23:00  rest overnight at Halfway Wharf until 2027-05-04 05:00
-    2027-05-04 13:00  arrive at Old Harbour
-
-    960 sailing + 0 locking + 360 waiting = 1320 min
-
-    """
-  with_canal(() => {
-    expect on_route(two_long_reaches, "plan", "--ready 2027-05-03T15:00 --day 05:00-23:00")
-      == CommandResult { stdout: expected }
-  })
 }
 
 const from_grain_basin = `
@@ -224,78 +52,6 @@ const from_grain_basin = `
            {"type": "reach", "minutes": 15}],
    "to": {"name": "Old Harbour", "max_length": 110}}
   `
-
-test "planning again on the way counts the minutes already worked" with scenarios {
-  expected = """
-    Earliest arrival: 2027-05-04 11:15
-    Latest departure with that arrival: 2027-05-04 08:00
-
-    2027-05-04 08:00  leave Grain Basin
-    2027-05-04 10:30  pass Harbour Lock (30 min)
-    2027-05-04 11:15  arrive at Old Harbour
-
-    165 sailing + 30 locking + 0 waiting = 195 min
-
-    """
-  with_canal(() => {
-    expect on_route(from_grain_basin, "plan", "--ready 2027-05-03T14:55 --worked 360")
-      == CommandResult { stdout: expected }
-  })
-}
-
-test "a latest departure on a later day starts with a fresh crew" with scenarios {
-  expected = """
-    Earliest arrival: 2027-05-05 09:15
-    Latest departure with that arrival: 2027-05-04 12:35
-
-    2027-05-04 12:35  leave Town Quay
-    2027-05-04 13:35  pass Mill Lock (25 min)
-    2027-05-04 16:40  pass Station Bridge (5 min)
-    2027-05-04 18:35  rest overnight at Grain Basin until 2027-05-05 06:00
-    2027-05-05 08:30  pass Harbour Lock (30 min)
-    2027-05-05 09:15  arrive at Old Harbour
-
-    500 sailing + 55 locking + 685 waiting = 1240 min
-
-    """
-  with_canal(() => {
-    expect run_command("plan {usual} --worked 121 --leave-late")
-      == CommandResult { stdout: expected }
-  })
-}
-
-test "a leg only has windows that day if it fits in what's left of the limit" with scenarios {
-  expected = """
-    Town Quay to Mill Wharf (50 min)
-      2027-05-03 09:00 to 2027-05-03 21:10
-      2027-05-04 06:00 to 2027-05-04 21:10
-      2027-05-05 06:00 to 2027-05-05 08:59
-    Mill Wharf to Grain Basin (310 min)
-      2027-05-04 09:45 to 2027-05-04 09:55
-      2027-05-04 13:15 to 2027-05-04 13:25
-    Grain Basin to Old Harbour (195 min)
-      2027-05-03 09:00 to 2027-05-03 16:00
-      2027-05-04 08:00 to 2027-05-04 16:00
-      2027-05-05 06:00 to 2027-05-05 08:59
-
-    """
-  with_canal(() => {
-    expect run_command("windows {usual.replace("07:00", "09:00")} --worked 285 --days 2")
-      == CommandResult { stdout: expected }
-  })
-}
-
-test "the minutes worked are a whole number from 0 to 1440" with scenarios {
-  command = "{each("plan", "windows")} {usual}"
-  with_canal(() => {
-    expect run_command("{command} --worked 0") == run_command(command)
-    expect run_command("{command} --worked 1440") == run_command("{command} --worked 480")
-    for wrong in ["-1", "1441", "1.5", "an-hour", "''"] {
-      refused = run_command("{command} --worked {wrong}")
-      expect refused.exit_code == 2 and refused.stdout == "" and refused.stderr.contains("--worked")
-    }
-  })
-}
 
 // Closes Deep Cutting until further notice.
 fn closing(route: Str, from: Str) -> Text {
