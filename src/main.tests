@@ -44,384 +44,6 @@ fn on_route(source: Str, command: Str, options: Str) -> CommandResult {
   run_command("{command} route.json --length 38.5 --limit 480 {options}")
 }
 
-const from_grain_basin = `
-  {"from": {"name": "Grain Basin", "max_length": 80},
-   "via": [{"type": "reach", "name": "Deep Cutting", "minutes": 150,
-            "closures": [{"from": "2027-05-04T00:00", "until": "2027-05-04T08:00"}]},
-           {"type": "lock", "name": "Harbour Lock", "minutes": 30, "hours": ["07:00-19:00"]},
-           {"type": "reach", "minutes": 15}],
-   "to": {"name": "Old Harbour", "max_length": 110}}
-  `
-
-// Closes Deep Cutting until further notice.
-fn closing(route: Str, from: Str) -> Text {
-  route.replace(`"2027-05-04T00:00", "until": "2027-05-04T08:00"`, "\"{from}\"")
-}
-
-const last_run = "Grain Basin to Old Harbour takes 195 min with no mooring between that fits"
-
-test "a barge that gets past as a place closes for good has its plan" with scenarios {
-  expected = """
-    Earliest arrival: 2027-05-04 09:15
-    Latest departure with that arrival: 2027-05-03 12:35
-
-    2027-05-03 07:00  leave Town Quay
-    2027-05-03 07:50  wait at Mill Wharf until 2027-05-03 09:45
-    2027-05-03 09:55  pass Mill Lock (25 min)
-    2027-05-03 13:00  pass Station Bridge (5 min)
-    2027-05-03 14:55  rest overnight at Grain Basin until 2027-05-04 06:00
-    2027-05-04 08:30  pass Harbour Lock (30 min)
-    2027-05-04 09:15  arrive at Old Harbour
-
-    500 sailing + 55 locking + 1020 waiting = 1575 min
-
-    """
-  with_canal(() => {
-    write_file("canal.json", closing(canal, "2027-05-04T08:30"))
-    expect run_command("plan {usual}") == CommandResult { stdout: expected }
-  })
-}
-
-test "one that's a minute too late is told which place is closed, and from when" with scenarios {
-  with_canal(() => {
-    write_file("canal.json", closing(canal, "2027-05-04T08:29"))
-    expect run_command("plan {usual}") == refusal(
-      1,
-      "{last_run}, and is closed until further notice at Deep Cutting from 2027-05-04 08:29",
-    )
-
-    listed = run_command("windows {usual} --days 30")
-    expect listed.exit_code == 0
-    expect listed.stdout.ends_with("(195 min)\n  2027-05-03 07:00 to 2027-05-03 16:00\n")
-  })
-}
-
-test "each place on the leg that's closed for good is named, even one with no name" with scenarios {
-  closed_twice = closing(canal, "0000-01-01T00:00")
-    .replace(`"minutes": 15}`, `"minutes": 15, "closures": [{"from": "9999-12-31T23:59"}]}`)
-  places = "at Deep Cutting from 0000-01-01 00:00, and at a reach from 9999-12-31 23:59"
-  with_canal(() => {
-    write_file("canal.json", closed_twice)
-    expect run_command("plan {usual}")
-      == refusal(1, "{last_run}, and is closed until further notice {places}")
-  })
-}
-
-test "a leg that couldn't be sailed even without its closures keeps its reason" with scenarios {
-  closed = closing(from_grain_basin, "2027-05-01T00:00")
-  options = each("--limit 194", "--limit 480 --day 08:00-11:14", "--limit 480 --day 19:00-06:00")
-  command = "plan canal.json --length 38.5 --ready 2027-05-03T07:00 {options}"
-  with_canal(() => {
-    write_file("canal.json", from_grain_basin)
-    refused = run_command(command)
-    write_file("canal.json", closed)
-    expect refused.exit_code == 1 and run_command(command) == refused
-  })
-}
-
-test "the closure is the reason if the minutes worked keep the barge from getting past"
-    with scenarios {
-  closed = closing(from_grain_basin, "2027-05-04T00:00")
-  with_canal(() => {
-    expect on_route(closed, "plan", "--ready 2027-05-03T07:00 --worked 285").exit_code == 0
-    expect on_route(closed, "plan", "--ready 2027-05-03T07:00 --worked 286") == refusal(
-      1,
-      "{last_run}, and is closed until further notice at Deep Cutting from 2027-05-04 00:00",
-    )
-  })
-}
-
-// Both moorings take the extra fields that are given.
-fn to_low_lock(wharf: Str, landing: Str, hours: Str) -> Text {
-  `
-    {"from": {"name": "Top Quay", "max_length": 60},
-     "via": [{"type": "reach", "minutes": 60},
-             {"type": "mooring", "name": "Village Wharf", "max_length": 40 WHARF},
-             {"type": "reach", "minutes": 120},
-             {"type": "mooring", "name": "Lock Landing", "max_length": 40, "overnight": false LANDING},
-             {"type": "lock", "name": "Low Lock", "minutes": 20, "hours": ["HOURS"]},
-             {"type": "reach", "minutes": 40}],
-     "to": {"name": "Bottom Quay", "max_length": 60}}
-    `
-    .replace("WHARF", wharf)
-    .replace("LANDING", landing)
-    .replace("HOURS", hours)
-}
-
-test "the night is spent short of a landing" with scenarios {
-  expected = """
-    Earliest arrival: 2027-05-04 10:00
-    Latest departure with that arrival: 2027-05-04 06:00
-
-    2027-05-03 15:00  leave Top Quay
-    2027-05-03 16:00  rest overnight at Village Wharf until 2027-05-04 06:00
-    2027-05-04 08:00  wait at Lock Landing until 2027-05-04 09:00
-    2027-05-04 09:00  pass Low Lock (20 min)
-    2027-05-04 10:00  arrive at Bottom Quay
-
-    220 sailing + 20 locking + 900 waiting = 1140 min
-
-    """
-  with_canal(() => {
-    expect on_route(to_low_lock("", "", "09:00-17:00"), "plan", "--ready 2027-05-03T15:00")
-      == CommandResult { stdout: expected }
-  })
-}
-
-test "the barge holds back for days so as not to overstay" with scenarios {
-  expected = """
-    Earliest arrival: 2027-05-10 10:00
-    Latest departure with that arrival: 2027-05-10 06:00
-
-    2027-05-09 06:30  leave Top Quay
-    2027-05-09 07:30  rest overnight at Village Wharf until 2027-05-10 06:30
-    2027-05-10 08:30  wait at Lock Landing until 2027-05-10 09:00
-    2027-05-10 09:00  pass Low Lock (20 min)
-    2027-05-10 10:00  arrive at Bottom Quay
-
-    220 sailing + 20 locking + 1410 waiting = 1650 min
-
-    """
-  source = to_low_lock(`, "max_stay": 1380`, `, "max_stay": 30`, "mon-fri 09:00-17:00")
-  with_canal(() => {
-    expect on_route(source, "plan", "--ready 2027-05-07T15:00")
-      == CommandResult { stdout: expected }
-  })
-}
-
-test "the barge sails straight past moorings that are closed" with scenarios {
-  expected = """
-    Earliest arrival: 2027-05-04 10:30
-    Latest departure with that arrival: 2027-05-04 06:30
-
-    2027-05-04 06:30  leave Top Quay
-    2027-05-04 09:30  pass Low Lock (20 min)
-    2027-05-04 10:30  arrive at Bottom Quay
-
-    220 sailing + 20 locking + 0 waiting = 240 min
-
-    """
-  source = to_low_lock(
-    `, "closures": [{"from": "2027-05-03T20:00", "until": "2027-05-04T07:30"}]`,
-    `, "closures": [{"from": "2027-05-04T09:00"}]`,
-    "09:30-17:00",
-  )
-  with_canal(() => {
-    expect on_route(source, "plan", "--ready 2027-05-03T15:00")
-      == CommandResult { stdout: expected }
-  })
-}
-
-const two_landings = `
-  {"from": {"name": "Top Quay", "max_length": 60},
-   "via": [{"type": "reach", "minutes": 100},
-           {"type": "mooring", "name": "Village Wharf", "max_length": 40},
-           {"type": "reach", "minutes": 150},
-           {"type": "mooring", "name": "Upper Landing", "max_length": 40, "overnight": false},
-           {"type": "lock", "name": "High Lock", "minutes": 20, "hours": ["07:00-12:00", "13:00-19:00"]},
-           {"type": "reach", "minutes": 60},
-           {"type": "mooring", "name": "Lock Landing", "max_length": 40, "overnight": false,
-            "max_stay": 45},
-           {"type": "lock", "name": "Low Lock", "minutes": 20, "hours": ["14:00-17:00"]},
-           {"type": "reach", "minutes": 40}],
-   "to": {"name": "Bottom Quay", "max_length": 60}}
-  `
-
-test "the latest departure holds back at one landing for the sake of the next" with scenarios {
-  expected = """
-    Earliest arrival: 2027-05-04 15:20
-    Latest departure with that arrival: 2027-05-03 20:20
-
-    2027-05-03 20:20  leave Top Quay
-    2027-05-03 22:00  rest overnight at Village Wharf until 2027-05-04 06:00
-    2027-05-04 08:30  wait at Upper Landing until 2027-05-04 13:00
-    2027-05-04 13:00  pass High Lock (20 min)
-    2027-05-04 14:20  pass Low Lock (20 min)
-    2027-05-04 15:20  arrive at Bottom Quay
-
-    350 sailing + 40 locking + 750 waiting = 1140 min
-
-    """
-  with_canal(() => {
-    write_file("canal.json", two_landings)
-    expect run_command("plan {usual.replace("480", "389")} --leave-late")
-      == CommandResult { stdout: expected }
-  })
-}
-
-test "a window leaves room in the limit for the rest of its stretch" with scenarios {
-  expected = """
-    Top Quay to Village Wharf (60 min)
-      2027-05-03 07:00 to 2027-05-03 21:00
-      2027-05-04 06:00 to 2027-05-04 21:00
-      2027-05-05 06:00 to 2027-05-05 06:59
-    Village Wharf to Lock Landing (120 min)
-      2027-05-04 06:30 to 2027-05-04 14:40
-      2027-05-05 06:30 to 2027-05-05 06:59
-    Lock Landing to Bottom Quay (60 min)
-      2027-05-03 09:00 to 2027-05-03 16:40
-      2027-05-04 09:00 to 2027-05-04 16:40
-
-    """
-  source = to_low_lock("", `, "max_stay": 30`, "09:00-17:00")
-  with_canal(() => {
-    expect on_route(source, "windows", "--ready 2027-05-03T07:00 --worked 301 --days 2")
-      == CommandResult { stdout: expected }
-  })
-}
-
-// The barge would have to wait 120 minutes at the landing.
-const two_bridges = `
-  {"from": {"name": "Top Quay", "max_length": 60},
-   "via": [{"type": "reach", "minutes": 30},
-           {"type": "mooring", "name": "Village Wharf", "max_length": 40},
-           {"type": "bridge", "name": "Road Bridge", "minutes": 5, "hours": ["10:00-10:15"]},
-           {"type": "reach", "minutes": 45},
-           {"type": "mooring", "name": "Bridge Landing", "max_length": 40, "max_stay": 114},
-           {"type": "bridge", "name": "Rail Bridge", "minutes": 5, "hours": ["13:00-13:15"]},
-           {"type": "reach", "minutes": 30}],
-   "to": {"name": "Bottom Quay", "max_length": 60}}
-  `
-
-test "a stretch that its limits bar is named, with each limited mooring that fits" with scenarios {
-  barred = "can't be sailed within the mooring limits at"
-  both_limited = two_bridges.replace(`"max_length": 40}`, `"max_length": 40, "overnight": false}`)
-  with_canal(() => {
-    expect on_route(two_bridges.replace("114", "120"), "plan", "--ready 2027-05-03T07:00").exit_code
-      == 0
-    expect on_route(two_bridges, "plan", "--ready 2027-05-03T07:00")
-      == refusal(1, "Village Wharf to Bottom Quay {barred} Bridge Landing")
-    expect on_route(both_limited, "plan", "--ready 2027-05-03T07:00")
-      == refusal(1, "Top Quay to Bottom Quay {barred} Village Wharf, Bridge Landing")
-    expect on_route(
-      both_limited.replace("40, \"over", "38, \"over"),
-      "plan",
-      "--ready 2027-05-03T07:00",
-    ) == refusal(1, "Top Quay to Bottom Quay {barred} Bridge Landing")
-  })
-}
-
-test "the limits aren't blamed if lifting them wouldn't help" with scenarios {
-  source = two_bridges.replace(`13:15"]`, `13:15"], "closures": [{"from": "2027-05-03T13:04"}]`)
-  run = "Bridge Landing to Bottom Quay takes 35 min with no mooring between that fits"
-  with_canal(() => {
-    expect on_route(source, "plan", "--ready 2027-05-03T07:00") == refusal(
-      1,
-      "{run}, and is closed until further notice at Rail Bridge from 2027-05-03 13:04",
-    )
-  })
-}
-
-test "a limit on the route's end is bad input" with scenarios {
-  source = to_low_lock("", "", "09:00-17:00").replace(`60}}`, `60, "max_stay": 1440}}`)
-  with_canal(() => {
-    expect on_route(source, "plan", "--ready 2027-05-03T15:00")
-      == refusal(2, `the route is invalid: "to": can't have overnight, max_stay or closures`)
-  })
-}
-
-// The lock after the places that are given is closed until further notice.
-fn to_closed_lock(places: Str) -> Text {
-  `
-    {"from": {"name": "A", "max_length": 40},
-     "via": [{"type": "reach", "minutes": 60}, PLACES,
-             {"type": "lock", "name": "Lock", "minutes": 20, "hours": ["09:00-17:00"],
-              "closures": [{"from": "2027-05-01T00:00"}]}],
-     "to": {"name": "Z", "max_length": 40}}
-    `.replace("PLACES", places)
-}
-
-fn closed_quay(name: Str, from: Str, until: Str) -> Text {
-  `
-    {"type": "mooring", "name": "NAME", "max_length": 40,
-     "closures": [{"from": "FROM", "until": "UNTIL"}]}
-    `
-    .replace("NAME", name)
-    .replace("FROM", from)
-    .replace("UNTIL", until)
-}
-
-test "a closure that's long over takes no window away" with scenarios {
-  expected = """
-    A to W (60 min)
-      2027-05-03 07:00 to 2027-05-03 21:00
-      2027-05-04 06:00 to 2027-05-04 06:59
-    W to Z (20 min)
-      no safe departure
-
-    """
-  source = to_closed_lock(closed_quay("W", "2020-01-01T00:00", "2020-01-02T00:00"))
-  with_canal(() => {
-    expect on_route(source, "windows", "--ready 2027-05-03T07:00")
-      == CommandResult { stdout: expected }
-  })
-}
-
-test "a closure is over if it ends as the barge is ready, and not a minute later" with scenarios {
-  expected = """
-    A to V (60 min)
-      2027-05-03 07:00 to 2027-05-03 21:00
-      2027-05-04 06:00 to 2027-05-04 06:59
-    V to W (30 min)
-      no safe departure
-    W to Z (20 min)
-      no safe departure
-
-    """
-  places = closed_quay("V", "2027-05-01T00:00", "2027-05-03T07:00")
-    + `, {"type": "reach", "minutes": 30}, `
-    + closed_quay("W", "2027-05-01T00:00", "2027-05-03T07:01")
-  with_canal(() => {
-    expect on_route(to_closed_lock(places), "windows", "--ready 2027-05-03T07:00")
-      == CommandResult { stdout: expected }
-  })
-}
-
-test "a refusal's stretch ends at a mooring whose closure is over" with scenarios {
-  source = `
-    {"from": {"name": "Top Quay", "max_length": 40},
-     "via": [{"type": "lock", "name": "Top Lock", "minutes": 20, "hours": ["09:00-09:30"]},
-             {"type": "mooring", "name": "Landing", "max_length": 40, "max_stay": 30},
-             {"type": "lock", "name": "Low Lock", "minutes": 20, "hours": ["15:00-16:00"]},
-             {"type": "mooring", "name": "Village Wharf", "max_length": 40,
-              "closures": [{"from": "2026-11-01T00:00", "until": "2027-03-01T00:00"}]},
-             {"type": "reach", "minutes": 30}],
-     "to": {"name": "Bottom Quay", "max_length": 40}}
-    `
-  with_canal(() => {
-    expect on_route(source, "plan", "--ready 2027-05-03T07:00") == refusal(
-      1,
-      "Top Quay to Village Wharf can't be sailed within the mooring limits at Landing",
-    )
-  })
-}
-
-test "a refusal doesn't name the mooring where the barge is for a closure that's over"
-    with scenarios {
-  closures = `"closures": [{"from": "2027-05-01T00:00", "until": "2027-05-03T07:00"}]`
-  source = two_bridges.replace(`"max_length": 40}`, `"max_length": 40, ` + closures + `}`)
-  barred = "Village Wharf to Bottom Quay can't be sailed within the mooring limits at"
-  with_canal(() => {
-    expect on_route(source, "plan", "--ready 2027-05-03T07:00 --from 'Village Wharf'")
-      == refusal(1, "{barred} Bridge Landing")
-    expect on_route(source, "plan", "--ready 2027-05-03T06:59 --from 'Village Wharf'")
-      == refusal(1, "{barred} Village Wharf, Bridge Landing")
-  })
-}
-
-test "a closure that's over still has to be valid, and can't be at an end" with scenarios {
-  backwards = to_closed_lock(closed_quay("W", "2020-01-02T00:00", "2020-01-01T00:00"))
-  closures = `"closures": [{"from": "2020-01-01T00:00", "until": "2020-01-02T00:00"}]`
-  (name, end) = each((`"Town Quay"`, "from"), (`"Old Harbour"`, "to"))
-  command = each("plan", "windows")
-  with_canal(() => {
-    expect on_route(backwards, command, "--ready 2027-05-03T07:00")
-      == refusal(2, `the route is invalid: "via[1].closures[0]": must end after it starts`)
-    expect on_route(canal.replace(name, "{name}, {closures}"), command, "--ready 2027-05-03T07:00")
-      == refusal(2, "the route is invalid: \"{end}\": can't have overnight, max_stay or closures")
-  })
-}
-
 test "a plan can start part of the way along" with scenarios {
   expected = """
     Earliest arrival: 2027-05-04 11:15
@@ -650,42 +272,6 @@ test "a name that's shared, unknown or the last mooring's is bad input" with sce
 
     expect on_route(canal, command, "{from} 'Mill\u{1b}Wharf'")
       == refusal(2, "--from: no mooring is named \"Mill\u{fffd}Wharf\"")
-  })
-}
-
-test "control characters are replaced in the names of a stretch" with scenarios {
-  source = two_bridges.replace(`"name": "`, `"name": "\n`)
-  with_canal(() => {
-    expect on_route(source, "plan", "--ready 2027-05-03T07:00").stderr.count("\u{fffd}") == 3
-  })
-}
-
-test "a name can't add a line to the timetable" with scenarios {
-  with_canal(() => {
-    write_file("canal.json", canal.replace("Mill ", `Mill\n`))
-    expect run_command("plan {usual}").stdout.lines().size == 12
-  })
-}
-
-fn with_names_after(prefix: Str) -> Text {
-  closing(canal, "2027-06-01T00:00").replace(`"name": "`, `"name": "` + prefix)
-}
-
-test "control characters are replaced in every name that's printed" with scenarios {
-  command = each(
-    "plan {usual}",
-    "windows {usual}",
-    "plan {usual.replace("38.5", "61")}",
-    "plan {usual.replace("480", "309")}",
-    "plan {usual.replace("05-03", "06-03")}",
-  )
-  with_canal(() => {
-    write_file("canal.json", with_names_after(`\ufffd`.repeat(4)))
-    replaced = run_command(command)
-    expect (replaced.stdout + replaced.stderr).contains("\u{fffd}".repeat(4))
-
-    write_file("canal.json", with_names_after(`\n\r\u001b\u202e`))
-    expect run_command(command) == replaced
   })
 }
 

@@ -56,6 +56,28 @@ pub fn from_grain_basin() -> Text {
   )
 }
 
+// Closes Deep Cutting until further notice, on the canal or its last leg.
+pub fn closing_cutting(source: Str, from: Str) -> Text {
+  source.replace(`"2027-05-04T00:00", "until": "2027-05-04T08:00"`, quoted(from))
+}
+
+// The barge would have to wait 120 minutes at the landing.
+pub fn two_bridges(
+  wharf: Text = mooring("Village Wharf"),
+  landing_stay: Int = 114,
+  rail_closures: [Text] = [],
+) -> Text {
+  route([
+    reach(30),
+    wharf,
+    bridge("Road Bridge", 5, ["10:00-10:15"]),
+    reach(45),
+    mooring("Bridge Landing", max_stay: landing_stay),
+    bridge("Rail Bridge", 5, ["13:00-13:15"], rail_closures),
+    reach(30),
+  ])
+}
+
 fn passage(minutes: Int, hours: [Str]) -> List<Text> {
   [member("minutes", "{minutes}"), member("hours", list(hours.map(quoted)))]
 }
