@@ -1,6 +1,8 @@
 // Closures that are over when the barge is ready.
 import server/scenarios
 import ../main { printed, refusal, run }
+import ../model/as_command { options_for, route_json }
+import ../model/worlds { each_world, with_old_closures }
 import ./routes { canal, closure, lock, mooring, quay, reach, route, two_bridges }
 
 with scenarios
@@ -79,4 +81,13 @@ test "a closure that's over still has to be valid, and can't be at an end" {
   closures = `"closures": [{"from": "2020-01-01T00:00", "until": "2020-01-02T00:00"}]`
   expect run(command, canal.replace(name, "{name}, {closures}"))
     == refusal(2, "the route is invalid: \"{end}\": can't have overnight, max_stay or closures")
+}
+
+test "a closure that's over when the barge is ready changes no answer" (seed: u64) {
+  world = each_world(seed)
+  marked = route_json(with_old_closures(world, seed))
+  for command in ["plan", "plan --leave-late", "windows"] {
+    expect run(command, marked, options_for(world))
+      == run(command, route_json(world), options_for(world))
+  }
 }
