@@ -1,7 +1,7 @@
 // The crew's day, its limit and the minutes that it has already worked.
 import server/scenarios
 import ../main { printed, refusal, run }
-import ./routes { canal, from_grain_basin, mooring, quay, reach, route }
+import ./routes { canal, from_grain_basin, lock, mooring, quay, reach, route }
 
 with scenarios
 
@@ -121,4 +121,30 @@ test "the minutes worked are a whole number from 0 to 1440" {
     refused = run(command, canal, "--worked {wrong}")
     expect refused.exit_code == 2 and refused.stdout == "" and refused.stderr.contains("--worked")
   }
+}
+
+test "a night crew waits for a lock whose hours run past midnight" {
+  expected = """
+    Earliest arrival: 2027-05-09 21:40
+    Latest departure with that arrival: 2027-05-09 00:00
+
+    2027-05-08 20:00  leave Top Quay
+    2027-05-08 21:30  wait at Sea Wharf until 2027-05-08 23:45
+    2027-05-08 23:45  pass Tide Lock (30 min)
+    2027-05-09 02:15  rest overnight at Basin until 2027-05-09 20:00
+    2027-05-09 21:40  arrive at Bottom Quay
+
+    310 sailing + 30 locking + 1200 waiting = 1540 min
+
+    """
+  source = route([
+    reach(90),
+    mooring("Sea Wharf"),
+    lock("Tide Lock", 30, ["sat 23:45-02:00"]),
+    reach(120),
+    mooring("Basin"),
+    reach(100),
+  ])
+  expect run("plan", source, "--limit 300 --ready 2027-05-08T19:00 --day 20:00-06:00")
+    == printed(expected)
 }

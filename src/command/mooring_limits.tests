@@ -1,7 +1,7 @@
 // A mooring's limits, as they hold a plan back, take windows away or bar a stretch.
 import server/scenarios
 import ../main { printed, refusal, run }
-import ./routes { closure, lock, mooring, reach, route, two_bridges }
+import ./routes { bridge, closure, lock, mooring, reach, route, two_bridges }
 
 with scenarios
 
@@ -141,4 +141,69 @@ test "a limit on the route's end is bad input" {
   source = to_low_lock().replace(`60}}`, `60, "max_stay": 1440}}`)
   expect run("plan", source, "--ready 2027-05-03T15:00")
     == refusal(2, `the route is invalid: "to": can't have overnight, max_stay or closures`)
+}
+
+test "a window may lead to a stay of days, and to a lock that opens after the listed day" {
+  expected = """
+    Top Quay to Wharf (30 min)
+      2027-05-03 10:30 to 2027-05-03 13:30
+    Wharf to Bottom Quay (20 min)
+      no safe departure
+
+    """
+  source = route([
+    lock("Top Lock", 30, ["08:00-12:00", "12:00-14:00"]),
+    mooring("Wharf", max_stay: 2880),
+    lock("Low Lock", 20, ["wed 11:00-12:00"]),
+  ])
+  expect run("windows", source) == printed(expected)
+}
+
+// The barge has to lie at the pontoon from 10:05 to 13:00, which is closed for weeks twice over.
+fn past_pontoon(closes_again: Str) -> Text {
+  closures: List<Text> = [
+    closure("2027-05-01T00:00", "2027-06-01T10:05"),
+    closure(closes_again, "2027-06-25T00:00"),
+  ]
+  route([
+    reach(10),
+    bridge("Road Bridge", 5, ["10:00-10:05"]),
+    mooring("Pontoon", closures: closures),
+    bridge("Rail Bridge", 5, ["13:00-13:05"]),
+    reach(10),
+  ])
+}
+
+test "a gap between two long closures is used if the wait just fits it" {
+  expected = """
+    Earliest arrival: 2027-06-01 13:15
+    Latest departure with that arrival: 2027-06-01 09:50
+
+    2027-06-01 09:50  leave Top Quay
+    2027-06-01 10:00  pass Road Bridge (5 min)
+    2027-06-01 10:05  wait at Pontoon until 2027-06-01 13:00
+    2027-06-01 13:00  pass Rail Bridge (5 min)
+    2027-06-01 13:15  arrive at Bottom Quay
+
+    30 sailing + 0 locking + 175 waiting = 205 min
+
+    """
+  expect run("plan", past_pontoon("2027-06-01T13:00")) == printed(expected)
+}
+
+test "both closures are waited out if that gap is a minute too short" {
+  expected = """
+    Earliest arrival: 2027-06-25 13:15
+    Latest departure with that arrival: 2027-06-25 09:50
+
+    2027-06-25 09:50  leave Top Quay
+    2027-06-25 10:00  pass Road Bridge (5 min)
+    2027-06-25 10:05  wait at Pontoon until 2027-06-25 13:00
+    2027-06-25 13:00  pass Rail Bridge (5 min)
+    2027-06-25 13:15  arrive at Bottom Quay
+
+    30 sailing + 0 locking + 175 waiting = 205 min
+
+    """
+  expect run("plan", past_pontoon("2027-06-01T12:59"), "--leave-late") == printed(expected)
 }

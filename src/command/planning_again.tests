@@ -204,3 +204,27 @@ test "the only window from a closed mooring is to leave at once" {
   expect run("windows", source, "--ready 2027-05-03T10:00 --from W")
     == printed("W to Z (30 min)\n  2027-05-03 10:00 to 2027-05-03 10:00\n")
 }
+
+test "a crew at its limit moves from a landing to the wharf beside it for the night" {
+  expected = """
+    Earliest arrival: 2027-05-04 10:00
+    Latest departure with that arrival: 2027-05-03 22:00
+
+    2027-05-03 15:00  leave Landing
+    2027-05-03 15:00  rest overnight at Wharf until 2027-05-04 09:00
+    2027-05-04 09:00  pass Low Lock (20 min)
+    2027-05-04 10:00  arrive at Bottom Quay
+
+    40 sailing + 20 locking + 1080 waiting = 1140 min
+
+    """
+  source = route([
+    reach(60),
+    mooring("Landing", overnight: false),
+    mooring("Wharf"),
+    lock("Low Lock", 20, ["09:00-17:00"]),
+    reach(40),
+  ])
+  expect run("plan", source, "--ready 2027-05-03T15:00 --worked 480 --from Landing")
+    == printed(expected)
+}

@@ -1,7 +1,7 @@
 // The reasons that are given when the barge, the crew's day or the input won't do.
 import server/scenarios
 import ../main { refusal, run }
-import ./routes { canal }
+import ./routes { canal, closure, mooring, reach, route }
 
 with scenarios
 
@@ -51,4 +51,22 @@ test "bad input exits with 2" {
     == refusal(2, `"missing.json": no such file or folder`)
   expect run("plan", canal.replace(`"minutes": 50`, `"minutes": -50`))
     == refusal(2, `the route is invalid: "via[0].minutes": must be 1 to 5259492000`)
+}
+
+test "a mooring that's a centimetre too short doesn't break up a leg" {
+  source = route([reach(300), mooring("Jetty", 37.99), reach(181)])
+  leg = "Top Quay to Bottom Quay takes 481 min with no mooring between that fits"
+  expect run("plan", source, "--length 38") == refusal(1, "{leg}, and the daily limit is 480 min")
+}
+
+test "a misspelled field is bad input" {
+  source =
+    route([reach(60, closures: [closure("2027-05-03T00:00")])]).replace("closures", "closure")
+  refused = run("plan", source)
+  expect refused.exit_code == 2 and refused.stdout == "" and refused.stderr.contains("closure")
+}
+
+test "a voyage that would have to wait for the year 10000 is bad input" {
+  expect run("plan", route([reach(60)]), "--ready 9999-12-31T21:01")
+    == refusal(2, "the answer runs past the year 9999")
 }

@@ -7,13 +7,13 @@ pub fn route(via: [Text], from: Text = quay("Top Quay"), to: Text = quay("Bottom
 }
 
 // One of a route's two ends.
-pub fn quay(name: Str, max_length: Int = 60) -> Text {
+pub fn quay(name: Str, max_length: F64 = 60) -> Text {
   object([member("name", quoted(name)), member("max_length", "{max_length}")])
 }
 
 pub fn mooring(
   name: Str,
-  max_length: Int = 40,
+  max_length: F64 = 40,
   overnight: Bool = true,
   max_stay: Int? = none,
   closures: [Text] = [],
