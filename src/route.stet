@@ -176,6 +176,7 @@ pub fn Route.legs(self, barge: Length) -> List<Leg> fails MooringTooShort {
 
   var legs = List<Leg>(), from = @from, sections = List<Section>()
   for index, place in @via {
+    // Each leg starts where the one before it ended.
     invariant if legs.size == 0 {
       from == @from
     } else {

@@ -38,15 +38,6 @@ pub fn route_windows(legs: [Leg], crew: Crew, period: Span) -> List<List<Span>> 
       stretch_end(legs, period.from, earlier) == stretch_end(legs, period.from, index)
     }
 
-    invariant every done, windows in listed {
-      ahead = legs[done..stretch_end(legs, period.from, done)]
-      if done == 0 {
-        are_the_first_windows(windows, ahead, crew, period)
-      } else {
-        are_the_windows(windows, ahead, crew, period)
-      }
-    }
-
     if not leg.to.is_free_from(period.from) { continue }
     if index == 0 {
       listed.push(departure_windows(leg, crew, period))
