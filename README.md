@@ -1,13 +1,17 @@
 # Barge passage through locks
 
-A library and a small command that time a barge's voyage through locks and bridges, so that every
-wait and every night is spent at a mooring that fits and allows it. It gives the earliest arrival,
-the stops on the way, the latest departure with the same arrival, and the safe departure windows at
-each mooring.
+This program plans a barge's voyage along a canal or a river. A barge can't stop in midstream when a
+lock is shut or the crew's day is over, so every wait and every night has to be spent at a mooring
+that fits it and allows the stay. Given a route and the crew's daily limit, the program finds the
+earliest arrival, the stops on the way and the latest departure with the same arrival. It also lists
+the times at which it's safe to leave each mooring.
 
-## The command
+It's a library written in Stet, with a small command that drives it.
 
-`stet build` writes it to tmp/main.
+## Planning a voyage
+
+Run `stet build` in this folder, which writes the command to tmp/main. This example plans the sample
+route for a barge of 38.5 metres, whose crew works at most 480 minutes a day and is ready at 07:00.
 
 ```
 $ tmp/main plan examples/canal.json --length 38.5 --limit 480 --ready 2027-05-03T07:00
@@ -23,7 +27,25 @@ Latest departure with that arrival: 2027-05-03 12:35
 2027-05-04 11:15  arrive at Old Harbour
 
 500 sailing + 55 locking + 1140 waiting = 1695 min
+```
 
+The timetable leaves each mooring as soon as that's safe. The skipper could also stay at Town Quay
+until 12:35 and arrive at the same time, and `--leave-late` shows the timetable for that.
+
+## Legs, stretches and windows
+
+- A *leg* runs from one mooring that fits the barge to the next, and is sailed without stopping.
+- A mooring is *free* if the barge may lie there as long as it likes. It's *limited* if it bars
+  nights, has a longest stay or has a closure. A closure that ends at or before the time when the
+  barge is ready doesn't count.
+- A *stretch* is the legs from the barge's start, or a free mooring, to the next free one. If all the
+  moorings are free, as on the sample route, each leg is a stretch by itself.
+- A *window* is a time during which the barge can set out on a leg and reach the end of that leg's
+  stretch, if it waits in the right places on the way.
+
+The `windows` command lists each leg's windows.
+
+```
 $ tmp/main windows examples/canal.json --length 38.5 --limit 480 --ready 2027-05-03T07:00
 Town Quay to Mill Wharf (50 min)
   2027-05-03 07:00 to 2027-05-03 21:10
@@ -34,6 +56,14 @@ Mill Wharf to Grain Basin (310 min)
 Grain Basin to Old Harbour (195 min)
   2027-05-03 07:00 to 2027-05-03 16:00
 ```
+
+You may wait where you are for any of the first leg's windows. Those of later legs leave out the
+work on earlier legs and the limits of the mooring that you're leaving, so following one window after
+another can break the crew's limit or a mooring's.
+
+## Options
+
+Both commands need the first three options.
 
 | Option | Meaning |
 |-|-|
@@ -46,19 +76,14 @@ Grain Basin to Old Harbour (195 min)
 | `--leave-late` | With `plan`, shows the timetable for the latest departure |
 | `--days N` | With `windows`, how many days to list from `--ready`, 1 by default |
 
-It exits with 1 if there's no safe voyage from `--ready` on, 2 for bad input and 3 if its output was
-lost.
+`plan` exits with 1 if there's no safe voyage from `--ready` on. Both commands exit with 2 for bad
+input, and with 3 if their output was lost.
 
-- A window gets you to the next free mooring, if you wait in the right places on the way. You may
-  wait where you are for any of the first leg's. Those of later legs leave out the work on earlier
-  legs and the limits of the mooring that you're leaving, so following one window after another can
-  break either.
-- A night's rest is at least six hours, so sailing round the clock in shifts isn't planned. Locks
-  and bridges may still be open all day.
-- Routes have no time zone, so a change of the clocks isn't allowed for. If they change during a
-  voyage, plan again.
+A night's rest is at least six hours, so sailing round the clock in shifts isn't planned. Locks and
+bridges may still be open all day. Routes have no time zone, so a change of the clocks isn't allowed
+for. If they change during a voyage, plan again.
 
-### Planning again on the way
+## Planning again on the way
 
 Keep the route file as it is, and say where you are with `--from`. Nothing before `--ready` is known
 but `--worked`, so give that too, or the crew is taken to be fresh.
@@ -84,16 +109,16 @@ file has to be valid.
 
 - The name must match a mooring's exactly. It's bad input if no mooring has it, if more than one
   does, or if it's the last mooring's. Your barge has to fit there.
-- If the mooring has [limits](#a-moorings-limits), `plan` keeps them until you leave, and says so if
-  it can't. Your stay is counted from `--ready`, so allow for any time that you've already spent at
-  a mooring with a `max_stay`.
+- If the mooring is limited, `plan` keeps its [limits](#a-moorings-limits) until you leave, and says
+  so if it can't. Your stay is counted from `--ready`, so allow for any time that you've already
+  spent at a mooring with a `max_stay`.
 - `windows` judges that stay in the same way, and lists only the minutes that you may wait for.
 - **If your crew stopped late, give a later `--ready`,** at least six hours after it stopped. A crew
   that tied up at 02:00 should give 08:00, or it may be told to leave at 06:00.
 - **If you're already spending a night where that's barred, give the start of the crew's day** as
   `--ready`. With a time in the night, there's no voyage, and no window from there.
 
-## A route
+## Writing a route
 
 A route is a JSON file like [examples/canal.json](examples/canal.json). `from` and `to` are
 moorings, and `via` lists the places between them in order, each with its `type`.
@@ -101,7 +126,7 @@ moorings, and `via` lists the places between them in order, each with its `type`
 | Type | Fields | Optional |
 |-|-|-|
 | `mooring` | `name`, `max_length` in metres | `overnight`, `max_stay`, `closures` |
-| `reach`, a stretch of open water | `minutes` to sail it | `name`, `closures` |
+| `reach`, which is open water | `minutes` to sail it | `name`, `closures` |
 | `lock`, `bridge` | `name`, `minutes` to pass it, `hours` | `closures` |
 
 - `hours` repeat every week: `["07:00-12:00", "mon-fri,sun 13:00-19:00", "sat 22:00-02:00"]`. One
@@ -121,10 +146,8 @@ included. The barge may always sail straight past. `from` and `to` can't have th
 | `"max_stay": 1440` | The longest stay, from 1 to 525600 minutes |
 | `"closures": […]` | No stay may overlap one. They're written as for a reach |
 
-A mooring with any such limit is *limited*, and any other is *free*. A closure that ends at or before
-`--ready` doesn't count. A *stretch* is the legs from the barge's start, or a free mooring, to the
-next free one. A plan may end a day early, or hold back for days, to keep the limits further on. If
-they're all that keeps the barge from getting through a stretch, `plan` says so:
+A plan may end a day early, or hold back for days, to keep the limits further on. If they're all that
+keeps the barge from getting through a stretch, `plan` says so:
 
 ```
 barge: Village Wharf to Bottom Quay can't be sailed within the mooring limits at Bridge Landing
@@ -156,9 +179,9 @@ Both panic if the last leg ends at a limited mooring, since its windows then dep
 To plan again on the way, use `route.starting_at("Mill Wharf")` in place of the route, for a plan or
 for windows. If it fails, its `BadStart` is `unknown`, `ambiguous` or `last`, and holds the name.
 
-`mooring.is_free_from(ready)` tells a free mooring from a limited one. A `Route` may start at either.
-It can't be made to end at one with any limit, even a closure that's over, and trying to is a panic.
-Check that with `mooring.is_free()`.
+`mooring.is_free_from(ready)` tells a free mooring from a limited one. A `Route` may start at either,
+but its end has to be more than free: it can't have even a closure that's over, and trying to make
+such a route is a panic. `mooring.is_free()` is that stricter test, and is only for a route's end.
 
 If the crew has already worked that day, give it `worked: Worked { minutes: 360, as_of: ready }`.
 
@@ -167,7 +190,8 @@ come from a user with `CrewDay.of(period)`, which is none if they're too long.
 
 ## What's proved
 
-These hold for every route, whenever the library returns an answer or a refusal.
+`stet prove` proves what follows for every route, whenever the library returns an answer or a
+refusal.
 
 Both of a plan's voyages are *safe*, which means:
 
@@ -206,13 +230,13 @@ These are proved too:
   more than one has, or the last has, and the reason that it gives is true.
 - Planning and listing windows never run forever.
 
-Two things are left out, so check them yourself:
+Two things are left out of the proofs, so check them yourself:
 
-- **What happened before you were ready,** but for the minutes worked that you give. A stay that
-  began earlier can run past a mooring's limit, and a crew that stopped late can get less than six
-  hours' rest before it casts off.
-- **Getting to a later leg's window and waiting for it.** It doesn't count the work on earlier legs,
-  or check that you may lie at its mooring until then.
+- Nothing that happened before you were ready is known, but for the minutes worked that you give. A
+  stay that began earlier can run past a mooring's limit, and a crew that stopped late can get less
+  than six hours' rest before it casts off.
+- A later leg's window doesn't count the work on earlier legs, or check that you may lie at its
+  mooring until then.
 
 The command is proved to pass the library your length, limit, day, minutes worked, ready time and
 number of days, provided that it reads them rightly. Which route it passes, including that it starts
@@ -220,42 +244,45 @@ at `--from`, and what it does with the answer, are only tested.
 
 ## What's only tested
 
-- Reading routes, times, hours and options. That includes finding the earliest of a place's closures
-  that have no end.
-- That a closure that's over changes nothing that's printed. It's proved not to make a mooring
-  limited, wherever that settles the end of a stretch.
-- All that's printed, and the exit codes. That includes which voyage `--leave-late` shows, the reason
-  that's given for a refusal, and that control characters in names are replaced.
-- That the search ends soon. [How long it takes](#how-long-it-takes) has the times.
+`stet test --scripts` runs the tests, which are all that checks these things:
+
+- Routes, times, hours and options are read rightly. That includes finding the earliest of a place's
+  closures that have no end.
+- A closure that's over changes nothing that's printed. It's proved not to make a mooring limited,
+  wherever that settles the end of a stretch.
+- The command prints the right text and exits with the right code. That includes which voyage
+  `--leave-late` shows, the reason that's given for a refusal, and that control characters in names
+  are replaced.
+- The search ends soon. [How long it takes](#how-long-it-takes) has the times.
 
 The library's answers and both commands' output, with the reason for a refusal, are also compared
-with a minute-by-minute model on random routes, which have 18-hour days, minutes already worked,
+with a minute-by-minute model on random voyages. Those include 18-hour days, minutes already worked,
 closures with no end, limited moorings, legs of a minute, moorings side by side and starts part of
-the way along among them.
+the way along.
 
 Overflow is checked at run time, and needs a time far outside the years 0 to 9999 that the command
 accepts.
 
 ## How long it takes
 
-Each of these takes about a fifth of a second or less, for `plan` or for a day's `windows`:
+Each of these takes about a quarter of a second or less, for `plan` or for a day's `windows`:
 
 - A route of 40,000 locks, or a lock with 10,000 closures.
 - A stretch of 1,000 locks with a landing each.
 - The same with a mooring that the barge needs closed for years or for good, however far off that
   ends, even between two bridges that open every ten minutes.
 
-These are still slow:
+Three kinds of route still take longer:
 
-- `windows` on a long stretch, since the time grows with the square of its length. It takes about 5
-  seconds on 10,000 locks with landings. It takes as long on 1,000 that all open every ten minutes,
-  or 25 seconds with `--days 30`.
-- Many closures in a row at moorings that the barge needs. Each long one costs a little, and one of
-  a week or less is tried an opening at a time. With a pontoon between two such bridges, `plan` takes
-  3 seconds if it has a closure for each day of a year, so write that as one. It takes 2 seconds for
-  100 such pontoons that reopen one after another.
-- A great many closures at one place, since the time can grow with their square. It takes 2 seconds
-  for 80,000.
+- `windows` is slow on a long stretch, as the time grows with the square of its length. It takes 3
+  to 6 seconds on 10,000 locks with landings. It takes as long on 1,000 that all open every ten
+  minutes, or 20 to 30 seconds with `--days 30`.
+- Many closures in a row are slow at moorings that the barge needs. Each long one costs a little, and
+  one of a week or less is tried an opening at a time. With a pontoon between two such bridges, `plan`
+  takes half a second or more if it has a closure for each day of a year, so write that as one. It
+  takes 2 to 3 seconds for 100 such pontoons that reopen one after another.
+- A great many closures at one place are slow, since the time can grow with their square. It takes 1
+  to 2 seconds for 80,000.
 
 Of 3,000 random routes of up to 1,000 locks, with frequent openings and closures of all lengths, a
 few took over a second and none took two.
