@@ -3,7 +3,8 @@
 ## Rules that must always hold
 1. I only ever wait or spend the night at a mooring that's long enough for my barge. From when I'm
    ready, I never spend a night where that's barred, overstay a mooring, or lie at one that's closed.
-2. I'm never at a lock or a bridge outside its hours, or under way anywhere that's closed.
+2. I'm never at a lock or a bridge outside its hours, or passing through a reach, a lock or a bridge
+   that's closed.
 3. My crew never works more than its limit in a day, counting what it had already worked, and never
    works during its night. Once I've cast off, it rests at a mooring for at least six hours between
    one day's work and the next.
